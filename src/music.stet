@@ -1,0 +1,74 @@
+// Notes, their lengths, and the bars that they fill.
+
+pub const string_count = 6
+pub const highest_fret = 36
+
+// Time is counted in ticks, of a size that makes every length a whole number of them, down to a
+// double-dotted 64th in a triplet.
+pub const ticks_per_whole = 768
+
+pub type Fret = Int where 0 <= it <= highest_fret
+
+// The fraction of a whole note, so 4 is a quarter note.
+pub type NoteValue = Int where it is 1 | 2 | 4 | 8 | 16 | 32 | 64
+pub type Dots = Int where 0 <= it <= 2
+pub data Length { value: NoteValue, dots: Dots = 0, is_triplet: Bool = false }
+
+pub fn Length.ticks(self) -> Int {
+  // Nothing is rounded. A dot makes a note 3/2 as long, two dots 7/4, and a triplet 2/3.
+  claim result * @value * 4 * (if @is_triplet { 3 } else { 2 })
+    == ticks_per_whole * 2 * (if @dots == 0 { 4 } else if @dots == 1 { 6 } else { 7 })
+  claim 0 < result <= 2 * ticks_per_whole
+
+  plain = ticks_per_whole / @value
+  dotted = 2 * plain - (plain >> @dots)
+  if @is_triplet { dotted * 2 / 3 } else { dotted }
+}
+
+// A time signature.
+pub type BeatCount = Int where 1 <= it <= 99
+pub data Meter { count: BeatCount, unit: NoteValue }
+
+pub const common_time = Meter { count: 4, unit: 4 }
+
+pub fn Meter.ticks(self) -> Int {
+  claim result * @unit == @count * ticks_per_whole
+
+  @count * (ticks_per_whole / @unit)
+}
+
+pub fn Meter.text(self) -> Text { "{@count}/{@unit}" }
+
+// A tied note isn't struck. It goes on from the beat that was played before it.
+pub data Note { fret: Fret, is_tied: Bool = false }
+
+// What each string plays. The first is string 1, the thinnest.
+pub type Strings = [Note?; string_count]
+
+pub const silence: Strings = [none; string_count]
+
+// A note, a chord or a rest. An `offset`, here and elsewhere, is a position in the song's text.
+pub data Beat { strings: Strings, length: Length, offset: Size }
+
+pub type Bar { pub readonly meter: Meter, pub readonly beats: List<Beat> }
+  // The lengths of its notes fill every bar exactly.
+  claim @beats.sum(beat => beat.length.ticks()) == @meter.ticks()
+
+// How many ticks the beats are over a full bar, which is negative if they fall short.
+pub data Misfit { excess: Int }
+
+pub fn Bar.new(meter: Meter, take beats: List<Beat>) -> Bar {
+  claim fails == ((old beats).sum(beat => beat.length.ticks()) != meter.ticks())
+  claim if succeeds { result.meter == meter and result.beats == old beats }
+
+  excess = beats.sum(beat => beat.length.ticks()) - meter.ticks()
+  if excess != 0 { fail Misfit { excess } }
+
+  Bar { meter, beats }
+}
+
+// Writes a number of ticks as a fraction of a whole note, in its lowest terms.
+pub fn as_fraction(ticks: Int) -> Text {
+  divisor = ticks.gcd(ticks_per_whole)
+  "{ticks / divisor}/{ticks_per_whole / divisor}"
+}
