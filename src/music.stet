@@ -25,8 +25,10 @@ pub fn Length.ticks(self) -> Int {
   if @is_triplet { dotted * 2 / 3 } else { dotted }
 }
 
+pub const most_beats = 99
+pub type BeatCount = Int where 1 <= it <= most_beats
+
 // A time signature.
-pub type BeatCount = Int where 1 <= it <= 99
 pub data Meter { count: BeatCount, unit: NoteValue }
 
 pub const common_time = Meter { count: 4, unit: 4 }

@@ -1,0 +1,89 @@
+// Reads the notes of one bar, and the other values that music is written with.
+import ./music { Bar, Beat, Dots, Fret, Length, Meter, Note, NoteValue, Strings }
+import ./problem { Problem }
+import ./tokens { Token, Tokens, whole_number }
+
+// Reads a time signature, such as `6/8`.
+pub fn read_meter(edit tokens: Tokens) -> Meter {
+  count = tokens.number("a number of beats", music.most_beats)
+  tokens.demand("/")
+  below = tokens.next()
+  unit = note_value(below.text) else fail below.unexpected("1, 2, 4, 8, 16, 32 or 64")
+  Meter { count, unit }
+}
+
+// Reads a bar from its first beat to its closing `|`.
+pub fn read_bar(edit tokens: Tokens, meter: Meter) -> Bar {
+  first = read_beat(edit tokens, none)
+  var beats: List<Beat> = [first], length = first.length
+  while not tokens.eat("|") {
+    if not starts_beat(tokens.peek()) { fail tokens.peek().unexpected("a note or `|`") }
+    beat = read_beat(edit tokens, length)
+    length = beat.length
+    beats.push(beat)
+  }
+
+  Bar.new(meter, beats) catch misfit {
+    amount = music.as_fraction(misfit.excess.abs())
+    fault = if misfit.excess > 0 { "long" } else { "short" }
+    message = "this bar is {amount} of a whole note too {fault} for {meter.text()} time"
+    fail Problem { offset: first.offset, message }
+  }
+}
+
+pub fn starts_beat(token: Token) -> Bool {
+  token.text is "(" | "r" or token.text.get(0) is some('~' | '0'..='9')
+}
+
+// A beat that gives no length is as long as the one before it in the bar.
+fn read_beat(edit tokens: Tokens, previous: Length?) -> Beat {
+  start = tokens.next()
+  var strings = music.silence
+  if start.text == "(" {
+    loop {
+      add_note(edit strings, tokens.next())
+      if tokens.eat(")") { break }
+    }
+  } else if start.text != "r" {
+    add_note(edit strings, start)
+  }
+
+  length = if tokens.eat("/") {
+    token = tokens.next()
+    parse_length(token.text) else fail token.unexpected("a length such as 4, 8. or 16t")
+  } else {
+    previous else fail start.problem("the first note of a bar needs a length, such as /4")
+  }
+
+  Beat { strings, length, offset: start.offset }
+}
+
+// Adds a note such as `3:5`, which is fret 5 of string 3, or `~3:5` if it's tied.
+fn add_note(edit strings: Strings, token: Token) {
+  (string_text, fret_text) = token.text.trim_prefix("~").cut(':')
+  (some(string), some(number)) = (whole_number(string_text), whole_number(fret_text else ""))
+    else fail token.unexpected("a string and a fret, such as 3:5")
+  if not 1 <= string <= music.string_count {
+    fail token.problem("there's no string {string}: they go from 1 to {music.string_count}")
+  }
+
+  fret = Fret.of(number)
+    else fail token.problem("there's no fret {number}: they go from 0 to {music.highest_fret}")
+  if strings[string - 1] is not none {
+    fail token.problem("string {string} already has a note in this chord")
+  }
+
+  strings[string - 1] = Note { fret, is_tied: token.text.starts_with("~") }
+}
+
+fn parse_length(text: Str) -> Length? {
+  dotted = text.trim_suffix("t")
+  plain = dotted.trim_suffix(".").trim_suffix(".")
+  Length {
+    value: try note_value(plain),
+    dots: Dots(dotted.size - plain.size),
+    is_triplet: text.ends_with("t"),
+  }
+}
+
+fn note_value(text: Str) -> NoteValue? { NoteValue.of(try whole_number(text)) }

@@ -1,0 +1,52 @@
+fn bar_of(text: Str) -> Bar {
+  var tokens = Tokens.new(text)
+  read_bar(edit tokens, music.common_time)
+}
+
+fn refusal(text: Str) -> Text {
+  _ = bar_of(text) catch problem { return "{problem.offset}: {problem.message}" }
+  "accepted"
+}
+
+fn meter_of(text: Str) -> Meter {
+  var tokens = Tokens.new(text)
+  read_meter(edit tokens)
+}
+
+test "a bar has notes, chords, ties and rests" {
+  beats = bar_of("6:0/2 (~6:0 1:36)/4 r |").beats
+  expect beats.size == 3
+  expect beats[0].strings == [none, none, none, none, none, Note { fret: 0 }]
+  expect beats[1].strings
+    == [Note { fret: 36 }, none, none, none, none, Note { fret: 0, is_tied: true }]
+  expect beats[2].strings == music.silence
+}
+
+test "a length lasts until the next one" {
+  beats = bar_of("r/8t r r r/4. r/8 r/8.. r/32 |").beats
+  expect beats.map(beat => beat.length.ticks()) == [64, 64, 64, 288, 96, 168, 24]
+}
+
+test "a bar that isn't exactly full is refused" {
+  expect refusal("r/4 r r |") == "0: this bar is 1/4 of a whole note too short for 4/4 time"
+  expect refusal("r/1 r/64t |") == "0: this bar is 1/96 of a whole note too long for 4/4 time"
+}
+
+test "each mistake in a note is named" {
+  expect refusal("|") == "0: expected a string and a fret, such as 3:5, but found `|`"
+  expect refusal("()/1 |") == "1: expected a string and a fret, such as 3:5, but found `)`"
+  expect refusal("1:-1/1 |") == "0: expected a string and a fret, such as 3:5, but found `1:-1`"
+  expect refusal("0:1/1 |") == "0: there's no string 0: they go from 1 to 6"
+  expect refusal("7:1/1 |") == "0: there's no string 7: they go from 1 to 6"
+  expect refusal("1:37/1 |") == "0: there's no fret 37: they go from 0 to 36"
+  expect refusal("(2:1 2:3)/1 |") == "5: string 2 already has a note in this chord"
+  expect refusal("1:0 |") == "0: the first note of a bar needs a length, such as /4"
+  expect refusal("1:0/3 |") == "4: expected a length such as 4, 8. or 16t, but found `3`"
+  expect refusal("1:0/2... |") == "4: expected a length such as 4, 8. or 16t, but found `2...`"
+  expect refusal("1:0/1") == "5: expected a note or `|`, but found the end of the song"
+}
+
+test "a time signature is a count over a note value" {
+  expect meter_of("6/8") == Meter { count: 6, unit: 8 }
+  expect meter_of(each("0/4", "100/4", "4/3", "4/0", "4", "")) fails Problem { .. }
+}

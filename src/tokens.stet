@@ -1,0 +1,71 @@
+// Splits a song's text into words and punctuation. Line breaks count as spaces, and a `#` at the
+// start of a word begins a comment, so that F# is still a word.
+import scan
+import ./problem { Problem }
+
+const punctuation = ascii_set("|\{}(),/")
+const word_ends = ascii_set("|\{}(),/ \t\r\n")
+
+// The text is empty at the end of the song.
+pub data Token { text: Str, offset: Size }
+
+pub fn Token.problem(self, message: Str) -> Problem { Problem { offset: @offset, message } }
+
+pub fn Token.unexpected(self, wanted: Str) -> Problem {
+  found = if @text.is_empty() { "the end of the song" } else { "`{@text}`" }
+  @problem("expected {wanted}, but found {found}")
+}
+
+pub type Tokens { scanner: scan.Scanner }
+
+pub fn Tokens.new(text: Str) -> Tokens {
+  Tokens { scanner: scan.new(text, scan.Comments { line: "#" }) }
+}
+
+pub fn Tokens.next(edit self) -> Token {
+  first = @scanner.skip_to_token()
+  offset = @scanner.offset()
+  if first is some(byte) and punctuation.has(byte) {
+    _ = @scanner.next()
+  } else {
+    _ = @scanner.eat_until_one_of(word_ends)
+  }
+
+  Token { text: @scanner.text[offset..@scanner.offset()], offset }
+}
+
+pub fn Tokens.peek(self) -> Token {
+  var ahead = copy self
+  ahead.next()
+}
+
+// Consumes the next token if it's this one.
+pub fn Tokens.eat(edit self, text: Str) -> Bool {
+  if @peek().text != text { return false }
+  _ = @next()
+  true
+}
+
+pub fn Tokens.demand(edit self, text: Str) {
+  token = @next()
+  if token.text != text { fail token.unexpected("`{text}`") }
+}
+
+// Consumes a number from 1 to `highest`.
+pub fn Tokens.number(edit self, wanted: Str, highest: Int) -> Int {
+  claim if succeeds { 1 <= result <= highest }
+
+  token = @next()
+  if whole_number(token.text) is some(number) and 1 <= number <= highest { return number }
+  fail token.unexpected("{wanted} from 1 to {highest}")
+}
+
+// Reads a number that's only digits, with no sign.
+pub fn whole_number(text: Str) -> Int? { Int.of(try text.to_u64()) }
+
+test "punctuation needs no spaces, and comments are skipped" {
+  var tokens = Tokens.new("F#|(1:2)/8. # a comment |\r\né")
+  for text in ["F#", "|", "(", "1:2", ")", "/", "8.", "é", "", ""] {
+    expect tokens.next().text == text
+  }
+}
