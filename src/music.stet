@@ -41,6 +41,10 @@ pub fn Meter.ticks(self) -> Int {
 
 pub fn Meter.text(self) -> Text { "{@count}/{@unit}" }
 
+// A tempo counts quarter notes to the minute, whatever the time signature.
+pub const fastest_tempo = 999
+pub type Tempo = Int where 1 <= it <= fastest_tempo
+
 // A tied note isn't struck. It goes on from the beat that was played before it.
 pub data Note { fret: Fret, is_tied: Bool = false }
 

@@ -1,0 +1,33 @@
+// These tests run the real main on a simulated machine.
+import server/scenarios { CommandResult, run_command, write_file }
+
+fn with_tool(scene: fn()) { scenarios.run(main, autostart: false, scene) }
+
+test "a song comes from a file or from standard input" with scenarios {
+  with_tool(() => {
+    song = "\u{feff}| 1:0/1 |\r\ntempo 60 time 6/8\r\n| r/2. |\r\n"
+    write_file("song.tab", song)
+    result = run_command("song.tab")
+    expect result == CommandResult { stdout: "Duration: 0:05.000 (2 bars)\n" }
+    expect run_command(each("", "-"), input: song) == result
+  })
+}
+
+test "a mistake is reported with its line and column" with scenarios {
+  with_tool(() => {
+    write_file("song.tab", "| r/1 |\n| r/1 | r/2 |\n")
+    expect run_command("song.tab") == CommandResult {
+      exit_code: 1,
+      stderr: "song.tab:2:9: this bar is 1/2 of a whole note too short for 4/4 time\n",
+    }
+  })
+}
+
+test "input that can't be read exits with 2" with scenarios {
+  with_tool(() => {
+    expect run_command("x")
+      == CommandResult { exit_code: 2, stderr: "playtab: \"x\": no such file or folder\n" }
+    expect run_command("", input: [0xff])
+      == CommandResult { exit_code: 2, stderr: "playtab: - isn't UTF-8\n" }
+  })
+}

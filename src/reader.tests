@@ -1,0 +1,20 @@
+fn refusal(text: Str) -> Text {
+  _ = read_song(text) catch problem { return "{problem.offset}: {problem.message}" }
+  "accepted"
+}
+
+test "bars share a bar line or have their own, and are numbered as they're written" {
+  expect read_song("| r/1 | r/1 |\n| r/1 || r/1 |").bars.map(bar => bar.name).join(" ") == "1 2 3 4"
+}
+
+test "a time signature holds for the bars written after it" {
+  meters = read_song("| r/1 | time 3/4 | r/2. | r/2. |").bars.map(bar => bar.bar.meter.text())
+  expect meters.join(" ") == "4/4 3/4 3/4"
+  expect refusal("time 3/4 | r/1 |") == "11: this bar is 1/4 of a whole note too long for 3/4 time"
+}
+
+test "an unknown instruction or an impossible tempo is refused" {
+  expect refusal("tempi 90") == "0: expected `|` or an instruction, but found `tempi`"
+  expect refusal("tempo 0") == "6: expected a tempo from 1 to 999, but found `0`"
+  expect refusal("tempo 1000") == "6: expected a tempo from 1 to 999, but found `1000`"
+}
