@@ -5,12 +5,12 @@ import cli
 import io
 import scan
 import system
-import ./player
 import ./problem { Problem }
-import ./reader
+import ./report
 
 const mistake_in_song: u8 = 1
 const unreadable_input: u8 = 2
+const lost_output: u8 = 3
 
 // Plays a tablature song straight through.
 data Options {
@@ -28,13 +28,13 @@ fn main() -> u8 {
 
   contents = bytes.utf8() else return io.report(unreadable_input, "playtab: {name} isn't UTF-8")
   text = contents.trim_prefix("\u{feff}")
-  finished = player.perform(reader.read_song(text)) catch problem {
-    return report_problem(name, text, problem)
+  io.with_stdout(print => report.unroll(text, print)) catch e {
+    return match e {
+      Problem(problem) => report_problem(name, text, problem)
+      io.Error(reason) => io.report(lost_output, "playtab: the output is incomplete: {reason}")
+    }
   }
 
-  Console.print(
-    "Duration: {finished.stopwatch.text()} ({finished.bars_played.with_noun("bar", "bars")})"
-  )
   0
 }
 

@@ -8,7 +8,9 @@ test "a song comes from a file or from standard input" with scenarios {
     song = "\u{feff}| 1:0/1 |\r\ntempo 60 time 6/8\r\n| r/2. |\r\n"
     write_file("song.tab", song)
     result = run_command("song.tab")
-    expect result == CommandResult { stdout: "Duration: 0:05.000 (2 bars)\n" }
+    expect result == CommandResult { stdout: result.stdout }
+    expect result.stdout.starts_with("[tuning E A D G B E, tempo 120, time 4/4]\n")
+    expect result.stdout.contains("    r2.\n\nDuration: 0:05.000 (2 bars)\n")
     expect run_command(each("", "-"), input: song) == result
   })
 }

@@ -2,6 +2,7 @@
 import ./music { Bar, Beat, Dots, Fret, Length, Meter, Note, NoteValue, Strings }
 import ./problem { Problem }
 import ./tokens { Token, Tokens, whole_number }
+import ./tuning { Pitch, Tuning }
 
 // Reads a time signature, such as `6/8`.
 pub fn read_meter(edit tokens: Tokens) -> Meter {
@@ -10,6 +11,18 @@ pub fn read_meter(edit tokens: Tokens) -> Meter {
   below = tokens.next()
   unit = note_value(below.text) else fail below.unexpected("1, 2, 4, 8, 16, 32 or 64")
   Meter { count, unit }
+}
+
+// Reads six pitches, from the thickest string to the thinnest.
+pub fn read_tuning(edit tokens: Tokens) -> Tuning {
+  var pitches = tuning.standard.pitches
+  for i in reverse 0..music.string_count {
+    token = tokens.next()
+    pitches[i] = Pitch.parse(token.text)
+      else fail token.unexpected("a pitch for string {i + 1}, such as E, F# or Bb")
+  }
+
+  Tuning { pitches }
 }
 
 // Reads a bar from its first beat to its closing `|`.

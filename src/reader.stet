@@ -22,6 +22,7 @@ fn Reader.read_statement(edit self) {
     "|" => for id in @read_bars() { @add(:bar(id)) }
     "time" => @meter = notation.read_meter(edit @tokens)
     "tempo" => @add(:tempo(@tokens.number("a tempo", music.fastest_tempo)))
+    "tuning" => @add(:tuning(notation.read_tuning(edit @tokens)))
     else => fail word.unexpected("`|` or an instruction")
   }
 }

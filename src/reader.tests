@@ -18,3 +18,8 @@ test "an unknown instruction or an impossible tempo is refused" {
   expect refusal("tempo 0") == "6: expected a tempo from 1 to 999, but found `0`"
   expect refusal("tempo 1000") == "6: expected a tempo from 1 to 999, but found `1000`"
 }
+
+test "a tuning names all six strings" {
+  expect refusal("tuning D A D G A | r/1 |")
+    == "17: expected a pitch for string 1, such as E, F# or Bb, but found `|`"
+}

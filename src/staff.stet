@@ -1,0 +1,95 @@
+// Draws played bars as tablature, a line of bars at a time.
+import ./music { Beat, Length, Note }
+import ./player { PlayedBar }
+
+const page_width = 80
+const ticks_per_column = music.ticks_per_whole / 8
+
+// The rows of a drawing, which are all equally wide: bar names, the strings, and note lengths.
+type Drawing { names: Text, strings: List<Text>, lengths: Text }
+
+fn Drawing.width(self) -> Int { @names.size }
+
+fn Drawing.append(edit self, other: Drawing) {
+  @names += other.names
+  for i, row in other.strings { @strings[i] += row }
+  @lengths += other.lengths
+}
+
+fn Drawing.text(self) -> Text {
+  "{@names.trim_end()}\n{@strings.join("\n")}\n{@lengths.trim_end()}\n\n"
+}
+
+pub type Staff { line: Drawing? = none, previous: PlayedBar? = none }
+
+pub fn Staff.new() -> Staff { Staff {} }
+
+// Adds a bar, and returns any text that's now ready to print.
+pub fn Staff.add(edit self, played: PlayedBar) -> Text {
+  drawing = draw_bar(played)
+  heading = describe_changes(@previous, played)
+  @previous = played
+  if heading.is_empty()
+      and edit @line is some(line)
+      and line.width() + drawing.width() <= page_width {
+    line.append(drawing)
+    return ""
+  }
+
+  ready = @flush() + heading
+  var new_line = draw_margin(played)
+  new_line.append(drawing)
+  @line = new_line
+  ready
+}
+
+// Ends the current line, and returns its text.
+pub fn Staff.flush(edit self) -> Text { @line.take()?.text() else "" }
+
+fn describe_changes(previous: PlayedBar?, played: PlayedBar) -> Text {
+  var changes = List<Text>()
+  if previous?.tuning != played.tuning { changes.push("tuning {played.tuning.text()}") }
+  if previous?.tempo != played.tempo { changes.push("tempo {played.tempo}") }
+  if previous?.bar.meter != played.bar.meter { changes.push("time {played.bar.meter.text()}") }
+  if changes.is_empty() { "" } else { "[{changes.join(", ")}]\n" }
+}
+
+fn draw_margin(played: PlayedBar) -> Drawing {
+  strings = played.tuning.pitches.map(pitch => "{pitch.text().pad_end(2)}|")
+  Drawing { names: "   ", strings, lengths: "   " }
+}
+
+fn draw_bar(played: PlayedBar) -> Drawing {
+  var strings = List<Text>.filled(music.string_count, "-"), lengths = " "
+  for beat in played.bar.beats {
+    width = beat_width(beat)
+    for i, note in beat.strings { strings[i] += note_text(note).pad_end(width, '-') }
+    lengths += length_text(beat).pad_end(width)
+  }
+
+  width = max(lengths.size, played.name.size + 1)
+  Drawing {
+    names: " {played.name}".pad_end(width + 1),
+    strings: strings.map(row => "{row.pad_end(width, '-')}|"),
+    lengths: lengths.pad_end(width + 1),
+  }
+}
+
+// Longer notes get more room, and there's always a gap before the next one.
+fn beat_width(beat: Beat) -> Int {
+  var width = max(2 + beat.length.ticks() / ticks_per_column, length_text(beat).size + 1)
+  for note in beat.strings { width = max(width, note_text(note).size + 1) }
+  width
+}
+
+fn note_text(note: Note?) -> Text {
+  Note { fret, is_tied } = note else return ""
+  if is_tied { "({fret})" } else { "{fret}" }
+}
+
+fn length_text(beat: Beat) -> Text {
+  Length { value, dots, is_triplet } = beat.length
+  rest = if beat.strings == music.silence { "r" } else { "" }
+  triplet = if is_triplet { "t" } else { "" }
+  "{rest}{value}{".".repeat(dots)}{triplet}"
+}

@@ -1,0 +1,38 @@
+import ./player
+import ./reader
+
+fn drawn(text: Str) -> Text {
+  var staff = Staff.new(), page = ""
+  _ = player.perform(reader.read_song(text), played => page += staff.add(played))
+  page + staff.flush()
+}
+
+test "frets, ties and lengths line up" {
+  expect drawn("| (6:0 1:12)/4. ~1:12/8 r/4 3:5/8t 3:7 2:10 | r/1 |") == """
+    [tuning E A D G B E, tempo 120, time 4/4]
+        1                        2
+    E |-12---(12)--------------|-----------|
+    B |---------------------10-|-----------|
+    G |---------------5--7-----|-----------|
+    D |------------------------|-----------|
+    A |------------------------|-----------|
+    E |-0----------------------|-----------|
+        4.   8    r4  8t 8t 8t   r1
+
+
+    """
+}
+
+test "a change starts a new line, which says just what changed" {
+  page = drawn("| r/1 | tempo 120 | r/1 | tuning D A D F# A D | r/1 | tempo 60 time 2/2 | r/1 |")
+  expect page.lines().filter(line => line.starts_with("[")).join("")
+    == "[tuning E A D G B E, tempo 120, time 4/4][tuning D A D F# A D][tempo 60, time 2/2]"
+  expect page.contains("\nD |-----------|\nA |-----------|\nF#|-----------|\n")
+}
+
+test "lines wrap between bars, and a bar wider than the page gets its own" {
+  wide = "| 1:0/32 {"1:0 ".repeat(31)}|"
+  page = drawn("| r/1 |".repeat(7) + wide + "| r/1 |")
+  expect page.lines().filter(line => line.starts_with("G |")).map(line => line.size)
+    == [75, 15, 101, 15]
+}

@@ -1,0 +1,59 @@
+// The notes of the open strings.
+import ./music
+
+table Letter | semitones: Int {
+  c          | 0
+  d          | 2
+  e          | 4
+  f          | 5
+  g          | 7
+  a          | 9
+  b          | 11
+}
+
+table Accidental | sign: Str | semitones: Int {
+  natural        | ""        | 0
+  sharp          | "#"       | 1
+  flat           | "b"       | -1
+}
+
+pub type Pitch { letter: Letter, accidental: Accidental = :natural }
+
+// Reads a name such as E, F# or Bb.
+pub fn Pitch.parse(text: Str) -> Pitch? {
+  for letter in Letter.all {
+    for accidental in Accidental.all {
+      pitch = Pitch { letter, accidental }
+      if pitch.text() == text { return pitch }
+    }
+  }
+
+  none
+}
+
+pub fn Pitch.text(self) -> Text { "{@letter.name.upper_ascii()}{@accidental.sign}" }
+
+// The first pitch is that of string 1, the thinnest.
+pub data Tuning { pitches: [Pitch; music.string_count] }
+
+pub const standard = Tuning {
+  pitches: [
+    Pitch { letter: :e },
+    Pitch { letter: :b },
+    Pitch { letter: :g },
+    Pitch { letter: :d },
+    Pitch { letter: :a },
+    Pitch { letter: :e },
+  ],
+}
+
+// Names the strings as players do, from the thickest.
+pub fn Tuning.text(self) -> Text { @pitches.reversed().map(pitch => pitch.text()).join(" ") }
+
+expect standard.text() == "E A D G B E"
+
+test "a pitch is a capital letter, perhaps sharp or flat" {
+  name = each("A", "F#", "Bb")
+  expect Pitch.parse(name)?.text() == name
+  expect Pitch.parse(each("", "H", "e", "E2", "F##")) is none
+}
