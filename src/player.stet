@@ -1,7 +1,9 @@
 // Plays a song bar by bar, and keeps all that carries over from one bar to the next.
 import ./music { Bar, Tempo }
+import ./problem { Problem }
 import ./song { Song, WrittenBar }
 import ./stopwatch { Stopwatch }
+import ./ties { BrokenTie, Hand }
 import ./tuning { Tuning }
 
 pub data PlayedBar { name: Text, bar: Bar, tempo: Tempo, tuning: Tuning }
@@ -11,6 +13,8 @@ pub type Player {
   pub readonly tuning: Tuning = tuning.standard,
   pub readonly bars_played: Int = 0,
   pub readonly stopwatch: Stopwatch = Stopwatch.new(),
+  hand: Hand = Hand.new(),
+  previous_name: Text? = none,
 }
 
 // Plays the whole song, passing each bar to `listen`, and returns the player as it ends.
@@ -22,8 +26,7 @@ pub fn perform<E>(song: Song, listen: fn(PlayedBar) fails E) -> Player {
       :tuning(retuned) => player.tuning = retuned
       :bar(id) => {
         WrittenBar { name, bar, .. } = song.bars[id]
-        player.play(bar)
-        listen(PlayedBar { name, bar, tempo: player.tempo, tuning: player.tuning })
+        listen(player.play(name, bar))
       }
     }
   }
@@ -31,7 +34,37 @@ pub fn perform<E>(song: Song, listen: fn(PlayedBar) fails E) -> Player {
   player
 }
 
-fn Player.play(edit self, bar: Bar) {
+fn Player.play(edit self, name: Str, bar: Bar) -> PlayedBar {
+  claim succeeds == ties.ties_hold(old @hand, bar.beats, old @tuning)
+  claim if succeeds {
+    result.bar == bar and @hand.held == bar.beats[bar.beats.size - 1].strings
+  }
+
+  @hand.play(bar, @tuning) catch broken { fail @explain(broken, name, bar) }
   @stopwatch.add(bar.meter.ticks(), @tempo)
   @bars_played += 1
+  @previous_name = name
+  PlayedBar { name, bar, tempo: @tempo, tuning: @tuning }
+}
+
+fn Player.explain(self, broken: BrokenTie, name: Str, bar: Bar) -> Problem {
+  fault = match broken.cause {
+    :silent => "isn't sounding"
+    :other_fret(fret) => "is at fret {fret}"
+    :retuned => "has been retuned"
+  }
+
+  moment = if broken.beat > 0 {
+    "in bar {name}"
+  } else if @previous_name is some(previous) {
+    "when bar {name} follows bar {previous}"
+  } else {
+    "when bar {name} opens the song"
+  }
+
+  string = broken.string + 1
+  Problem {
+    offset: bar.beats[broken.beat].offset,
+    message: "nothing to tie {string}:{broken.fret} to: string {string} {fault} {moment}",
+  }
 }

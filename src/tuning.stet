@@ -33,6 +33,9 @@ pub fn Pitch.parse(text: Str) -> Pitch? {
 
 pub fn Pitch.text(self) -> Text { "{@letter.name.upper_ascii()}{@accidental.sign}" }
 
+// Counts semitones up from C, so that D# and Eb come out the same.
+pub fn Pitch.semitone(self) -> Int { (@letter.semitones + @accidental.semitones).floor_mod(12) }
+
 // The first pitch is that of string 1, the thinnest.
 pub data Tuning { pitches: [Pitch; music.string_count] }
 

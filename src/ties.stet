@@ -1,0 +1,77 @@
+// Holds notes from one beat to the next, and refuses a tie that has nothing to continue.
+import ./music { Bar, Beat, Strings }
+import ./tuning { Tuning }
+
+// The last beat that was played, and how the guitar was tuned for it.
+pub type Hand { pub readonly held: Strings, pub readonly tuning: Tuning }
+
+pub fn Hand.new() -> Hand {
+  claim every note in result.held { note is none }
+
+  Hand { held: music.silence, tuning: tuning.standard }
+}
+
+pub type Cause = silent | other_fret(Int) | retuned
+
+// `beat` is a position in the bar, and `string` one in the beat.
+pub data BrokenTie { beat: Int, string: Int, fret: Int, cause: Cause }
+
+// Each tied note continues a note at the same string and fret, and the string's pitch is the same.
+pub spec fn continues(before: Strings, was: Tuning, strings: Strings, now: Tuning) -> Bool {
+  every i in 0..music.string_count {
+    if strings[i] is some(note) and note.is_tied {
+      before[i] is some(held)
+        and held.fret == note.fret
+        and was.pitches[i].semitone() == now.pitches[i].semitone()
+    }
+  }
+}
+
+pub spec fn ties_hold(hand: Hand, beats: [Beat], now: Tuning) -> Bool {
+  every at in 0..beats.size {
+    if at == 0 {
+      continues(hand.held, hand.tuning, beats[0].strings, now)
+    } else {
+      continues(beats[at - 1].strings, now, beats[at].strings, now)
+    }
+  }
+}
+
+pub fn Hand.play(edit self, bar: Bar, now: Tuning) {
+  claim succeeds == ties_hold(old self, bar.beats, now)
+  claim if succeeds {
+    @held == bar.beats[bar.beats.size - 1].strings and @tuning == now
+  }
+
+  for at, beat in bar.beats {
+    invariant ties_hold(old self, bar.beats[..at], now)
+    invariant if at == 0 {
+      self == old self
+    } else {
+      @held == bar.beats[at - 1].strings and @tuning == now
+    }
+
+    @check(at, beat.strings, now)
+    @held = beat.strings
+    @tuning = now
+  }
+}
+
+fn Hand.check(self, beat: Int, strings: Strings, now: Tuning) {
+  claim succeeds == continues(@held, @tuning, strings, now)
+
+  for string in 0..music.string_count {
+    note = strings[string] else continue
+    if not note.is_tied { continue }
+
+    fret = note.fret
+    held = @held[string] else fail BrokenTie { beat, string, fret, cause: :silent }
+    if held.fret != fret {
+      fail BrokenTie { beat, string, fret, cause: :other_fret(held.fret) }
+    }
+
+    if @tuning.pitches[string].semitone() != now.pitches[string].semitone() {
+      fail BrokenTie { beat, string, fret, cause: :retuned }
+    }
+  }
+}
