@@ -1,4 +1,5 @@
 // Plays a song bar by bar, and keeps all that carries over from one bar to the next.
+import ./cursor { Cursor }
 import ./music { Bar, Tempo }
 import ./problem { Problem }
 import ./song { Song, WrittenBar }
@@ -19,9 +20,9 @@ pub type Player {
 
 // Plays the whole song, passing each bar to `listen`, and returns the player as it ends.
 pub fn perform<E>(song: Song, listen: fn(PlayedBar) fails E) -> Player {
-  var player = Player {}
-  for item in song.items {
-    match item {
+  var player = Player {}, cursor = Cursor.new(song)
+  while cursor.next() is some(action) {
+    match action {
       :tempo(tempo) => player.tempo = tempo
       :tuning(retuned) => player.tuning = retuned
       :bar(id) => {

@@ -1,18 +1,24 @@
 // Reads a song's text, and checks all that doesn't depend on the order that it's played in.
 import ./music { Meter }
 import ./notation
-import ./song { BarId, Item, Song, WrittenBar }
-import ./tokens { Tokens }
+import ./problem { Problem }
+import ./song { Action, BarId, Block, BlockId, Kind, Pass, Song, WrittenBar }
+import ./tokens { Token, Tokens, whole_number }
 
 type Reader {
   tokens: Tokens,
-  song: Song = Song { bars: [], items: [] },
+  song: Song = Song.new(),
+  open_blocks: List<BlockId> = [],  // Those whose `}` is still to come, with the innermost last.
   meter: Meter = music.common_time,
 }
 
 pub fn read_song(text: Str) -> Song {
   var reader = Reader { tokens: Tokens.new(text) }
   while not reader.tokens.peek().text.is_empty() { reader.read_statement() }
+  if reader.open_blocks.last() is some(id) {
+    fail Problem { offset: reader.song.blocks[id].offset, message: "this block has no closing `}`" }
+  }
+
   take reader.song
 }
 
@@ -23,11 +29,32 @@ fn Reader.read_statement(edit self) {
     "time" => @meter = notation.read_meter(edit @tokens)
     "tempo" => @add(:tempo(@tokens.number("a tempo", music.fastest_tempo)))
     "tuning" => @add(:tuning(notation.read_tuning(edit @tokens)))
+    "repeat" => @open_block(word, :repeat(read_times(edit @tokens)))
+    "}" => _ = @open_blocks.pop() else fail word.problem("there's no block for this `}` to close")
     else => fail word.unexpected("`|` or an instruction")
   }
 }
 
-fn Reader.add(edit self, take item: Item) { @song.items.push(item) }
+fn Reader.current_block(self) -> BlockId { @open_blocks.last() else @song.root() }
+
+fn Reader.add(edit self, take action: Action) {
+  @song.blocks[@current_block()].items.push(:action(action))
+}
+
+fn Reader.open_block(edit self, word: Token, take kind: Kind) {
+  @tokens.demand("\{")
+  @song.blocks.push(Block { kind, offset: word.offset })
+  id = BlockId.at(@song.blocks, @song.blocks.size - 1)
+  @song.blocks[@current_block()].items.push(:block(id))
+  @open_blocks.push(id)
+}
+
+fn read_times(edit tokens: Tokens) -> Pass {
+  token = tokens.next()
+  parse_pass(token.text) else fail token.unexpected("how many times to play it, from 1 up")
+}
+
+fn parse_pass(text: Str) -> Pass? { Pass.of(try whole_number(text)) }
 
 // Reads a run of bars, whose first `|` has been consumed.
 fn Reader.read_bars(edit self) -> List<BarId> {

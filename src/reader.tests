@@ -23,3 +23,11 @@ test "a tuning names all six strings" {
   expect refusal("tuning D A D G A | r/1 |")
     == "17: expected a pitch for string 1, such as E, F# or Bb, but found `|`"
 }
+
+test "a repeat needs a count and both braces" {
+  expect refusal(`repeat 0 { }`)
+    == "7: expected how many times to play it, from 1 up, but found `0`"
+  expect refusal(`repeat 2 | r/1 |`) == "9: expected `\{`, but found `|`"
+  expect refusal(`| r/1 | repeat 2 { | r/1 |`) == "8: this block has no closing `}`"
+  expect refusal(`repeat 2 { } }`) == "13: there's no block for this `}` to close"
+}

@@ -3,10 +3,23 @@ import ./music { Bar, Tempo }
 import ./tuning { Tuning }
 
 pub type BarId = index of Song.bars
+pub type BlockId = index of Song.blocks
 
 // The name is what the output calls the bar, which for the song's own bars is their number.
 pub data WrittenBar { name: Text, bar: Bar, offset: Size }
 
-pub type Item = bar(BarId) | tempo(Tempo) | tuning(Tuning)
+pub type Action = bar(BarId) | tempo(Tempo) | tuning(Tuning)
+pub type Item = action(Action) | block(BlockId)
 
-pub data Song { bars: List<WrittenBar>, items: List<Item> }
+pub type Pass = Int where it >= 1
+pub type Kind = whole_song | repeat(times: Pass)
+pub data Block { kind: Kind, items: List<Item> = [], offset: Size }
+
+// The first block is the whole song.
+pub data Song { bars: List<WrittenBar>, blocks: List<Block> }
+
+pub fn Song.new() -> Song {
+  Song { bars: [], blocks: [Block { kind: :whole_song, offset: 0 }] }
+}
+
+pub fn Song.root(self) -> BlockId { BlockId.at(@blocks, 0) }
