@@ -1,38 +1,92 @@
 // Keeps the player's place in the song, and counts the passes of the repeats around it.
-import ./song { Action, BlockId, Kind, Pass, Song }
+import ./song { Action, BlockId, Item, Pass, PassRange, Song }
 
 // A block that the player is inside. `done` counts the items that were begun on this pass.
 pub data Frame { block: BlockId, done: Size, pass: Pass }
 
 // The frames go from the whole song to the innermost block. There are none once it's over.
 pub type Cursor { pub readonly song: read Song, pub readonly frames: List<Frame> }
+  claim every frame in @frames { may_be_in(@song, frame) }
+  claim every i in 1..@frames.size { is_nested(@song, @frames[i - 1], @frames[i]) }
+
+// The player is only ever inside an ending on one of its numbered passes, and no repeat has more
+// passes than it says.
+spec fn may_be_in(song: Song, frame: Frame) -> Bool {
+  0 <= Int(frame.block) < song.blocks.size and match song.blocks[frame.block].kind {
+    :whole_song => true
+    :repeat(times) => frame.pass <= times
+    :ending(passes) => lists(passes, frame.pass)
+  }
+}
+
+spec fn lists(passes: [PassRange], pass: Int) -> Bool {
+  any range in passes { range.first <= pass <= range.last }
+}
+
+// No block is left out of the frames, and an ending's pass is that of the block around it.
+spec fn is_nested(song: Song, outer: Frame, inner: Frame) -> Bool {
+  is_at(song, outer, :block(inner.block))
+    and 0 <= Int(inner.block) < song.blocks.size
+    and (song.blocks[inner.block].kind is not :ending(_) or inner.pass == outer.pass)
+}
+
+spec fn is_at(song: Song, frame: Frame, item: Item) -> Bool {
+  0 <= Int(frame.block) < song.blocks.size
+    and 1 <= frame.done <= song.blocks[frame.block].items.size
+    and song.blocks[frame.block].items[frame.done - 1] == item
+}
 
 pub fn Cursor.new(song: Song) -> Cursor {
+  require song.blocks.size > 0 and song.blocks[song.root()].kind is :whole_song
+
   Cursor { song, frames: [Frame { block: song.root(), done: 0, pass: 1 }] }
 }
 
 // Moves on to the next thing to do, or returns none at the end of the song.
 pub fn Cursor.next(edit self) -> Action? {
-  while not @frames.is_empty() {
-    top = @frames.size - 1
-    frame = @frames[top]
+  // All that's played comes from the block that the player is in.
+  claim if result is some(action) {
+    @frames.last() is some(frame) and is_at(@song, frame, :action(action))
+  }
+
+  while @frames.last() is some(frame) {
     items = @song.blocks[frame.block].items
     if frame.done >= items.size {
       @finish_pass()
       continue
     }
 
-    @frames[top].done += 1
+    @frames[@frames.size - 1].done += 1
     match items[frame.done] {
       :action(action) => return action
-      :block(block) => @enter(block)
+      :block(block) => _ = @enter(block)
     }
   }
 
   none
 }
 
-fn Cursor.enter(edit self, block: BlockId) { @frames.push(Frame { block, done: 0, pass: 1 }) }
+// Enters the block that the player has come to, unless it's an ending for other passes.
+fn Cursor.enter(edit self, block: BlockId) -> Bool {
+  proved require @frames.last() is some(frame) and is_at(@song, frame, :block(block))
+  claim @frames.size == (old @frames).size + (if result { 1 } else { 0 })
+
+  // An ending isn't skipped on a pass of its own, and nothing else is ever skipped.
+  claim result == match @song.blocks[block].kind {
+    :ending(passes) => lists(passes, (old @frames)[(old @frames).size - 1].pass)
+    :whole_song | :repeat(_) => true
+  }
+
+  around = @frames[@frames.size - 1].pass
+  pass = match @song.blocks[block].kind {
+    :whole_song | :repeat(_) => 1
+    :ending(passes) if passes.any(range => range.first <= around <= range.last) => around
+    :ending(_) => return false
+  }
+
+  @frames.push(Frame { block, done: 0, pass })
+  true
+}
 
 // Goes back for another pass, if this is a repeat that has one left, or else leaves the block.
 fn Cursor.finish_pass(edit self) {

@@ -2,7 +2,7 @@
 import ./music { Meter }
 import ./notation
 import ./problem { Problem }
-import ./song { Action, BarId, Block, BlockId, Kind, Pass, Song, WrittenBar }
+import ./song { Action, BarId, Block, BlockId, Kind, Pass, PassRange, Song, WrittenBar }
 import ./tokens { Token, Tokens, whole_number }
 
 type Reader {
@@ -30,6 +30,10 @@ fn Reader.read_statement(edit self) {
     "tempo" => @add(:tempo(@tokens.number("a tempo", music.fastest_tempo)))
     "tuning" => @add(:tuning(notation.read_tuning(edit @tokens)))
     "repeat" => @open_block(word, :repeat(read_times(edit @tokens)))
+    "ending" => {
+      if @open_blocks.is_empty() { fail word.problem("an ending has to be inside a repeat") }
+      @open_block(word, :ending(read_passes(edit @tokens)))
+    }
     "}" => _ = @open_blocks.pop() else fail word.problem("there's no block for this `}` to close")
     else => fail word.unexpected("`|` or an instruction")
   }
@@ -52,6 +56,22 @@ fn Reader.open_block(edit self, word: Token, take kind: Kind) {
 fn read_times(edit tokens: Tokens) -> Pass {
   token = tokens.next()
   parse_pass(token.text) else fail token.unexpected("how many times to play it, from 1 up")
+}
+
+// Reads a list such as `1, 3-5`.
+fn read_passes(edit tokens: Tokens) -> List<PassRange> {
+  var passes = List<PassRange>()
+  loop {
+    token = tokens.next()
+    passes.push(parse_range(token.text) else fail token.unexpected("a pass such as 2 or 1-3"))
+    if not tokens.eat(",") { return passes }
+  }
+}
+
+fn parse_range(text: Str) -> PassRange? {
+  (low, high) = text.cut('-')
+  range = PassRange { first: try parse_pass(low), last: try parse_pass(high else low) }
+  if range.first <= range.last { range } else { none }
 }
 
 fn parse_pass(text: Str) -> Pass? { Pass.of(try whole_number(text)) }

@@ -31,3 +31,10 @@ test "a repeat needs a count and both braces" {
   expect refusal(`| r/1 | repeat 2 { | r/1 |`) == "8: this block has no closing `}`"
   expect refusal(`repeat 2 { } }`) == "13: there's no block for this `}` to close"
 }
+
+test "an ending is inside a repeat, and lists its passes" {
+  expect refusal(`ending 1 { }`) == "0: an ending has to be inside a repeat"
+  passes = each("0", "3-1", "1-", "last")
+  expect refusal("repeat 2 \{ ending {passes} \{ } }")
+    == "18: expected a pass such as 2 or 1-3, but found `{passes}`"
+}

@@ -12,7 +12,8 @@ pub type Action = bar(BarId) | tempo(Tempo) | tuning(Tuning)
 pub type Item = action(Action) | block(BlockId)
 
 pub type Pass = Int where it >= 1
-pub type Kind = whole_song | repeat(times: Pass)
+pub data PassRange { first: Pass, last: Pass }
+pub type Kind = whole_song | repeat(times: Pass) | ending(passes: List<PassRange>)
 pub data Block { kind: Kind, items: List<Item> = [], offset: Size }
 
 // The first block is the whole song.
