@@ -2,7 +2,7 @@
 import ./cursor { Cursor }
 import ./music { Bar, Tempo }
 import ./problem { Problem }
-import ./song { Song, WrittenBar }
+import ./song { BarId, Song, WrittenBar }
 import ./stopwatch { Stopwatch }
 import ./ties { BrokenTie, Hand }
 import ./tuning { Tuning }
@@ -14,6 +14,7 @@ pub type Player {
   pub readonly tuning: Tuning = tuning.standard,
   pub readonly bars_played: Int = 0,
   pub readonly stopwatch: Stopwatch = Stopwatch.new(),
+  pub readonly reached: Set<BarId> = Set(),
   hand: Hand = Hand.new(),
   previous_name: Text? = none,
 }
@@ -27,7 +28,7 @@ pub fn perform<E>(song: Song, listen: fn(PlayedBar) fails E) -> Player {
       :tuning(retuned) => player.tuning = retuned
       :bar(id) => {
         WrittenBar { name, bar, .. } = song.bars[id]
-        listen(player.play(name, bar))
+        listen(player.play(id, name, bar))
       }
     }
   }
@@ -35,7 +36,7 @@ pub fn perform<E>(song: Song, listen: fn(PlayedBar) fails E) -> Player {
   player
 }
 
-fn Player.play(edit self, name: Str, bar: Bar) -> PlayedBar {
+fn Player.play(edit self, id: BarId, name: Str, bar: Bar) -> PlayedBar {
   claim succeeds == ties.ties_hold(old @hand, bar.beats, old @tuning)
   claim if succeeds {
     result.bar == bar and @hand.held == bar.beats[bar.beats.size - 1].strings
@@ -44,6 +45,7 @@ fn Player.play(edit self, name: Str, bar: Bar) -> PlayedBar {
   @hand.play(bar, @tuning) catch broken { fail @explain(broken, name, bar) }
   @stopwatch.add(bar.meter.ticks(), @tempo)
   @bars_played += 1
+  @reached.add(id)
   @previous_name = name
   PlayedBar { name, bar, tempo: @tempo, tuning: @tuning }
 }

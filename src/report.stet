@@ -1,6 +1,8 @@
 // Turns a song's text into the whole output.
+import scan
 import ./player { Player }
 import ./reader
+import ./song { BarId, Song }
 import ./staff { Staff }
 
 pub fn unroll<E>(text: Str, print: fn([u8]) fails E) {
@@ -13,9 +15,22 @@ pub fn unroll<E>(text: Str, print: fn([u8]) fails E) {
   var staff = Staff.new()
   _ = player.perform(song, played => print(staff.add(played)))
   print(staff.flush())
-  print(summary(rehearsed))
+  print(duration(rehearsed))
+  print(never_reached(text, song, rehearsed))
 }
 
-fn summary(finished: Player) -> Text {
+fn duration(finished: Player) -> Text {
   "Duration: {finished.stopwatch.text()} ({finished.bars_played.with_noun("bar", "bars")})\n"
+}
+
+fn never_reached(text: Str, song: Song, finished: Player) -> Text {
+  lines = scan.LineIndex.new(text)
+  var missed = ""
+  for id: BarId, bar in song.bars {
+    if not finished.reached.has(id) {
+      missed += "  bar {bar.name} (line {lines.line_at(bar.offset)})\n"
+    }
+  }
+
+  if missed.is_empty() { "Never reached: none\n" } else { "Never reached:\n{missed}" }
 }

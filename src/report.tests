@@ -1,0 +1,22 @@
+fn output(text: Str) -> Text {
+  var printed = List<u8>()
+  unroll(text, bytes => printed.extend(bytes))
+  printed.utf8_lossy()
+}
+
+test "bars that are never reached are listed with their lines" {
+  song = "repeat 2 \{ | r/1 |\n ending 3 \{ | r/1 |\n r/1 | } }"
+  expect output(song)
+    .ends_with("Duration: 0:04.000 (2 bars)\nNever reached:\n  bar 2 (line 2)\n  bar 3 (line 3)\n")
+  expect output("| r/1 |").ends_with("Duration: 0:02.000 (1 bar)\nNever reached: none\n")
+}
+
+test "an empty song takes no time" {
+  expect output("# to do") == "Duration: 0:00.000 (0 bars)\nNever reached: none\n"
+}
+
+test "nothing is printed if a mistake comes late in the song" {
+  var pieces = 0
+  expect unroll(`repeat 99 { | r/1 | } | ~1:0/1 |`, _ => pieces += 1) fails _
+  expect pieces == 0
+}
