@@ -66,6 +66,38 @@ pub fn Cursor.next(edit self) -> Action? {
   none
 }
 
+pub data WrongPass { pass: Pass }
+
+pub spec fn Cursor.is_at_path(self, path: [Size]) -> Bool {
+  @frames.size == path.size and every depth in 0..path.size { @frames[depth].done == path[depth] }
+}
+
+// Moves to a mark. The blocks around both places stay on their passes, and the rest are entered
+// afresh. It fails if one of those is an ending for other passes.
+pub fn Cursor.move_to(edit self, path: [Size]) {
+  require not @frames.is_empty() and not path.is_empty()
+  claim if succeeds { @is_at_path(path) }
+
+  var depth = 0
+  while depth + 1 < min(@frames.size, path.size) and @frames[depth].done == path[depth] {
+    invariant every outer in 0..depth { @frames[outer].done == path[outer] }
+
+    depth += 1
+  }
+
+  @frames.truncate(depth + 1)
+  @frames[depth].done = path[depth]
+  while @frames.size < path.size {
+    invariant 1 <= @frames.size <= path.size and @is_at_path(path[..@frames.size])
+
+    frame = @frames[@frames.size - 1]
+    :block(block) = @song.blocks[frame.block].items[frame.done - 1]
+      else panic("a mark's path leads through blocks")
+    if not @enter(block) { fail WrongPass { pass: frame.pass } }
+    @frames[@frames.size - 1].done = path[@frames.size - 1]
+  }
+}
+
 // Enters the block that the player has come to, unless it's an ending for other passes.
 fn Cursor.enter(edit self, block: BlockId) -> Bool {
   proved require @frames.last() is some(frame) and is_at(@song, frame, :block(block))

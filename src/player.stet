@@ -1,7 +1,7 @@
 // Plays a song bar by bar, and keeps all that carries over from one bar to the next.
-import ./cursor { Cursor }
 import ./music { Bar, Tempo }
 import ./problem { Problem }
+import ./route { Route }
 import ./song { BarId, Song, WrittenBar }
 import ./stopwatch { Stopwatch }
 import ./ties { BrokenTie, Hand }
@@ -21,11 +21,12 @@ pub type Player {
 
 // Plays the whole song, passing each bar to `listen`, and returns the player as it ends.
 pub fn perform<E>(song: Song, listen: fn(PlayedBar) fails E) -> Player {
-  var player = Player {}, cursor = Cursor.new(song)
-  while cursor.next() is some(action) {
+  var player = Player {}, route = Route.new(song)
+  while route.next() is some(action) {
     match action {
       :tempo(tempo) => player.tempo = tempo
       :tuning(retuned) => player.tuning = retuned
+      :jump(id) => route.meet_jump(song, id)
       :bar(id) => {
         WrittenBar { name, bar, .. } = song.bars[id]
         listen(player.play(id, name, bar))

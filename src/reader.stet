@@ -1,14 +1,18 @@
 // Reads a song's text, and checks all that doesn't depend on the order that it's played in.
+import ./marks { MarkTable }
 import ./music { Meter }
 import ./notation
 import ./problem { Problem }
-import ./song { Action, BarId, Block, BlockId, Kind, Pass, PassRange, Song, WrittenBar }
+import ./song {
+  Action, BarId, Block, BlockId, Jump, JumpId, Kind, Pass, PassRange, Song, WrittenBar,
+}
 import ./tokens { Token, Tokens, whole_number }
 
 type Reader {
   tokens: Tokens,
   song: Song = Song.new(),
   open_blocks: List<BlockId> = [],  // Those whose `}` is still to come, with the innermost last.
+  marks: MarkTable = MarkTable.new(),
   meter: Meter = music.common_time,
 }
 
@@ -19,6 +23,7 @@ pub fn read_song(text: Str) -> Song {
     fail Problem { offset: reader.song.blocks[id].offset, message: "this block has no closing `}`" }
   }
 
+  reader.song.marks = reader.marks.finish()
   take reader.song
 }
 
@@ -35,6 +40,8 @@ fn Reader.read_statement(edit self) {
       @open_block(word, :ending(read_passes(edit @tokens)))
     }
     "}" => _ = @open_blocks.pop() else fail word.problem("there's no block for this `}` to close")
+    "mark" => @place_mark()
+    "jump" => @read_jump(word)
     else => fail word.unexpected("`|` or an instruction")
   }
 }
@@ -51,6 +58,20 @@ fn Reader.open_block(edit self, word: Token, take kind: Kind) {
   id = BlockId.at(@song.blocks, @song.blocks.size - 1)
   @song.blocks[@current_block()].items.push(:block(id))
   @open_blocks.push(id)
+}
+
+fn Reader.place_mark(edit self) {
+  name = @tokens.name()
+  var path: List<Size> = [@song.blocks[@song.root()].items.size]
+  for id in @open_blocks { path.push(@song.blocks[id].items.size) }
+  @marks.place(name, path)
+}
+
+fn Reader.read_jump(edit self, word: Token) {
+  target = @marks.mention(@tokens.name())
+  is_once = @tokens.eat("once")
+  @song.jumps.push(Jump { target, is_once, offset: word.offset })
+  @add(:jump(JumpId.at(@song.jumps, @song.jumps.size - 1)))
 }
 
 fn read_times(edit tokens: Tokens) -> Pass {

@@ -38,3 +38,9 @@ test "an ending is inside a repeat, and lists its passes" {
   expect refusal("repeat 2 \{ ending {passes} \{ } }")
     == "18: expected a pass such as 2 or 1-3, but found `{passes}`"
 }
+
+test "a jump names exactly one mark" {
+  expect refusal("mark coda jump cdoa") == "15: there's no mark named cdoa"
+  expect refusal("mark a mark a") == "12: there's already a mark named a"
+  expect refusal("jump | r/1 |") == "5: expected a name such as verse-2, but found `|`"
+}

@@ -4,11 +4,13 @@ import ./tuning { Tuning }
 
 pub type BarId = index of Song.bars
 pub type BlockId = index of Song.blocks
+pub type MarkId = index of Song.marks
+pub type JumpId = index of Song.jumps
 
 // The name is what the output calls the bar, which for the song's own bars is their number.
 pub data WrittenBar { name: Text, bar: Bar, offset: Size }
 
-pub type Action = bar(BarId) | tempo(Tempo) | tuning(Tuning)
+pub type Action = bar(BarId) | tempo(Tempo) | tuning(Tuning) | jump(JumpId)
 pub type Item = action(Action) | block(BlockId)
 
 pub type Pass = Int where it >= 1
@@ -16,11 +18,20 @@ pub data PassRange { first: Pass, last: Pass }
 pub type Kind = whole_song | repeat(times: Pass) | ending(passes: List<PassRange>)
 pub data Block { kind: Kind, items: List<Item> = [], offset: Size }
 
-// The first block is the whole song.
-pub data Song { bars: List<WrittenBar>, blocks: List<Block> }
+// For each block around the mark, from the whole song inward, the path says how many of its items
+// begin before the mark.
+pub data Mark { name: Text, path: List<Size>, offset: Size }
 
-pub fn Song.new() -> Song {
-  Song { bars: [], blocks: [Block { kind: :whole_song, offset: 0 }] }
+pub data Jump { target: MarkId, is_once: Bool, offset: Size }
+
+// The first block is the whole song.
+pub data Song {
+  bars: List<WrittenBar> = [],
+  blocks: List<Block>,
+  marks: List<Mark> = [],
+  jumps: List<Jump> = [],
 }
+
+pub fn Song.new() -> Song { Song { blocks: [Block { kind: :whole_song, offset: 0 }] } }
 
 pub fn Song.root(self) -> BlockId { BlockId.at(@blocks, 0) }

@@ -51,6 +51,15 @@ pub fn Tokens.demand(edit self, text: Str) {
   if token.text != text { fail token.unexpected("`{text}`") }
 }
 
+pub fn Tokens.name(edit self) -> Token {
+  token = @next()
+  is_name = token.text.get(0) is some(first)
+    and first.is_letter()
+    and token.text.bytes.all(byte => byte.is_letter() or byte.is_digit() or byte is '-' | '_')
+  if not is_name { fail token.unexpected("a name such as verse-2") }
+  token
+}
+
 // Consumes a number from 1 to `highest`.
 pub fn Tokens.number(edit self, wanted: Str, highest: Int) -> Int {
   claim if succeeds { 1 <= result <= highest }

@@ -1,0 +1,35 @@
+// Decides whether a jump is taken, from the jumps that were taken before.
+import ./song { Jump, JumpId }
+
+pub type JumpLog { pub readonly jumps: [Jump], pub readonly times_taken: Map<JumpId, Int> = Map() }
+  // However the song goes, a jump marked `once` is never taken twice.
+  claim every id, times in @times_taken {
+    0 <= Int(id) < @jumps.size and times >= 1 and (times == 1 or not @jumps[Int(id)].is_once)
+  }
+  // No jump that was taken is forgotten.
+  claim every method {
+    every id, _ in old @times_taken { @times_taken.has(id) }
+  }
+
+pub fn JumpLog.new(jumps: [Jump]) -> JumpLog {
+  claim result.jumps == jumps and result.times_taken.is_empty()
+
+  JumpLog { jumps }
+}
+
+pub spec fn JumpLog.is_due(self, id: JumpId) -> Bool {
+  0 <= Int(id) < @jumps.size and not (@jumps[Int(id)].is_once and @times_taken.has(id))
+}
+
+// Returns whether the player, who has come to this jump, takes it.
+pub fn JumpLog.decide(edit self, id: JumpId) -> Bool {
+  claim result == (old self).is_due(id)
+  claim (@times_taken.get(id) else 0)
+    == ((old @times_taken).get(id) else 0) + (if result { 1 } else { 0 })
+
+  jump = @jumps[Int(id)]
+  if jump.is_once and @times_taken.has(id) { return false }
+
+  @times_taken.get_or_insert(id, 0) += 1
+  true
+}

@@ -1,0 +1,36 @@
+// Finds the way through a song: its repeats and endings by the cursor, and its jumps by the log.
+import ./cursor { Cursor }
+import ./jumps { JumpLog }
+import ./problem { Problem }
+import ./song { Action, JumpId, Song }
+
+pub type Route { cursor: Cursor, log: JumpLog }
+
+pub fn Route.new(song: Song) -> Route {
+  Route { cursor: Cursor.new(song), log: JumpLog.new(song.jumps) }
+}
+
+pub fn Route.next(edit self) -> Action? {
+  claim identical(@log, old @log)
+
+  @cursor.next()
+}
+
+// Takes the jump that the player has come to, if it's due.
+pub fn Route.meet_jump(edit self, song: Song, id: JumpId) {
+  claim if (old @log).is_due(id) {
+    @log.times_taken.has(id)
+      and (fails or @cursor.is_at_path(song.marks[song.jumps[id].target].path))
+  } else {
+    succeeds and @cursor.frames == old @cursor.frames
+  }
+
+  if not @log.decide(id) { return }
+
+  jump = song.jumps[id]
+  mark = song.marks[jump.target]
+  @cursor.move_to(mark.path) catch wrong {
+    message = "mark {mark.name} is in an ending that isn't played on pass {wrong.pass}"
+    fail Problem { offset: jump.offset, message }
+  }
+}

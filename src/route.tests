@@ -1,0 +1,38 @@
+import ./helpers { played }
+
+test "a jump marked once is taken once, and then passed" {
+  expect played("| r/1 | mark segno | r/1 | jump segno once | r/1 |") == "1 2 2 3"
+  expect played("mark top | r/1 | jump top once | r/1 | jump top once") == "1 1 2 1 2"
+}
+
+test "once means once in the song, and not once on each pass" {
+  expect played(`repeat 3 { jump on once | r/1 | mark on | r/1 | }`) == "2 1 2 1 2"
+}
+
+test "any other jump is taken every time" {
+  expect played(`repeat 2 { | r/1 | jump on | r/1 | mark on } | r/1 |`) == "1 1 3"
+}
+
+test "a jump within a repeat stays on its pass" {
+  expect played(`repeat 2 { mark a | r/1 | ending 2 { | r/1 | jump a once } }`) == "1 1 2 1 2"
+}
+
+test "a repeat that was left starts again at pass 1, even in its middle" {
+  expect played(`mark a repeat 2 { | r/1 | ending 2 { jump a once } }`) == "1 1 1 1"
+  expect played(`repeat 2 { | r/1 | mark a | r/1 | } jump a once`) == "1 2 1 2 2 1 2"
+  expect played(`repeat 2 { ending 2 { jump a } } repeat 2 { | r/1 | mark a | r/1 | }`) == "2 1 2"
+}
+
+test "a jump can't enter an ending on another pass" {
+  expect played(`jump a repeat 2 { | r/1 | ending 1 { mark a | r/1 | } }`) == "2 1"
+  expect played(`jump a repeat 2 { | r/1 | ending 2 { mark a | r/1 | } }`)
+    == "mark a is in an ending that isn't played on pass 1"
+  expect played(`repeat 2 { ending 1 { mark a | r/1 | } ending 2 { jump a once } }`)
+    == "mark a is in an ending that isn't played on pass 2"
+}
+
+test "a held note crosses a jump" {
+  expect played("| 2:1/1 | jump coda | 2:3/1 | mark coda | ~2:1/1 |") == "1 3"
+  expect played("| 2:1/1 | mark segno | ~2:1/1 | 2:3/1 | jump segno once")
+    == "nothing to tie 2:1 to: string 2 is at fret 3 when bar 2 follows bar 3"
+}
