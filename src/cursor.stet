@@ -66,6 +66,8 @@ pub fn Cursor.next(edit self) -> Action? {
   none
 }
 
+pub fn Cursor.move_to_end(edit self) { @frames.clear() }
+
 pub data WrongPass { pass: Pass }
 
 pub spec fn Cursor.is_at_path(self, path: [Size]) -> Bool {

@@ -1,7 +1,11 @@
 // Decides whether a jump is taken, from the jumps that were taken before.
-import ./song { Jump, JumpId }
+import ./song { Jump, JumpId, MarkId }
 
-pub type JumpLog { pub readonly jumps: [Jump], pub readonly times_taken: Map<JumpId, Int> = Map() }
+pub type JumpLog {
+  pub readonly jumps: [Jump],
+  pub readonly times_taken: Map<JumpId, Int> = Map(),
+  pub readonly jumped_to: Set<MarkId> = Set(),
+}
   // However the song goes, a jump marked `once` is never taken twice.
   claim every id, times in @times_taken {
     0 <= Int(id) < @jumps.size and times >= 1 and (times == 1 or not @jumps[Int(id)].is_once)
@@ -18,7 +22,10 @@ pub fn JumpLog.new(jumps: [Jump]) -> JumpLog {
 }
 
 pub spec fn JumpLog.is_due(self, id: JumpId) -> Bool {
-  0 <= Int(id) < @jumps.size and not (@jumps[Int(id)].is_once and @times_taken.has(id))
+  jump = @jumps.get(Int(id)) else return false
+  is_spent = jump.is_once and @times_taken.has(id)
+  is_waiting = jump.after is some(mark) and not @jumped_to.has(mark)
+  not is_spent and not is_waiting
 }
 
 // Returns whether the player, who has come to this jump, takes it.
@@ -29,7 +36,9 @@ pub fn JumpLog.decide(edit self, id: JumpId) -> Bool {
 
   jump = @jumps[Int(id)]
   if jump.is_once and @times_taken.has(id) { return false }
+  if jump.after is some(mark) and not @jumped_to.has(mark) { return false }
 
+  if jump.target is some(mark) { @jumped_to.add(mark) }
   @times_taken.get_or_insert(id, 0) += 1
   true
 }

@@ -4,7 +4,7 @@ import ./music { Meter }
 import ./notation
 import ./problem { Problem }
 import ./song {
-  Action, BarId, Block, BlockId, Jump, JumpId, Kind, Pass, PassRange, Song, WrittenBar,
+  Action, BarId, Block, BlockId, Jump, JumpId, Kind, MarkId, Pass, PassRange, Song, WrittenBar,
 }
 import ./tokens { Token, Tokens, whole_number }
 
@@ -24,6 +24,7 @@ pub fn read_song(text: Str) -> Song {
   }
 
   reader.song.marks = reader.marks.finish()
+  check_waiting_jumps(reader.song)
   take reader.song
 }
 
@@ -42,6 +43,7 @@ fn Reader.read_statement(edit self) {
     "}" => _ = @open_blocks.pop() else fail word.problem("there's no block for this `}` to close")
     "mark" => @place_mark()
     "jump" => @read_jump(word)
+    "stop" => @read_stop(word)
     else => fail word.unexpected("`|` or an instruction")
   }
 }
@@ -70,8 +72,32 @@ fn Reader.place_mark(edit self) {
 fn Reader.read_jump(edit self, word: Token) {
   target = @marks.mention(@tokens.name())
   is_once = @tokens.eat("once")
-  @song.jumps.push(Jump { target, is_once, offset: word.offset })
+  after = @read_after()
+  @add_jump(Jump { target, is_once, after, offset: word.offset })
+}
+
+fn Reader.read_stop(edit self, word: Token) {
+  after = @read_after()
+  @add_jump(Jump { target: none, after, offset: word.offset })
+}
+
+fn Reader.read_after(edit self) -> MarkId? {
+  if @tokens.eat("after") { @marks.mention(@tokens.name()) } else { none }
+}
+
+fn Reader.add_jump(edit self, jump: Jump) {
+  @song.jumps.push(jump)
   @add(:jump(JumpId.at(@song.jumps, @song.jumps.size - 1)))
+}
+
+fn check_waiting_jumps(written: Song) {
+  targets = Set.of(written.jumps.filter_map(jump => jump.target))
+  for jump in written.jumps {
+    if jump.after is some(mark) and not targets.has(mark) {
+      message = "nothing jumps to {written.marks[mark].name}, so this would never happen"
+      fail Problem { offset: jump.offset, message }
+    }
+  }
 }
 
 fn read_times(edit tokens: Tokens) -> Pass {

@@ -44,3 +44,8 @@ test "a jump names exactly one mark" {
   expect refusal("mark a mark a") == "12: there's already a mark named a"
   expect refusal("jump | r/1 |") == "5: expected a name such as verse-2, but found `|`"
 }
+
+test "waiting for a mark that nothing jumps to is a mistake" {
+  expect refusal("mark a stop after a") == "7: nothing jumps to a, so this would never happen"
+  expect refusal("stop after a") == "11: there's no mark named a"
+}

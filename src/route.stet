@@ -19,8 +19,10 @@ pub fn Route.next(edit self) -> Action? {
 // Takes the jump that the player has come to, if it's due.
 pub fn Route.meet_jump(edit self, song: Song, id: JumpId) {
   claim if (old @log).is_due(id) {
-    @log.times_taken.has(id)
-      and (fails or @cursor.is_at_path(song.marks[song.jumps[id].target].path))
+    @log.times_taken.has(id) and match song.jumps[id].target {
+      some(mark) => fails or @cursor.is_at_path(song.marks[mark].path)
+      none => succeeds and @cursor.frames.is_empty()
+    }
   } else {
     succeeds and @cursor.frames == old @cursor.frames
   }
@@ -28,7 +30,8 @@ pub fn Route.meet_jump(edit self, song: Song, id: JumpId) {
   if not @log.decide(id) { return }
 
   jump = song.jumps[id]
-  mark = song.marks[jump.target]
+  target = jump.target else return @cursor.move_to_end()
+  mark = song.marks[target]
   @cursor.move_to(mark.path) catch wrong {
     message = "mark {mark.name} is in an ending that isn't played on pass {wrong.pass}"
     fail Problem { offset: jump.offset, message }

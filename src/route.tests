@@ -36,3 +36,25 @@ test "a held note crosses a jump" {
   expect played("| 2:1/1 | mark segno | ~2:1/1 | 2:3/1 | jump segno once")
     == "nothing to tie 2:1 to: string 2 is at fret 3 when bar 2 follows bar 3"
 }
+
+test "da capo al fine" {
+  expect played("mark top | r/1 | stop after top | r/1 | jump top") == "1 2 1"
+}
+
+test "dal segno al coda" {
+  song = "| r/1 | mark segno | r/1 | jump coda after segno | r/1 | jump segno mark coda | r/1 |"
+  expect played(song) == "1 2 3 2 4"
+}
+
+test "a jump may wait for another and then happen once" {
+  expect played("mark a | r/1 | jump a once after b jump b once mark b | r/1 | jump a once")
+    == "1 2 1 1 2"
+}
+
+test "walking past a mark isn't a jump to it" {
+  expect played("mark a stop after a | r/1 | jump a") == "1"
+}
+
+test "a stop ends the song from inside any repeat" {
+  expect played(`repeat 9 { repeat 9 { | r/1 | ending 2 { stop } } } | r/1 |`) == "1 1"
+}

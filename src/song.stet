@@ -22,7 +22,12 @@ pub data Block { kind: Kind, items: List<Item> = [], offset: Size }
 // begin before the mark.
 pub data Mark { name: Text, path: List<Size>, offset: Size }
 
-pub data Jump { target: MarkId, is_once: Bool, offset: Size }
+pub data Jump {
+  target: MarkId?,  // A `stop` is a jump with no target.
+  is_once: Bool = false,
+  after: MarkId? = none,  // The jump is passed over until one to this mark has been taken.
+  offset: Size,
+}
 
 // The first block is the whole song.
 pub data Song {
