@@ -1,10 +1,19 @@
 // Finds the way through a song: its repeats and endings by the cursor, and its jumps by the log.
-import ./cursor { Cursor }
+import ./cursor { Cursor, Frame }
+import ./cycles { CycleFinder }
 import ./jumps { JumpLog }
 import ./problem { Problem }
 import ./song { Action, JumpId, Song }
 
-pub type Route { cursor: Cursor, log: JumpLog }
+// All that decides where a song goes from a jump that was just taken. What the log decides depends
+// only on which jumps were ever taken, and since those only grow, their count stands for them.
+data Landing { jump: JumpId, frames: List<Frame>, jumps_ever_taken: Int }
+
+pub type Route {
+  cursor: Cursor,
+  log: JumpLog,
+  landings: CycleFinder<Landing> = CycleFinder<Landing>.new(),
+}
 
 pub fn Route.new(song: Song) -> Route {
   Route { cursor: Cursor.new(song), log: JumpLog.new(song.jumps) }
@@ -35,5 +44,14 @@ pub fn Route.meet_jump(edit self, song: Song, id: JumpId) {
   @cursor.move_to(mark.path) catch wrong {
     message = "mark {mark.name} is in an ending that isn't played on pass {wrong.pass}"
     fail Problem { offset: jump.offset, message }
+  }
+
+  // An endless song has to keep jumping back, and that's the jump that its author should look at.
+  if mark.offset < jump.offset {
+    landing = Landing { jump: id, frames: @cursor.frames, jumps_ever_taken: @log.times_taken.size }
+    if @landings.has_come_round(landing) {
+      message = "the song never ends: this jump is taken again and again"
+      fail Problem { offset: jump.offset, message }
+    }
   }
 }

@@ -58,3 +58,19 @@ test "walking past a mark isn't a jump to it" {
 test "a stop ends the song from inside any repeat" {
   expect played(`repeat 9 { repeat 9 { | r/1 | ending 2 { stop } } } | r/1 |`) == "1 1"
 }
+
+const endless = "the song never ends: this jump is taken again and again"
+
+test "a song that goes round forever is refused" {
+  expect played("mark top | r/1 | jump top") == endless
+  expect played("mark a jump a") == endless
+  expect played("mark a jump b once | r/1 | mark b jump c mark c jump a") == endless
+  expect played(`mark a repeat 3 { | r/1 | ending 3 { jump a } }`) == endless
+}
+
+test "a jump that's taken many times needn't be endless" {
+  expect played(`repeat 4 { jump b mark a | r/1 | jump c mark b jump a mark c }`) == "1 1 1 1"
+
+  exits = "jump x once jump x once jump x once jump x once stop"
+  expect played("mark a | r/1 | {exits} mark x jump a") == "1 1 1 1 1"
+}
