@@ -5,7 +5,12 @@ import ./song { Action, BlockId, Item, Pass, PassRange, Song }
 pub data Frame { block: BlockId, done: Size, pass: Pass }
 
 // The frames go from the whole song to the innermost block. There are none once it's over.
-pub type Cursor { pub readonly song: read Song, pub readonly frames: List<Frame> }
+pub type Cursor {
+  pub readonly song: read Song,
+  pub readonly frames: List<Frame>,
+  // A repeat written before this offset gets only its last pass.
+  pub skip_repeats_before: Size = 0,
+}
   claim every frame in @frames { may_be_in(@song, frame) }
   claim every i in 1..@frames.size { is_nested(@song, @frames[i - 1], @frames[i]) }
 
@@ -113,6 +118,7 @@ fn Cursor.enter(edit self, block: BlockId) -> Bool {
 
   around = @frames[@frames.size - 1].pass
   pass = match @song.blocks[block].kind {
+    :repeat(times) if @song.blocks[block].offset < @skip_repeats_before => times
     :whole_song | :repeat(_) => 1
     :ending(passes) if passes.any(range => range.first <= around <= range.last) => around
     :ending(_) => return false

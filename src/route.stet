@@ -36,9 +36,13 @@ pub fn Route.meet_jump(edit self, song: Song, id: JumpId) {
     succeeds and @cursor.frames == old @cursor.frames
   }
 
-  if not @log.decide(id) { return }
-
   jump = song.jumps[id]
+  if not @log.decide(id) {
+    if @cursor.skip_repeats_before == jump.offset { @cursor.skip_repeats_before = 0 }
+    return
+  }
+
+  @cursor.skip_repeats_before = if jump.skips_repeats { jump.offset } else { 0 }
   target = jump.target else return @cursor.move_to_end()
   mark = song.marks[target]
   @cursor.move_to(mark.path) catch wrong {

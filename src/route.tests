@@ -74,3 +74,24 @@ test "a jump that's taken many times needn't be endless" {
   exits = "jump x once jump x once jump x once jump x once stop"
   expect played("mark a | r/1 | {exits} mark x jump a") == "1 1 1 1 1"
 }
+
+const verse = `repeat 2 { | r/1 | ending 1 { | r/1 | } ending 2 { | r/1 | } }`
+
+test "no-repeats goes straight to the last ending" {
+  expect played("mark top {verse} jump top once") == "1 2 1 3 1 2 1 3"
+  expect played("mark top {verse} jump top once no-repeats") == "1 2 1 3 1 3"
+  expect played(`repeat 2 { | r/1 | ending 2 { mark a | r/1 | } } jump a once no-repeats`)
+    == "1 1 2 2"
+}
+
+test "repeats count again once the player is back at the jump, or has taken another" {
+  expect played(`repeat 2 { mark a repeat 2 { | r/1 | } jump a once no-repeats | r/1 | }`)
+    == "1 1 1 2 1 1 2"
+  expect played(`mark a jump b after a | r/1 | mark b repeat 2 { | r/1 | } jump a once no-repeats`)
+    == "1 2 2 2 2"
+}
+
+test "no-repeats leaves alone the repeats that are written after the jump" {
+  expect played(`mark a repeat 2 { | r/1 | ending 1 { jump a no-repeats } } repeat 2 { | r/1 | }`)
+    == "1 1 2 2"
+}
