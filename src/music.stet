@@ -73,6 +73,33 @@ pub fn Bar.new(meter: Meter, take beats: List<Beat>) -> Bar {
   Bar { meter, beats }
 }
 
+// `string` is a position in a beat.
+pub data OffNeck { string: Int, fret: Int }
+
+// Moves every note up the neck by a number of frets, or down if that's negative.
+pub fn Bar.shifted(self, shift: Int) -> Bar {
+  var beats = List<Beat>()
+  for at, beat in @beats {
+    invariant beats.sum(each => each.length.ticks())
+      == @beats[..at].sum(each => each.length.ticks())
+
+    beats.push(Beat { ..beat, strings: shift_strings(beat.strings, shift) })
+  }
+
+  Bar { meter: @meter, beats }
+}
+
+fn shift_strings(strings: Strings, shift: Int) -> Strings {
+  var shifted = silence
+  for string, played in strings {
+    note = played else continue
+    fret = note.fret + shift
+    shifted[string] = Note { ..note, fret: Fret.of(fret) else fail OffNeck { string, fret } }
+  }
+
+  shifted
+}
+
 // Writes a number of ticks as a fraction of a whole note, in its lowest terms.
 pub fn as_fraction(ticks: Int) -> Text {
   divisor = ticks.gcd(ticks_per_whole)

@@ -25,6 +25,21 @@ pub fn read_tuning(edit tokens: Tokens) -> Tuning {
   Tuning { pitches }
 }
 
+// Reads a fret shift, such as `+5`. It's 0 if there's none.
+pub fn read_shift(edit tokens: Tokens) -> Int {
+  if tokens.peek().text.get(0) is not some('+' | '-' | '0'..='9') { return 0 }
+
+  token = tokens.next()
+  most = music.highest_fret
+  if not token.text[0].is_digit()
+      and token.text.to_int() is some(shift)
+      and -most <= shift <= most {
+    return shift
+  }
+
+  fail token.unexpected("a shift from -{most} to +{most}, with its sign")
+}
+
 // Reads a bar from its first beat to its closing `|`.
 pub fn read_bar(edit tokens: Tokens, meter: Meter) -> Bar {
   first = read_beat(edit tokens, none)

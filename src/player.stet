@@ -1,8 +1,9 @@
 // Plays a song bar by bar, and keeps all that carries over from one bar to the next.
 import ./music { Bar, Tempo }
 import ./problem { Problem }
+import ./riffs { ShiftedBar }
 import ./route { Route }
-import ./song { BarId, Song, WrittenBar }
+import ./song { BarId, Song }
 import ./stopwatch { Stopwatch }
 import ./ties { BrokenTie, Hand }
 import ./tuning { Tuning }
@@ -27,14 +28,24 @@ pub fn perform<E>(song: Song, listen: fn(PlayedBar) fails E) -> Player {
       :tempo(tempo) => player.tempo = tempo
       :tuning(retuned) => player.tuning = retuned
       :jump(id) => route.meet_jump(song, id)
-      :bar(id) => {
-        WrittenBar { name, bar, .. } = song.bars[id]
+      :play(part, offset) => for ShiftedBar { id, shift } in riffs.unfold(song, part) {
+        written = song.bars[id]
+        name = shifted_name(written.name, shift)
+        bar = written.bar.shifted(shift) catch off {
+          message = "bar {name} would need fret {off.fret} on string {off.string + 1}"
+          fail Problem { offset, message }
+        }
+
         listen(player.play(id, name, bar))
       }
     }
   }
 
   player
+}
+
+fn shifted_name(name: Str, shift: Int) -> Text {
+  if shift > 0 { "{name}+{shift}" } else if shift < 0 { "{name}{shift}" } else { name }
 }
 
 fn Player.play(edit self, id: BarId, name: Str, bar: Bar) -> PlayedBar {

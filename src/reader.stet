@@ -4,7 +4,8 @@ import ./music { Meter }
 import ./notation
 import ./problem { Problem }
 import ./song {
-  Action, BarId, Block, BlockId, Jump, JumpId, Kind, MarkId, Pass, PassRange, Song, WrittenBar,
+  Action, BarId, Block, BlockId, Call, Jump, JumpId, Kind, MarkId, Part, Pass, PassRange, Riff,
+  RiffId, Song, WrittenBar,
 }
 import ./tokens { Token, Tokens, whole_number }
 
@@ -13,8 +14,12 @@ type Reader {
   song: Song = Song.new(),
   open_blocks: List<BlockId> = [],  // Those whose `}` is still to come, with the innermost last.
   marks: MarkTable = MarkTable.new(),
-  meter: Meter = music.common_time,
+  riff_ids: Map<Text, RiffId> = Map(),
+  scope: Scope = Scope { prefix: "", meter: music.common_time },
 }
+
+// A riff has its own bar numbers and time signature, and the song's go on after it.
+type Scope { prefix: Text, meter: Meter, bar_count: Int = 0 }
 
 pub fn read_song(text: Str) -> Song {
   var reader = Reader { tokens: Tokens.new(text) }
@@ -31,8 +36,10 @@ pub fn read_song(text: Str) -> Song {
 fn Reader.read_statement(edit self) {
   word = @tokens.next()
   match word.text {
-    "|" => for id in @read_bars() { @add(:bar(id)) }
-    "time" => @meter = notation.read_meter(edit @tokens)
+    "|" => for id in @read_bars() { @add(:play(:bar(id), @song.bars[id].offset)) }
+    "play" => @add(:play(:riff(@read_call()), word.offset))
+    "riff" => @read_riff()
+    "time" => @scope.meter = notation.read_meter(edit @tokens)
     "tempo" => @add(:tempo(@tokens.number("a tempo", music.fastest_tempo)))
     "tuning" => @add(:tuning(notation.read_tuning(edit @tokens)))
     "repeat" => @open_block(word, :repeat(read_times(edit @tokens)))
@@ -124,6 +131,41 @@ fn parse_range(text: Str) -> PassRange? {
 
 fn parse_pass(text: Str) -> Pass? { Pass.of(try whole_number(text)) }
 
+fn Reader.read_riff(edit self) {
+  name = @tokens.name()
+  if @riff_ids.has(name.text) {
+    fail name.problem("there's already a riff named {name.text}")
+  }
+
+  @tokens.demand("\{")
+  outside = replace(edit @scope, Scope { prefix: "{name.text}.", meter: @scope.meter })
+  var parts = List<Part>()
+  while not @tokens.eat("}") {
+    word = @tokens.next()
+    match word.text {
+      "|" => for id in @read_bars() { parts.push(:bar(id)) }
+      "play" => parts.push(:riff(@read_call()))
+      "time" => @scope.meter = notation.read_meter(edit @tokens)
+      else => fail word.unexpected("`|`, `play`, `time` or `}` in a riff")
+    }
+  }
+
+  if parts.is_empty() { fail name.problem("riff {name.text} has no bars") }
+
+  @scope = outside
+  @song.riffs.push(Riff { parts })
+
+  // The name is known only from here on, so no riff can play itself.
+  @riff_ids[name.text] = RiffId.at(@song.riffs, @song.riffs.size - 1)
+}
+
+fn Reader.read_call(edit self) -> Call {
+  name = @tokens.name()
+  riff = @riff_ids.get(name.text)
+    else fail name.problem("no riff named {name.text} has been defined yet")
+  Call { riff, shift: notation.read_shift(edit @tokens) }
+}
+
 // Reads a run of bars, whose first `|` has been consumed.
 fn Reader.read_bars(edit self) -> List<BarId> {
   var ids: List<BarId> = [@read_bar()]
@@ -133,7 +175,8 @@ fn Reader.read_bars(edit self) -> List<BarId> {
 
 fn Reader.read_bar(edit self) -> BarId {
   offset = @tokens.peek().offset
-  bar = notation.read_bar(edit @tokens, @meter)
-  @song.bars.push(WrittenBar { name: "{@song.bars.size + 1}", bar, offset })
+  bar = notation.read_bar(edit @tokens, @scope.meter)
+  @scope.bar_count += 1
+  @song.bars.push(WrittenBar { name: "{@scope.prefix}{@scope.bar_count}", bar, offset })
   BarId.at(@song.bars, @song.bars.size - 1)
 }

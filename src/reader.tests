@@ -49,3 +49,21 @@ test "waiting for a mark that nothing jumps to is a mistake" {
   expect refusal("mark a stop after a") == "7: nothing jumps to a, so this would never happen"
   expect refusal("stop after a") == "11: there's no mark named a"
 }
+
+test "a time signature in a riff stays in it" {
+  meters = read_song(`time 3/4 riff a { | r/2. | time 2/4 | r/2 | } | r/2. |`).bars
+  expect meters.map(bar => bar.bar.meter.text()).join(" ") == "3/4 2/4 3/4"
+}
+
+test "each mistake in a riff is named" {
+  expect refusal(`play a`) == "5: no riff named a has been defined yet"
+  expect refusal(`riff a { play a }`) == "14: no riff named a has been defined yet"
+  expect refusal(`riff a { }`) == "5: riff a has no bars"
+  expect refusal(`riff a { | r/1 | } riff a { }`) == "24: there's already a riff named a"
+  expect refusal(`riff a { tempo 9 }`)
+    == "9: expected `|`, `play`, `time` or `}` in a riff, but found `tempo`"
+  expect refusal(`riff a { | r/1 | } play a +37`)
+    == "26: expected a shift from -36 to +36, with its sign, but found `+37`"
+  expect refusal(`riff a { | r/1 | } play a 5`)
+    == "26: expected a shift from -36 to +36, with its sign, but found `5`"
+}

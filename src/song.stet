@@ -6,11 +6,17 @@ pub type BarId = index of Song.bars
 pub type BlockId = index of Song.blocks
 pub type MarkId = index of Song.marks
 pub type JumpId = index of Song.jumps
+pub type RiffId = index of Song.riffs
 
-// The name is what the output calls the bar, which for the song's own bars is their number.
+// The name is what the output calls the bar: 3 for the song's third, or intro.3 for a riff's.
 pub data WrittenBar { name: Text, bar: Bar, offset: Size }
 
-pub type Action = bar(BarId) | tempo(Tempo) | tuning(Tuning) | jump(JumpId)
+// A riff's parts name only earlier riffs, and there's at least one part.
+pub data Riff { parts: List<Part> }
+pub data Call { riff: RiffId, shift: Int }
+pub type Part = bar(BarId) | riff(Call)
+
+pub type Action = play(Part, offset: Size) | tempo(Tempo) | tuning(Tuning) | jump(JumpId)
 pub type Item = action(Action) | block(BlockId)
 
 pub type Pass = Int where it >= 1
@@ -33,6 +39,7 @@ pub data Jump {
 // The first block is the whole song.
 pub data Song {
   bars: List<WrittenBar> = [],
+  riffs: List<Riff> = [],
   blocks: List<Block>,
   marks: List<Mark> = [],
   jumps: List<Jump> = [],
