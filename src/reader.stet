@@ -163,7 +163,16 @@ fn Reader.read_call(edit self) -> Call {
   name = @tokens.name()
   riff = @riff_ids.get(name.text)
     else fail name.problem("no riff named {name.text} has been defined yet")
-  Call { riff, shift: notation.read_shift(edit @tokens) }
+  shift = notation.read_shift(edit @tokens)
+  if not @tokens.eat("last") { return Call { riff, shift, last: none } }
+
+  @tokens.demand("|")
+  last = @read_bar()
+  if notation.starts_beat(@tokens.peek()) {
+    fail @tokens.peek().problem("`last` takes one bar, so begin the next with its own `|`")
+  }
+
+  Call { riff, shift, last }
 }
 
 // Reads a run of bars, whose first `|` has been consumed.

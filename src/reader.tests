@@ -67,3 +67,8 @@ test "each mistake in a riff is named" {
   expect refusal(`riff a { | r/1 | } play a 5`)
     == "26: expected a shift from -36 to +36, with its sign, but found `5`"
 }
+
+test "only one bar can replace a riff's last" {
+  expect refusal(`riff a { | r/1 | } play a last | r/1 | r/1 |`)
+    == "39: `last` takes one bar, so begin the next with its own `|`"
+}

@@ -20,3 +20,8 @@ test "nothing is printed if a mistake comes late in the song" {
   expect unroll(`repeat 99 { | r/1 | } | ~1:0/1 |`, _ => pieces += 1) fails _
   expect pieces == 0
 }
+
+test "a riff's bar is never reached if the riff isn't played, or it's always replaced" {
+  song = "riff a \{ | r/1 | r/1 | }\nriff b \{ | r/1 | }\nplay a last | r/1 |"
+  expect output(song).ends_with("Never reached:\n  bar a.2 (line 1)\n  bar b.1 (line 2)\n")
+}

@@ -23,3 +23,24 @@ test "ties into and out of a riff go by the shifted frets" {
   expect played("{held} | 1:3/1 | play held +2")
     == "nothing to tie 1:5 to: string 1 is at fret 3 when bar held.1+2 follows bar 1"
 }
+
+test "a different last bar replaces the riff's own, and isn't shifted with it" {
+  expect played("{lick} play lick +2 last | 1:0/1 | | r/1 | play lick")
+    == "lick.1+2 1 2 lick.1 lick.2"
+  expect played(`riff one { | r/1 | } play one last | r/1 |`) == "1"
+}
+
+test "the last bar of a riff may be that of a riff inside it" {
+  expect played("{lick} riff two \{ play lick play lick } play two last | r/1 |")
+    == "lick.1 lick.2 lick.1 1"
+
+  turn = "{lick} riff turn \{ play lick last | 1:0/1 | }"
+  expect played("{turn} play turn +1") == "lick.1+1 turn.1+1"
+  expect played("{turn} play turn last | r/1 |") == "lick.1 1"
+}
+
+test "a bar that was replaced can't go off the neck, or be tied to" {
+  expect played("{lick} play lick +33 last | r/1 |") == "lick.1+33 1"
+  expect played("{lick} play lick last | ~1:5/1 |")
+    == "nothing to tie 1:5 to: string 1 is at fret 3 when bar 1 follows bar lick.1"
+}

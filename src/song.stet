@@ -13,7 +13,7 @@ pub data WrittenBar { name: Text, bar: Bar, offset: Size }
 
 // A riff's parts name only earlier riffs, and there's at least one part.
 pub data Riff { parts: List<Part> }
-pub data Call { riff: RiffId, shift: Int }
+pub data Call { riff: RiffId, shift: Int, last: BarId? }
 pub type Part = bar(BarId) | riff(Call)
 
 pub type Action = play(Part, offset: Size) | tempo(Tempo) | tuning(Tuning) | jump(JumpId)
