@@ -1,0 +1,141 @@
+// A slow and plain player, written from README.md, that shares no code with the real one. It reads
+// a song as a flat list of lines, and its bars have one whole note each, on string 1.
+
+pub data ModelBar { name: Text, fret: Int, is_tied: Bool }
+pub data ModelJump { target: Int?, is_once: Bool, after: Int?, skips_repeats: Bool }
+pub data ModelPlay { riff: Int, shift: Int, last: ModelBar? }
+
+pub type Line =
+  | bar(ModelBar)
+  | play(ModelPlay)
+  | tempo(Int)
+  | tune(Text)
+  | repeat(Int)
+  | ending(List<Int>)
+  | close
+  | mark(Int)
+  | jump(ModelJump)
+
+pub data ModelSong { riffs: List<List<Line>>, lines: List<Line> }
+
+pub type Outcome = finished | endless | wrong_pass | off_neck | broken_tie
+
+// Returns the lines that open the blocks around a line, from the outermost.
+fn blocks_around(lines: [Line], at: Int) -> List<Int> {
+  var open = List<Int>()
+  for i, line in lines[..at] {
+    if line is :repeat(_) | :ending(_) { open.push(i) }
+    if line is :close { _ = open.pop() }
+  }
+
+  open
+}
+
+data State { at: Int, passes: List<Int>, taken: List<Bool>, skipping_to: Int }
+
+fn State.enter(edit self, lines: [Line], opener: Int) -> Bool {
+  if lines[opener] is :repeat(times) {
+    @passes[opener] = if opener < @skipping_to { times } else { 1 }
+    return true
+  }
+
+  repeat = blocks_around(lines, opener).last_where(i => lines[i] is :repeat(_))
+    else panic("an ending is in a repeat")
+  lines[opener] is :ending(numbers) and numbers.has(@passes[repeat])
+}
+
+fn State.has_jumped_to(self, lines: [Line], mark: Int) -> Bool {
+  for i, line in lines {
+    if @taken[i] and line is :jump(jump) and jump.target == mark { return true }
+  }
+
+  false
+}
+
+// Returns the lines in the order that they're visited. An endless song is followed until it's in
+// the same state a fourth time, which is far enough to have tried every tie.
+pub fn visit(lines: [Line]) -> (List<Line>, Outcome) {
+  var visited = List<Line>(), seen = Map<State, Int>()
+  var state = State {
+    at: 0,
+    passes: lines.map(_ => 0),
+    taken: lines.map(_ => false),
+    skipping_to: 0,
+  }
+
+  while state.at < lines.size {
+    seen.increment(state)
+    if seen.get(state) == 4 { return (visited, :endless) }
+
+    here = state.at
+    visited.push(lines[here])
+    state.at += 1
+    match lines[here] {
+      :repeat(_) | :ending(_) => if not state.enter(lines, here) {
+        while blocks_around(lines, state.at).has(here) { state.at += 1 }
+      }
+      :close => {
+        opener = blocks_around(lines, here).last() else panic("blocks are balanced")
+        if lines[opener] is :repeat(times) and state.passes[opener] < times {
+          state.passes[opener] += 1
+          state.at = opener + 1
+        }
+      }
+      :jump(jump) => {
+        if state.skipping_to == here { state.skipping_to = 0 }
+        if jump.is_once and state.taken[here] { continue }
+        if jump.after is some(mark) and not state.has_jumped_to(lines, mark) { continue }
+
+        target = jump.target else return (visited, :finished)
+        state.taken[here] = true
+        state.skipping_to = if jump.skips_repeats { here } else { 0 }
+        state.at = lines.find(:mark(target)) else panic("every mark is placed")
+        for opener in blocks_around(lines, state.at) {
+          if blocks_around(lines, here).has(opener) { continue }
+          if not state.enter(lines, opener) { return (visited, :wrong_pass) }
+        }
+      }
+      :bar(_) | :play(_) | :tempo(_) | :tune(_) | :mark(_) => {}
+    }
+  }
+
+  (visited, :finished)
+}
+
+// Returns a line's bars, each with its shift.
+fn bars_of(song: ModelSong, line: Line) -> List<(ModelBar, Int)> {
+  if line is :bar(bar) { return [(bar, 0)] }
+  :play(play) = line else return []
+  var bars = song.riffs[play.riff]
+    .flat_map(inner => bars_of(song, inner))
+    .map(((bar, shift)) => (bar, shift + play.shift))
+  if play.last is some(last) { bars[bars.size - 1] = (last, 0) }
+  bars
+}
+
+// What a reader of the output can tell about a bar.
+pub data Heard { label: Text, note: Text, pitch: Text, tempo: Int }
+
+pub data Performance { heard: List<Heard> = [], reached: Set<Text> = Set(), outcome: Outcome }
+
+pub fn play(song: ModelSong) -> Performance {
+  (visited, outcome) = visit(song.lines)
+  var performance = Performance { outcome }, tempo = 120, pitch = "E", held: (Int, Text)? = none
+  for line in visited {
+    if line is :tempo(new_tempo) { tempo = new_tempo }
+    if line is :tune(new_pitch) { pitch = new_pitch }
+    for (bar, shift) in bars_of(song, line) {
+      fret = bar.fret + shift
+      if not 0 <= fret <= 36 { return Performance { outcome: :off_neck } }
+      if bar.is_tied and held != (fret, pitch) { return Performance { outcome: :broken_tie } }
+
+      held = (fret, pitch)
+      suffix = if shift == 0 { "" } else if shift > 0 { "+{shift}" } else { "{shift}" }
+      note = if bar.is_tied { "({fret})" } else { "{fret}" }
+      performance.heard.push(Heard { label: bar.name + suffix, note, pitch, tempo })
+      performance.reached.add(bar.name)
+    }
+  }
+
+  performance
+}
