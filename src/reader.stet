@@ -51,6 +51,9 @@ fn Reader.read_statement(edit self) {
     "mark" => @place_mark()
     "jump" => @read_jump(word)
     "stop" => @read_stop(word)
+    "once" | "after" | "no-repeats" => {
+      fail word.problem("a jump's words go in this order: jump MARK once after MARK no-repeats")
+    }
     else => fail word.unexpected("`|` or an instruction")
   }
 }

@@ -45,6 +45,11 @@ test "a jump names exactly one mark" {
   expect refusal("jump | r/1 |") == "5: expected a name such as verse-2, but found `|`"
 }
 
+test "a jump's words in another order get a hint" {
+  expect refusal("mark a jump a no-repeats once")
+    == "25: a jump's words go in this order: jump MARK once after MARK no-repeats"
+}
+
 test "waiting for a mark that nothing jumps to is a mistake" {
   expect refusal("mark a stop after a") == "7: nothing jumps to a, so this would never happen"
   expect refusal("stop after a") == "11: there's no mark named a"
