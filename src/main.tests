@@ -33,3 +33,12 @@ test "input that can't be read exits with 2" with scenarios {
       == CommandResult { exit_code: 2, stderr: "playtab: - isn't UTF-8\n" }
   })
 }
+
+const porch: [u8] = embed "../examples/porch.tab"
+const porch_unrolled: [u8] = embed "../examples/porch.out"
+
+test "the example in the README" with scenarios {
+  with_tool(() => {
+    expect run_command("", input: porch) == CommandResult { stdout: porch_unrolled.utf8_lossy() }
+  })
+}
