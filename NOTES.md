@@ -19,3 +19,21 @@ SPEC.md is a brief, so these were decided here, and the owner may want them othe
 5. Tuning and tempo carry across every jump, and the duration is that of what was played.
 6. Every written bar is either played or listed as never reached, and never both.
 7. A song that would go on forever is refused, and a song that ends is never taken for one.
+
+## Other rules that a user would notice
+- Only the first mistake is reported. Mistakes in the text come before those in the playing.
+- A bar that's never reached still has to be full, but its ties and shifts aren't checked.
+- A riff's bar is never reached if the riff is never played, or if `last` always replaces that bar.
+- An ending for a pass that never comes isn't a mistake. Its bars are listed as never reached.
+- `after` has to name a mark that some jump goes to.
+- A name begins with an ASCII letter, and goes on with letters, digits, `-` and `_`. Riffs and marks
+  have separate names, and each is known outside the block that it's written in.
+- A bar after `last` is numbered with the song or the riff that it's written in.
+- A shift is at most 36 frets either way. One that takes a note off the neck is reported at the
+  song's `play`.
+- A tuning has no octaves, and D# is the same pitch as Eb.
+- The duration is added up exactly, and rounded once to the millisecond. It's in minutes and seconds.
+- Lines of tablature wrap between bars at 80 columns, and a wider bar gets a line of its own. A change
+  of tuning, tempo or time starts a new line.
+- A song with no bars is played, and takes no time.
+- The text has to be UTF-8. A byte-order mark and CR LF are accepted.
