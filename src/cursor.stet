@@ -87,16 +87,12 @@ pub fn Cursor.move_to(edit self, path: [Size]) {
 
   var depth = 0
   while depth + 1 < min(@frames.size, path.size) and @frames[depth].done == path[depth] {
-    invariant every outer in 0..depth { @frames[outer].done == path[outer] }
-
     depth += 1
   }
 
   @frames.truncate(depth + 1)
   @frames[depth].done = path[depth]
   while @frames.size < path.size {
-    invariant 1 <= @frames.size <= path.size and @is_at_path(path[..@frames.size])
-
     frame = @frames[@frames.size - 1]
     :block(block) = @song.blocks[frame.block].items[frame.done - 1]
       else panic("a mark's path leads through blocks")

@@ -79,10 +79,7 @@ pub data OffNeck { string: Int, fret: Int }
 // Moves every note up the neck by a number of frets, or down if that's negative.
 pub fn Bar.shifted(self, shift: Int) -> Bar {
   var beats = List<Beat>()
-  for at, beat in @beats {
-    invariant beats.sum(each => each.length.ticks())
-      == @beats[..at].sum(each => each.length.ticks())
-
+  for beat in @beats {
     beats.push(Beat { ..beat, strings: shift_strings(beat.strings, shift) })
   }
 

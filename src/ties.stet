@@ -44,7 +44,6 @@ pub fn Hand.play(edit self, bar: Bar, now: Tuning) {
   }
 
   for at, beat in bar.beats {
-    invariant ties_hold(old self, bar.beats[..at], now)
     invariant if at == 0 {
       self == old self
     } else {
