@@ -127,8 +127,8 @@ Proved, for every song:
 - **Nothing in an alternate ending is played except on its numbered passes,** even after a jump, and
   a player who comes to an ending on one of its passes enters it. Counting the passes is only tested.
 - **A jump marked `once` is never taken twice.** A jump that's neither spent nor waiting for another
-  goes to its mark, or the song is refused. Any other leaves the player in place. Working out where a
-  mark is, and what `after` has seen, is only tested.
+  goes to its mark, or the song is refused. One that is spent or waiting leaves the player in place.
+  Working out where a mark is, and what `after` has seen, is only tested.
 - **A bar's ties are accepted exactly when each continues the same string and fret from the beat
   before it,** at the same pitch. For a bar's first beat, that's the last beat of the bar played
   before. Handing the bars over in playing order, and telling pitches apart, are only tested.

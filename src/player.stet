@@ -54,6 +54,10 @@ fn Player.play(edit self, id: BarId, name: Str, bar: Bar) -> PlayedBar {
     result.bar == bar and @hand.held == bar.beats[bar.beats.size - 1].strings
   }
 
+  claim if succeeds {
+    result.tuning == old @tuning and @hand.tuning == result.tuning
+  }
+
   @hand.play(bar, @tuning) catch broken { fail @explain(broken, name, bar) }
   @stopwatch.add(bar.meter.ticks(), @tempo)
   @bars_played += 1
