@@ -135,4 +135,6 @@ Proved, for every song:
 
 Only tested: reading the text, unfolding and shifting riffs, carrying tempo and tuning, the duration,
 the bars never reached, noticing an endless song, and the drawing. Besides the examples, the output
-for thousands of random songs is compared with that of a separate, plain player.
+for thousands of random songs is compared with that of a separate, plain player. They have chords,
+rests, dots, triplets, ties and retunings on every string, changes of time, and tempos that need
+rounding.

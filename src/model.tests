@@ -1,7 +1,10 @@
 // A slow and plain player, written from README.md, that shares no code with the real one. It reads
-// a song as a flat list of lines, and its bars have one whole note each, on string 1.
+// a song as a flat list of lines.
 
-pub data ModelBar { name: Text, fret: Int, is_tied: Bool }
+pub data ModelTime { count: Int, unit: Int }
+pub data ModelNote { string: Int, fret: Int, is_tied: Bool }
+pub data ModelBeat { notes: List<ModelNote>, length: Text }
+pub data ModelBar { name: Text, time: ModelTime, beats: List<ModelBeat> }
 pub data ModelJump { target: Int?, is_once: Bool, after: Int?, skips_repeats: Bool }
 pub data ModelPlay { riff: Int, shift: Int, last: ModelBar? }
 
@@ -9,14 +12,16 @@ pub type Line =
   | bar(ModelBar)
   | play(ModelPlay)
   | tempo(Int)
-  | tune(Text)
+  | tune(List<Text>)  // from string 1 to string 6
+  | time(ModelTime)
   | repeat(Int)
   | ending(List<Int>)
   | close
   | mark(Int)
   | jump(ModelJump)
 
-pub data ModelSong { riffs: List<List<Line>>, lines: List<Line> }
+// `time` is the one that the text opens with, above the riffs.
+pub data ModelSong { time: ModelTime, riffs: List<List<Line>>, lines: List<Line> }
 
 pub type Outcome = finished | endless | wrong_pass | off_neck | broken_tie
 
@@ -95,7 +100,7 @@ pub fn visit(lines: [Line]) -> (List<Line>, Outcome) {
           if not state.enter(lines, opener) { return (visited, :wrong_pass) }
         }
       }
-      :bar(_) | :play(_) | :tempo(_) | :tune(_) | :mark(_) => {}
+      :bar(_) | :play(_) | :tempo(_) | :tune(_) | :time(_) | :mark(_) => {}
     }
   }
 
@@ -113,26 +118,83 @@ fn bars_of(song: ModelSong, line: Line) -> List<(ModelBar, Int)> {
   bars
 }
 
-// What a reader of the output can tell about a bar.
-pub data Heard { label: Text, note: Text, pitch: Text, tempo: Int }
+pub const standard_tuning: List<Text> = ["E", "B", "G", "D", "A", "E"]
 
-pub data Performance { heard: List<Heard> = [], reached: Set<Text> = Set(), outcome: Outcome }
+// These are the only two pitches that the random songs spell in more than one way.
+table usual_name(pitch: Str) -> Str {
+  "Fb" => "E"
+  "Gb" => "F#"
+  else => pitch
+}
+
+// What a reader of the output can tell about a bar. A beat has what's drawn on each string.
+pub data HeardBeat { strings: List<Text>, length: Text }
+
+pub data Heard {
+  label: Text,
+  beats: List<HeardBeat>,
+  tuning: List<Text>,
+  tempo: Int,
+  time: ModelTime,
+}
+
+fn hear(beat: ModelBeat, shift: Int) -> HeardBeat {
+  var strings = List<Text>.filled(6, "")
+  for note in beat.notes {
+    fret = note.fret + shift
+    strings[note.string - 1] = if note.is_tied { "({fret})" } else { "{fret}" }
+  }
+
+  HeardBeat { strings, length: if beat.notes.is_empty() { "r{beat.length}" } else { beat.length } }
+}
+
+// If the song is refused, `complaint` is a part of the message.
+pub data Performance {
+  heard: List<Heard> = [],
+  reached: Set<Text> = Set(),
+  outcome: Outcome,
+  complaint: Text,
+}
+
+data Sound { string: Int, fret: Int, pitch: Text }
 
 pub fn play(song: ModelSong) -> Performance {
   (visited, outcome) = visit(song.lines)
-  var performance = Performance { outcome }, tempo = 120, pitch = "E", held: (Int, Text)? = none
+  complaint = if outcome is :wrong_pass { "isn't played on pass" } else { "never ends" }
+  var performance = Performance { outcome, complaint }
+  var tempo = 120, tuning = standard_tuning, held = List<Sound>()
   for line in visited {
     if line is :tempo(new_tempo) { tempo = new_tempo }
-    if line is :tune(new_pitch) { pitch = new_pitch }
+    if line is :tune(new_tuning) { tuning = new_tuning }
     for (bar, shift) in bars_of(song, line) {
-      fret = bar.fret + shift
-      if not 0 <= fret <= 36 { return Performance { outcome: :off_neck } }
-      if bar.is_tied and held != (fret, pitch) { return Performance { outcome: :broken_tie } }
+      label = bar.name + if shift == 0 { "" } else if shift > 0 { "+{shift}" } else { "{shift}" }
+      for note in bar.beats.flat_map(beat => beat.notes) {
+        if 0 <= note.fret + shift <= 36 { continue }
+        return Performance {
+          outcome: :off_neck,
+          complaint: "bar {label} would need fret {note.fret + shift} on string {note.string}",
+        }
+      }
 
-      held = (fret, pitch)
-      suffix = if shift == 0 { "" } else if shift > 0 { "+{shift}" } else { "{shift}" }
-      note = if bar.is_tied { "({fret})" } else { "{fret}" }
-      performance.heard.push(Heard { label: bar.name + suffix, note, pitch, tempo })
+      for beat in bar.beats {
+        var sounds = List<Sound>()
+        for ModelNote { string, fret, is_tied } in beat.notes {
+          sound = Sound { string, fret: fret + shift, pitch: usual_name(tuning[string - 1]) }
+          if is_tied and not held.has(sound) {
+            return Performance {
+              outcome: :broken_tie,
+              complaint: "nothing to tie {string}:{sound.fret} to",
+            }
+          }
+
+          sounds.push(sound)
+        }
+
+        held = sounds
+      }
+
+      beats = bar.beats.map(beat => hear(beat, shift))
+      performance.heard.push(Heard { label, beats, tuning, tempo, time: bar.time })
       performance.reached.add(bar.name)
     }
   }

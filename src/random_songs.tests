@@ -1,18 +1,111 @@
-// Makes up songs for the model, and writes them out. Few marks and frets are used, so that jumps
-// and ties often meet.
+// Makes up songs for the model, and writes them out. Few marks are used, and most bars begin and
+// end on the same note, so that jumps and ties often meet.
 import random
-import ./model { Line, ModelBar, ModelJump, ModelPlay, ModelSong }
+import ./model { Line, ModelBar, ModelBeat, ModelJump, ModelNote, ModelPlay, ModelSong, ModelTime }
 
 const mark_count = 3
+const drone_fret = 3
 
-type Composer { rng: random.Rng, riff_count: Int = 0, prefix: Text = "", bar_count: Int = 0 }
+// Most of these make bars last for a fraction of a millisecond, and 128 often for exactly a half.
+pub const tempos: List<Int> = [1, 60, 90, 97, 128, 999]
+
+type Composer {
+  rng: random.Rng,
+  drone_string: Int,
+  time: ModelTime = ModelTime { count: 4, unit: 4 },
+  riff_count: Int = 0,
+  prefix: Text = "",
+  bar_count: Int = 0,
+}
 
 fn Composer.one_in(edit self, n: Int) -> Bool { @rng.below(n) == 0 }
 
+// Returns lengths that add up to one note of this value.
+fn Composer.divide(edit self, value: Int) -> List<Text> {
+  match @rng.below(12) {
+    0 if value <= 32 => @divide(2 * value) + @divide(2 * value)
+    1 if value <= 16 => ["{2 * value}.", "{4 * value}"]
+    2 if value <= 8 => ["{8 * value}", "{2 * value}.."]
+    3 if value <= 32 => ["{value}t", "{2 * value}t"]
+    4 if value <= 32 => ["{2 * value}t", "{2 * value}t", "{2 * value}t"]
+    5 if value <= 32 => ["{2 * value}.t", "{2 * value}"]
+    else => ["{value}"]
+  }
+}
+
+// Returns lengths that fill a bar. Each binary digit of its count of beats is one note's worth.
+fn Composer.rhythm(edit self) -> List<Text> {
+  var lengths = List<Text>(), left = @time.count, value = @time.unit
+  while left > 0 {
+    if left % 2 == 1 or value == 1 {
+      lengths += @divide(value)
+      left -= 1
+    } else {
+      left /= 2
+      value /= 2
+    }
+  }
+
+  lengths
+}
+
+// Returns a rest, a note or a chord. Its ties mostly continue the notes that it expects to follow.
+fn Composer.notes(
+  edit self,
+  before: [ModelNote],
+  tie_odds: Int,
+  has_drone: Bool,
+) -> List<ModelNote> {
+  var notes = List<ModelNote>()
+  for string in 1..=6 {
+    if before.first_where(note => note.string == string) is some(held) and @one_in(tie_odds) {
+      notes.push(ModelNote { ..held, is_tied: true })
+    } else if has_drone and string == @drone_string {
+      notes.push(ModelNote { string, fret: drone_fret, is_tied: false })
+    } else if @one_in(5) {
+      fret = if @one_in(12) { @rng.below(37) } else { 2 + @rng.below(11) }
+      notes.push(ModelNote { string, fret, is_tied: @one_in(200) })
+    }
+  }
+
+  notes
+}
+
 fn Composer.bar(edit self) -> ModelBar {
   @bar_count += 1
-  fret = if @one_in(4) { 1 } else { 3 }
-  ModelBar { name: "{@prefix}{@bar_count}", fret, is_tied: @one_in(12) }
+  lengths = @rhythm()
+  var beats = List<ModelBeat>()
+  var notes: List<ModelNote> = [
+    ModelNote { string: @drone_string, fret: drone_fret, is_tied: false },
+  ]
+  for at, length in lengths {
+    has_drone = at == lengths.size - 1 and not @one_in(6)
+
+    // Inside a riff, a tie over the bar line is likely to hold, however the riff is shifted.
+    is_inside_riff = at == 0 and not @prefix.is_empty() and @bar_count > 1
+    notes = @notes(notes, if is_inside_riff { 2 } else { 8 }, has_drone)
+    beats.push(ModelBeat { notes, length })
+  }
+
+  ModelBar { name: "{@prefix}{@bar_count}", time: @time, beats }
+}
+
+fn Composer.change_time(edit self) -> Line {
+  @time = ModelTime {
+    count: 1 + @rng.below(7),
+    unit: [1, 2, 4, 4, 8, 8, 16, 32, 64][@rng.below(9)],
+  }
+
+  :time(@time)
+}
+
+fn Composer.retune(edit self) -> Line {
+  var tuning = model.standard_tuning
+  for edit pitch in tuning {
+    if @one_in(3) { pitch = ["E", "Fb", "F#", "Gb", "D"][@rng.below(5)] }
+  }
+
+  :tune(tuning)
 }
 
 fn Composer.music(edit self) -> Line {
@@ -39,7 +132,7 @@ fn Composer.jump(edit self, targets: [Int]) -> ModelJump {
 fn Composer.lines(edit self) -> List<Line> {
   var lines = List<Line>(), depth = 0
   for _ in 0..@rng.below(24) {
-    match @rng.below(12) {
+    match @rng.below(13) {
       0 | 1 if depth < 3 => {
         lines.push(:repeat(1 + @rng.below(3)))
         depth += 1
@@ -52,8 +145,9 @@ fn Composer.lines(edit self) -> List<Line> {
         lines.push(:close)
         depth -= 1
       }
-      7 if @one_in(2) => lines.push(:tempo([60, 96, 200][@rng.below(3)]))
-      7 => lines.push(:tune(["E", "D", "F#"][@rng.below(3)]))
+      7 if @one_in(2) => lines.push(:tempo(tempos[@rng.below(tempos.size)]))
+      7 => lines.push(@retune())
+      8 => lines.push(@change_time())
       else => lines.push(@music())
     }
   }
@@ -71,25 +165,52 @@ fn Composer.lines(edit self) -> List<Line> {
   lines
 }
 
-pub fn compose(seed: Int) -> ModelSong {
-  var composer = Composer { rng: random.new(seed) }, riffs = List<List<Line>>()
-  for riff in 0..composer.rng.below(4) {
-    composer.prefix = "riff{riff}."
-    var parts = List<Line>()
-    for _ in 0..=composer.rng.below(3) { parts.push(composer.music()) }
-    riffs.push(parts)
-    composer.riff_count += 1
-    composer.bar_count = 0
+// A riff begins in the song's time, and any time that it sets ends with it.
+fn Composer.riff(edit self) -> List<Line> {
+  outside = @time
+  @prefix = "riff{@riff_count}."
+  var parts = List<Line>()
+  for _ in 0..=@rng.below(3) {
+    if @one_in(4) { parts.push(@change_time()) }
+    parts.push(@music())
   }
 
-  composer.prefix = ""
-  ModelSong { riffs, lines: composer.lines() }
+  @time = outside
+  @riff_count += 1
+  @prefix = ""
+  @bar_count = 0
+  parts
+}
+
+pub fn compose(seed: Int) -> ModelSong {
+  var rng = random.new(seed)
+  drone_string = 1 + rng.below(6)
+  var composer = Composer { rng, drone_string }, riffs = List<List<Line>>()
+  if composer.one_in(2) { _ = composer.change_time() }
+  time = composer.time
+  for _ in 0..composer.rng.below(4) { riffs.push(composer.riff()) }
+
+  ModelSong { time, riffs, lines: composer.lines() }
+}
+
+fn write_notes(notes: [ModelNote]) -> Text {
+  text =
+    notes.map(note => "{if note.is_tied { "~" } else { "" }}{note.string}:{note.fret}").join(" ")
+  if notes.is_empty() { "r" } else if notes.size == 1 { text } else { "({text})" }
 }
 
 // A bar's line ends with its name in a comment, so that a test can find the line by it.
 fn write_bar(bar: ModelBar) -> Text {
-  "| {if bar.is_tied { "~" } else { "" }}1:{bar.fret}/1 | # {bar.name}"
+  var text = "|"
+  for at, beat in bar.beats {
+    text += " {write_notes(beat.notes)}"
+    if at == 0 or beat.length != bar.beats[at - 1].length { text += "/{beat.length}" }
+  }
+
+  "{text} | # {bar.name}"
 }
+
+fn write_time(time: ModelTime) -> Text { "time {time.count}/{time.unit}" }
 
 fn write_line(line: Line) -> Text {
   match line {
@@ -99,8 +220,10 @@ fn write_line(line: Line) -> Text {
       "play riff{play.riff} {if play.shift < 0 { "" } else { "+" }}{play.shift}{last}"
     }
     :tempo(tempo) => "tempo {tempo}"
-    :tune(pitch) => "tuning E A D G B {pitch}"
+    :tune(tuning) => "tuning {tuning.reversed().join(" ")}"
+    :time(time) => write_time(time)
     :repeat(times) => "repeat {times} \{"
+    :ending(passes) if passes[0] + 1 == passes[1] => "ending {passes[0]}-{passes[1]} \{"
     :ending(passes) => "ending {passes.map(pass => "{pass}").join(", ")} \{"
     :close => "}"
     :mark(mark) => "mark m{mark}"
@@ -115,7 +238,12 @@ fn write_line(line: Line) -> Text {
 }
 
 pub fn write(song: ModelSong) -> Text {
-  var text = ""
+  var text = if song.time == ModelTime { count: 4, unit: 4 } {
+    ""
+  } else {
+    "{write_time(song.time)}\n"
+  }
+
   for i, riff in song.riffs {
     text += "riff riff{i} \{\n{riff.map(line => write_line(line)).join("\n")}\n}\n"
   }

@@ -1,4 +1,4 @@
-import ./model { Heard, Outcome, Performance }
+import ./model { Heard, HeardBeat, ModelTime, Outcome, Performance }
 import ./random_songs
 
 fn output(text: Str) -> Text {
@@ -29,29 +29,69 @@ test "a riff's bar is never reached if the riff isn't played, or it's always rep
   expect output(song).ends_with("Never reached:\n  bar a.2 (line 1)\n  bar b.1 (line 2)\n")
 }
 
+// Returns what's written after a word in a heading, such as `[tempo 96, time 3/4]`.
+fn setting(heading: Str, word: Str) -> Str? {
+  rest = try heading.cut_text("{word} ").1
+  rest.trim_suffix("]").cut(',').0
+}
+
+fn number(text: Str?) -> Int { text?.to_int() else panic("a heading's values are numbers") }
+
+// Reads one bar's beats from the six strings and the row of lengths, between two columns. A note
+// has to be drawn exactly above its length.
+fn read_beats(rows: [Str], from: Int, to: Int) -> List<HeardBeat> {
+  lengths = rows[6].pad_end(to)
+  var beats = List<HeardBeat>(), start = from
+  for end in from + 1..=to {
+    if end < to and (lengths[end] == ' ' or lengths[end - 1] != ' ') { continue }
+
+    strings = rows[..6].map(row => Text(row[start..end].trim_end_chars("-")))
+    beats.push(HeardBeat { strings, length: lengths[start..end].trim_end() })
+    start = end
+  }
+
+  beats
+}
+
 // Reads the bars back from the printed tablature.
 fn read_back(page: Str) -> List<Heard> {
-  var heard = List<Heard>(), tempo = 0
+  var heard = List<Heard>(), tempo = 0, time = ModelTime { count: 0, unit: 0 }, named = ""
   lines = page.lines()
   for at, line in lines {
-    if line.starts_with("[") and line.cut_text("tempo ").1 is some(rest) {
-      tempo = rest.trim_suffix("]").cut(',').0.to_int() else panic("a tempo is a number")
+    if setting(line, "tempo") is some(value) { tempo = number(value) }
+    if setting(line, "tuning") is some(value) { named = value }
+    if setting(line, "time") is some(value) {
+      (count, unit) = value.cut('/')
+      time = ModelTime { count: number(count), unit: number(unit) }
     }
 
     is_first_string = line.contains("|") and not lines[at - 1].contains("|")
     if not is_first_string { continue }
 
-    cells = line.split('|').list()
-    for i, label in lines[at - 1].words().list() {
-      heard.push(Heard { label, note: cells[i + 1].trim_chars("-"), pitch: cells[0].trim(), tempo })
+    rows = lines[at..at + 7]
+    tuning = rows[..6].map(row => Text(row[..2].trim()))
+    expect tuning.reversed().join(" ") == named
+    var from = 4
+    for label in lines[at - 1].words() {
+      to = from + line[from..].find_or_end('|')
+      heard.push(Heard { label, beats: read_beats(rows, from, to), tuning, tempo, time })
+      from = to + 2
     }
   }
 
   heard
 }
 
+// Counts in parts of a millisecond so small that every bar lasts a whole number of them.
+fn expected_milliseconds(heard: [Heard]) -> Int {
+  var parts_per_ms = 64 * 120
+  for tempo in random_songs.tempos { parts_per_ms *= tempo / tempo.gcd(parts_per_ms / 64) }
+  parts = heard.sum(bar => 240_000 * bar.time.count * (parts_per_ms / bar.time.unit / bar.tempo))
+  (2 * parts + parts_per_ms) / (2 * parts_per_ms)
+}
+
 fn expected_summary(text: Str, performance: Performance) -> Text {
-  ms = performance.heard.sum(bar => 240_000 / bar.tempo)
+  ms = expected_milliseconds(performance.heard)
   seconds = "{ms % 60_000 / 1000}".pad_start(2, '0') + "." + "{ms % 1000}".pad_start(3, '0')
   count = performance.heard.size
   var missed = ""
@@ -65,14 +105,6 @@ fn expected_summary(text: Str, performance: Performance) -> Text {
     + "Never reached:{if missed.is_empty() { " none" } else { missed }}\n"
 }
 
-table message_part(outcome: Outcome) -> Str {
-  :finished   => "a song that finishes has no message"
-  :endless    => "never ends"
-  :wrong_pass => "isn't played on pass"
-  :off_neck   => "would need fret"
-  :broken_tie => "nothing to tie"
-}
-
 fn compare_with_model(seed: Int) -> Outcome {
   composed = random_songs.compose(seed)
   text = random_songs.write(composed)
@@ -82,7 +114,7 @@ fn compare_with_model(seed: Int) -> Outcome {
     if problem.message.contains("never ends") {
       expect model.visit(composed.lines).1 == :endless
     } else {
-      expect problem.message.contains(message_part(expected.outcome))
+      expect problem.message.contains(expected.complaint)
     }
 
     return expected.outcome
@@ -96,11 +128,35 @@ fn compare_with_model(seed: Int) -> Outcome {
 
 test "a random song is played as the model plays it" (seed: Int) { _ = compare_with_model(seed) }
 
+const song_count = 5000
+
 test "thousands of songs agree with the model, and end in every way" {
   set_time_limit(120s)
   var counts = Map<Outcome, Int>()
-  for seed in 0..5000 { counts.increment(compare_with_model(seed)) }
+  for seed in 0..song_count { counts.increment(compare_with_model(seed)) }
   expect Outcome.all.all(outcome => (counts.get(outcome) else 0) >= 100)
+}
+
+test "the random songs carry ties on every string into shifted bars that are played again" {
+  set_time_limit(120s)
+  var strings = Set<Int>()
+  for seed in 0..song_count {
+    performance = model.play(random_songs.compose(seed))
+    if performance.outcome != :finished { continue }
+
+    var labels = Set<Text>()
+    for bar in performance.heard {
+      is_replayed = labels.has(bar.label)
+      labels.add(bar.label)
+      if not is_replayed or not bar.label.contains("+") or bar.time.count == 4 { continue }
+
+      for string, note in bar.beats[0].strings {
+        if note.starts_with("(") { strings.add(string) }
+      }
+    }
+  }
+
+  expect strings.size == 6
 }
 
 test "a damaged song is played or refused, and never crashes" (seed: Int, at: u16, piece: Piece) {
