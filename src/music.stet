@@ -76,8 +76,41 @@ pub fn Bar.new(meter: Meter, take beats: List<Beat>) -> Bar {
 // `string` is a position in a beat.
 pub data OffNeck { string: Int, fret: Int }
 
+// Each note is on the same string as before, with its tie kept and its fret moved by the shift.
+spec fn are_shifted(written: Strings, shift: Int, played: Strings) -> Bool {
+  every i in 0..string_count {
+    match written[i] {
+      some(note) => played[i] is some(moved)
+        and moved.fret == note.fret + shift
+        and moved.is_tied == note.is_tied
+      none => played[i] is none
+    }
+  }
+}
+
+spec fn stay_on_neck(strings: Strings, shift: Int) -> Bool {
+  every i in 0..string_count {
+    if strings[i] is some(note) { 0 <= note.fret + shift <= 36 }
+  }
+}
+
+pub spec fn Bar.can_shift(self, shift: Int) -> Bool {
+  every beat in @beats { stay_on_neck(beat.strings, shift) }
+}
+
+// A shift changes nothing but the frets.
+pub spec fn Bar.is_shift_of(self, written: Bar, shift: Int) -> Bool {
+  @meter == written.meter and @beats.size == written.beats.size and every at in 0..@beats.size {
+    @beats[at].length == written.beats[at].length
+      and are_shifted(written.beats[at].strings, shift, @beats[at].strings)
+  }
+}
+
 // Moves every note up the neck by a number of frets, or down if that's negative.
 pub fn Bar.shifted(self, shift: Int) -> Bar {
+  claim succeeds == @can_shift(shift)
+  claim if succeeds { result.is_shift_of(self, shift) }
+
   var beats = List<Beat>()
   for beat in @beats {
     beats.push(Beat { ..beat, strings: shift_strings(beat.strings, shift) })
@@ -87,6 +120,9 @@ pub fn Bar.shifted(self, shift: Int) -> Bar {
 }
 
 fn shift_strings(strings: Strings, shift: Int) -> Strings {
+  claim succeeds == stay_on_neck(strings, shift)
+  claim if succeeds { are_shifted(strings, shift, result) }
+
   var shifted = silence
   for string, played in strings {
     note = played else continue
