@@ -47,25 +47,63 @@ pub fn Cursor.new(song: Song) -> Cursor {
   Cursor { song, frames: [Frame { block: song.root(), done: 0, pass: 1 }] }
 }
 
-// Moves on to the next thing to do, or returns none at the end of the song.
-pub fn Cursor.next(edit self) -> Action? {
+// A repeat is entered on pass 1, or on its last if `no-repeats` covers it.
+spec fn is_on_first_pass(song: Song, frame: Frame, skip_repeats_before: Int) -> Bool {
+  song.blocks.get(Int(frame.block)) is some(block)
+    and if block.kind is :repeat(times) {
+      frame.pass == if block.offset < skip_repeats_before { times } else { 1 }
+    }
+}
+
+spec fn is_at_end(song: Song, frame: Frame) -> Bool {
+  song.blocks.get(Int(frame.block)) is some(block) and frame.done >= block.items.size
+}
+
+spec fn has_pass_left(song: Song, frame: Frame) -> Bool {
+  song.blocks.get(Int(frame.block)) is some(block)
+    and block.kind is :repeat(times)
+    and frame.pass < times
+}
+
+// Passes one item, or the end of a block. It returns the item if that's something to do.
+pub fn Cursor.step(edit self) -> Action? {
+  require not @frames.is_empty()
+  spec depth = (old @frames).size - 1
+  spec was = (old @frames)[depth]
+
   // All that's played comes from the block that the player is in.
   claim if result is some(action) {
     @frames.last() is some(frame) and is_at(@song, frame, :action(action))
   }
 
-  while @frames.last() is some(frame) {
-    items = @song.blocks[frame.block].items
-    if frame.done >= items.size {
-      @finish_pass()
-      continue
-    }
+  // A repeat's passes go 1, 2, … up to its count, and each goes through its items in order.
+  claim depth <= @frames.size <= depth + 2 and @frames[..depth] == (old @frames)[..depth]
+  claim if not is_at_end(@song, was) {
+    @frames.get(depth) is some(now)
+      and now.block == was.block
+      and now.pass == was.pass
+      and now.done == was.done + 1
+  } else if has_pass_left(@song, was) {
+    @frames.size == depth + 1 and @frames[depth] == Frame { ..was, done: 0, pass: was.pass + 1 }
+  } else {
+    @frames.size == depth
+  }
 
-    @frames[@frames.size - 1].done += 1
-    match items[frame.done] {
-      :action(action) => return action
-      :block(block) => _ = @enter(block)
-    }
+  claim if @frames.get(depth + 1) is some(entered) {
+    entered.done == 0 and is_on_first_pass(@song, entered, @skip_repeats_before)
+  }
+
+  frame = @frames[@frames.size - 1]
+  items = @song.blocks[frame.block].items
+  if frame.done >= items.size {
+    @finish_pass()
+    return none
+  }
+
+  @frames[@frames.size - 1].done += 1
+  match items[frame.done] {
+    :action(action) => return action
+    :block(block) => _ = @enter(block)
   }
 
   none
@@ -79,11 +117,27 @@ pub spec fn Cursor.is_at_path(self, path: [Size]) -> Bool {
   @frames.size == path.size and every depth in 0..path.size { @frames[depth].done == path[depth] }
 }
 
+// Whether the player and a mark are both inside the block at this depth.
+spec fn shares_block(frames: [Frame], path: [Size], depth: Int) -> Bool {
+  depth < frames.size and depth < path.size and every i in 0..depth { frames[i].done == path[i] }
+}
+
 // Moves to a mark. The blocks around both places stay on their passes, and the rest are entered
 // afresh. It fails if one of those is an ending for other passes.
 pub fn Cursor.move_to(edit self, path: [Size]) {
   require not @frames.is_empty() and not path.is_empty()
   claim if succeeds { @is_at_path(path) }
+
+  // A jump within a repeat stays on its pass, and a jump into one starts it afresh.
+  claim if succeeds {
+    every depth, frame in @frames {
+      if shares_block(old @frames, path, depth) {
+        frame.block == (old @frames)[depth].block and frame.pass == (old @frames)[depth].pass
+      } else {
+        is_on_first_pass(@song, frame, @skip_repeats_before)
+      }
+    }
+  }
 
   var depth = 0
   while depth + 1 < min(@frames.size, path.size) and @frames[depth].done == path[depth] {
@@ -110,6 +164,13 @@ fn Cursor.enter(edit self, block: BlockId) -> Bool {
   claim result == match @song.blocks[block].kind {
     :ending(passes) => lists(passes, (old @frames)[(old @frames).size - 1].pass)
     :whole_song | :repeat(_) => true
+  }
+
+  claim @frames[..(old @frames).size] == old @frames
+  claim if result {
+    @frames.last() is some(entered)
+      and entered.done == 0
+      and is_on_first_pass(@song, entered, @skip_repeats_before)
   }
 
   around = @frames[@frames.size - 1].pass

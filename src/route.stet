@@ -19,10 +19,15 @@ pub fn Route.new(song: Song) -> Route {
   Route { cursor: Cursor.new(song), log: JumpLog.new(song.jumps) }
 }
 
+// Moves on to the next thing to do, or returns none at the end of the song.
 pub fn Route.next(edit self) -> Action? {
   claim identical(@log, old @log)
 
-  @cursor.next()
+  while not @cursor.frames.is_empty() {
+    if @cursor.step() is some(action) { return action }
+  }
+
+  none
 }
 
 // Takes the jump that the player has come to, if it's due.
