@@ -10,6 +10,11 @@ pub type JumpLog {
   claim every id, times in @times_taken {
     0 <= Int(id) < @jumps.size and times >= 1 and (times == 1 or not @jumps[Int(id)].is_once)
   }
+  // `after` has seen the marks that a jump was taken to, and no others.
+  claim every mark: MarkId {
+    @jumped_to.has(mark)
+      == any id, _ in @times_taken { @jumps.get(Int(id)) is some(jump) and jump.target == mark }
+  }
   // No jump that was taken is forgotten.
   claim every method {
     every id, _ in old @times_taken { @times_taken.has(id) }
@@ -33,6 +38,9 @@ pub fn JumpLog.decide(edit self, id: JumpId) -> Bool {
   claim result == (old self).is_due(id)
   claim (@times_taken.get(id) else 0)
     == ((old @times_taken).get(id) else 0) + (if result { 1 } else { 0 })
+  claim every other: JumpId {
+    other == id or @times_taken.get(other) == (old @times_taken).get(other)
+  }
 
   jump = @jumps[Int(id)]
   if jump.is_once and @times_taken.has(id) { return false }
