@@ -1,4 +1,5 @@
 // Keeps the player's place in the song, and counts the passes of the repeats around it.
+import ./directions { shares_block }
 import ./song { Action, BlockId, Item, Pass, PassRange, Song }
 
 // A block that the player is inside. `done` counts the items that were begun on this pass.
@@ -71,6 +72,9 @@ pub fn Cursor.step(edit self) -> Action? {
   spec depth = (old @frames).size - 1
   spec was = (old @frames)[depth]
 
+  claim @frames == directions.walk(@song, old @frames, @skip_repeats_before)
+  claim result == directions.action_ahead(@song, old @frames)
+
   // All that's played comes from the block that the player is in.
   claim if result is some(action) {
     @frames.last() is some(frame) and is_at(@song, frame, :action(action))
@@ -117,15 +121,15 @@ pub spec fn Cursor.is_at_path(self, path: [Size]) -> Bool {
   @frames.size == path.size and every depth in 0..path.size { @frames[depth].done == path[depth] }
 }
 
-// Whether the player and a mark are both inside the block at this depth.
-spec fn shares_block(frames: [Frame], path: [Size], depth: Int) -> Bool {
-  depth < frames.size and depth < path.size and every i in 0..depth { frames[i].done == path[i] }
-}
-
 // Moves to a mark. The blocks around both places stay on their passes, and the rest are entered
 // afresh. It fails if one of those is an ending for other passes.
 pub fn Cursor.move_to(edit self, path: [Size]) {
   require not @frames.is_empty() and not path.is_empty()
+  claim match directions.land(@song, old @frames, path, path.size - 1, @skip_repeats_before) {
+    some(landed) => succeeds and @frames == landed
+    none => fails
+  }
+
   claim if succeeds { @is_at_path(path) }
 
   // A jump within a repeat stays on its pass, and a jump into one starts it afresh.
@@ -147,10 +151,24 @@ pub fn Cursor.move_to(edit self, path: [Size]) {
   @frames.truncate(depth + 1)
   @frames[depth].done = path[depth]
   while @frames.size < path.size {
+    invariant directions.land(@song, old @frames, path, @frames.size - 1, @skip_repeats_before)
+      == @frames
+
     frame = @frames[@frames.size - 1]
     :block(block) = @song.blocks[frame.block].items[frame.done - 1]
       else panic("a mark's path leads through blocks")
-    if not @enter(block) { fail WrongPass { pass: frame.pass } }
+    if not @enter(block) {
+      proof directions.stays_lost(
+        @song,
+        old @frames,
+        path,
+        @frames.size,
+        path.size - 1,
+        @skip_repeats_before,
+      )
+      fail WrongPass { pass: frame.pass }
+    }
+
     @frames[@frames.size - 1].done = path[@frames.size - 1]
   }
 }
