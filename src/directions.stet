@@ -1,7 +1,9 @@
 // The way through a song, a step at a time, as README.md describes it. None of this is built into
 // the program. It's what the claims on the route are about, so it calls none of the route's code.
+part proofs/directions
+
 import ./cursor { Frame }
-import ./song { Action, BlockId, Item, JumpId, Pass, Song }
+import ./song { Action, BlockId, Item, Jump, JumpId, Pass, Song }
 
 // The item that comes next in a block, or none at its end.
 spec fn item_ahead(song: Song, frame: Frame) -> Item? {
@@ -77,16 +79,76 @@ pub spec fn land(
   outer + [Frame { block, done, pass }]
 }
 
-pub proof fn stays_lost(
-  song: Song,
-  frames: [Frame],
-  path: [Size],
-  depth: Int,
-  deeper: Int,
-  skip: Int,
-) {
-  require 0 <= depth <= deeper, land(song, frames, path, depth, skip) is none
-  claim land(song, frames, path, deeper, skip) is none
+// All that decides where the player goes next. `taken` has each jump that was ever taken, once.
+pub spec data Place { frames: List<Frame>, skip_repeats_before: Int, taken: List<JumpId> }
 
-  if depth < deeper { stays_lost(song, frames, path, depth, deeper - 1, skip) }
+pub spec fn is_due(song: Song, taken: [JumpId], id: JumpId) -> Bool {
+  jump = song.jumps.get(Int(id)) else return false
+  not (jump.is_once and taken.has(id))
+    and if jump.after is some(mark) {
+      any earlier in taken {
+        song.jumps.get(Int(earlier)) is some(other) and other.target == mark
+      }
+    }
+}
+
+pub spec fn skip_after(jump: Jump) -> Int {
+  if jump.skips_repeats { jump.offset } else { 0 }
+}
+
+// Where the player is after coming to a jump, or none if it leads into an ending for other passes.
+pub spec fn after_jump(song: Song, place: Place, id: JumpId) -> Place? {
+  jump = try song.jumps.get(Int(id))
+  if not is_due(song, place.taken, id) {
+    is_back = place.skip_repeats_before == jump.offset
+    return if is_back { Place { ..place, skip_repeats_before: 0 } } else { place }
+  }
+
+  taken = if place.taken.has(id) { place.taken } else { place.taken + [id] }
+  skip_repeats_before = skip_after(jump)
+  target = jump.target else return Place { frames: [], skip_repeats_before, taken }
+  path = (try song.marks.get(Int(target))).path
+  frames = try land(song, place.frames, path, path.size - 1, skip_repeats_before)
+  Place { frames, skip_repeats_before, taken }
+}
+
+// A song that's over stays as it is.
+pub spec fn next_place(song: Song, place: Place) -> Place? {
+  walked = Place { ..place, frames: walk(song, place.frames, place.skip_repeats_before) }
+  if action_ahead(song, place.frames) is some(:jump(id)) {
+    after_jump(song, walked, id)
+  } else {
+    walked
+  }
+}
+
+// It's none once a jump has led into an ending for other passes.
+pub spec fn place_after(song: Song, steps: Int) -> Place? {
+  if steps > 0 { return next_place(song, try place_after(song, steps - 1)) }
+
+  Place {
+    frames: [Frame { block: BlockId(0), done: 0, pass: 1 }],
+    skip_repeats_before: 0,
+    taken: [],
+  }
+}
+
+// All that the player comes to in these steps, in order.
+pub spec fn actions_in(song: Song, steps: Int) -> [Action] {
+  if steps <= 0 { return [] }
+
+  earlier = actions_in(song, steps - 1)
+  place = place_after(song, steps - 1) else return earlier
+  if action_ahead(song, place.frames) is some(action) { earlier + [action] } else { earlier }
+}
+
+pub spec fn is_over_after(song: Song, steps: Int) -> Bool {
+  place_after(song, steps) is some(place) and place.frames.is_empty()
+}
+
+// Unlike an Int, this has no limit.
+pub spec data Steps { count: Int }
+
+pub spec fn ends(song: Song) -> Bool {
+  any steps: Steps { is_over_after(song, steps.count) }
 }

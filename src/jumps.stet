@@ -5,7 +5,11 @@ pub type JumpLog {
   pub readonly jumps: [Jump],
   pub readonly times_taken: Map<JumpId, Int> = Map(),
   pub readonly jumped_to: Set<MarkId> = Set(),
+  // The keys of `times_taken`, in the order that they were first taken.
+  pub readonly taken: ProofOnly<List<JumpId>> = proof_only([]),
 }
+  claim @taken.size == @times_taken.size
+    and every id: JumpId { @taken.has(id) == @times_taken.has(id) }
   // However the song goes, a jump marked `once` is never taken twice.
   claim every id, times in @times_taken {
     0 <= Int(id) < @jumps.size and times >= 1 and (times == 1 or not @jumps[Int(id)].is_once)
@@ -21,7 +25,7 @@ pub type JumpLog {
   }
 
 pub fn JumpLog.new(jumps: [Jump]) -> JumpLog {
-  claim result.jumps == jumps and result.times_taken.is_empty()
+  claim result.jumps == jumps and result.times_taken.is_empty() and result.taken.is_empty()
 
   JumpLog { jumps }
 }
@@ -42,11 +46,14 @@ pub fn JumpLog.decide(edit self, id: JumpId) -> Bool {
     other == id or @times_taken.get(other) == (old @times_taken).get(other)
   }
 
+  claim @taken == if result and not (old @taken).has(id) { old @taken + [id] } else { old @taken }
+
   jump = @jumps[Int(id)]
   if jump.is_once and @times_taken.has(id) { return false }
   if jump.after is some(mark) and not @jumped_to.has(mark) { return false }
 
   if jump.target is some(mark) { @jumped_to.add(mark) }
+  @taken = proof_only(if @taken.has(id) { @taken } else { @taken + [id] })
   @times_taken.get_or_insert(id, 0) += 1
   true
 }

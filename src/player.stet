@@ -23,11 +23,13 @@ pub type Player {
 // Plays the whole song, passing each bar to `listen`, and returns the player as it ends.
 pub fn perform<E>(song: Song, listen: fn(PlayedBar) fails E) -> Player {
   var player = Player {}, route = Route.new(song)
-  while route.next() is some(action) {
+  while route.next(song) is some(action) {
+    invariant route.follows(song)
+
     match action {
       :tempo(tempo) => player.tempo = tempo
       :tuning(retuned) => player.tuning = retuned
-      :jump(id) => route.meet_jump(song, id)
+      :jump(_) => {}
       :play(part, offset) => for ShiftedBar { id, shift } in riffs.unfold(song, part) {
         written = song.bars[id]
         name = shifted_name(written.name, shift)

@@ -1,6 +1,9 @@
 // Finds the way through a song: its repeats and endings by the cursor, and its jumps by the log.
+part proofs/route
+
 import ./cursor { Cursor, Frame }
 import ./cycles { CycleFinder }
+import ./directions { Place, Steps, actions_in, place_after }
 import ./jumps { JumpLog }
 import ./problem { Problem }
 import ./song { Action, JumpId, Song }
@@ -13,25 +16,111 @@ pub type Route {
   cursor: Cursor,
   log: JumpLog,
   landings: CycleFinder<Landing> = CycleFinder<Landing>.new(),
+  pub readonly steps: ProofOnly<Steps> = proof_only(Steps { count: 0 }),
+}
+  claim @log.jumps == @cursor.song.jumps
+
+spec fn Route.place(self) -> Place {
+  Place {
+    frames: @cursor.frames,
+    skip_repeats_before: @cursor.skip_repeats_before,
+    taken: @log.taken,
+  }
+}
+
+spec fn Landing.is_at(self, song: Song, place: Place?) -> Bool {
+  place is some(at)
+    and at.frames == @frames
+    and not @frames.is_empty()
+    and at.taken.size == @jumps_ever_taken
+    and song.jumps.get(Int(@jump)) is some(jump)
+    and at.skip_repeats_before == directions.skip_after(jump)
+}
+
+spec fn Landing.was_within(self, song: Song, steps: Int) -> Bool {
+  any earlier: Steps {
+    0 <= earlier.count <= steps and @is_at(song, place_after(song, earlier.count))
+  }
+}
+
+// The route is where the directions lead in its number of steps, by way of each of its landings.
+pub spec fn Route.follows(self, song: Song) -> Bool {
+  @cursor.song == song
+    and @steps.count >= 0
+    and place_after(song, @steps.count) == @place()
+    and every landing in @landings.given { landing.was_within(song, @steps.count) }
 }
 
 pub fn Route.new(song: Song) -> Route {
+  claim result.follows(song) and result.steps.count == 0
+
   Route { cursor: Cursor.new(song), log: JumpLog.new(song.jumps) }
 }
 
-// Moves on to the next thing to do, or returns none at the end of the song.
-pub fn Route.next(edit self) -> Action? {
-  claim identical(@log, old @log)
+// Moves on to the next thing to do, or returns none at the end of the song. If that's a jump, it
+// has been dealt with.
+pub fn Route.next(edit self, song: Song) -> Action? {
+  proved require @follows(song)
+  spec done = actions_in(song, old @steps.count)
+
+  // Nothing on the way is left out, added or out of order.
+  claim if succeeds {
+    @follows(song) and match result {
+      some(action) => actions_in(song, @steps.count) == done + [action]
+      none =>
+        actions_in(song, @steps.count) == done and directions.is_over_after(song, @steps.count)
+    }
+  }
+
+  claim if succeeds { result is some(:jump(_)) or identical(@log, old @log) }
+
+  // A song that ends is never refused as endless, or for any of its jumps.
+  claim if fails { not directions.ends(song) }
 
   while not @cursor.frames.is_empty() {
-    if @cursor.step() is some(action) { return action }
+    invariant @follows(song) and actions_in(song, @steps.count) == done
+
+    if @step(song) is some(action) { return action }
   }
 
   none
 }
 
+fn Route.step(edit self, song: Song) -> Action? {
+  proved require @follows(song) and not @cursor.frames.is_empty()
+  claim if succeeds {
+    @follows(song)
+      and @steps.count == old @steps.count + 1
+      and result == directions.action_ahead(song, old @cursor.frames)
+      and (result is some(:jump(_)) or identical(@log, old @log))
+  }
+
+  claim if fails { not directions.ends(song) }
+
+  @steps = proof_only(Steps { count: @steps.count + 1 })
+  action = @cursor.step()
+  if action is some(:jump(id)) {
+    @meet_jump(song, id) catch problem {
+      proof if place_after(song, @steps.count) is none {
+        directions.refused_song_never_ends(song, @steps.count)
+      } else {
+        lands_again(song, @landing(id), @steps.count)
+      }
+
+      fail problem
+    }
+
+    prove if @landings.given != old @landings.given {
+      @landing(id).is_at(song, place_after(song, @steps.count))
+    }
+  }
+
+  action
+}
+
 // Takes the jump that the player has come to, if it's due.
-pub fn Route.meet_jump(edit self, song: Song, id: JumpId) {
+fn Route.meet_jump(edit self, song: Song, id: JumpId) {
+  proved require @cursor.song == song
   claim if (old @log).is_due(id) {
     @log.times_taken.has(id) and match song.jumps[id].target {
       some(mark) => fails or @cursor.is_at_path(song.marks[mark].path)
@@ -39,6 +128,28 @@ pub fn Route.meet_jump(edit self, song: Song, id: JumpId) {
     }
   } else {
     succeeds and @cursor.frames == old @cursor.frames
+  }
+
+  // A jump is refused only if it leads into an ending for other passes, or back to where it has
+  // led before.
+  claim match directions.after_jump(song, (old self).place(), id) {
+    some(place) => @place() == place
+      and if fails {
+        (old @landings.given).has(@landing(id)) and @landing(id).is_at(song, place)
+      } else {
+        @landings.given == old @landings.given
+          or (@landings.given == old @landings.given + [@landing(id)]
+            and @landing(id).is_at(song, place))
+      }
+    none => fails
+  }
+
+  // Every jump back is watched for a cycle.
+  claim if succeeds
+      and (old @log).is_due(id)
+      and song.jumps[id].target is some(mark)
+      and song.marks[mark].offset < song.jumps[id].offset {
+    @landings.given == old @landings.given + [@landing(id)]
   }
 
   jump = song.jumps[id]
@@ -57,10 +168,13 @@ pub fn Route.meet_jump(edit self, song: Song, id: JumpId) {
 
   // An endless song has to keep jumping back, and that's the jump that its author should look at.
   if mark.offset < jump.offset {
-    landing = Landing { jump: id, frames: @cursor.frames, jumps_ever_taken: @log.times_taken.size }
-    if @landings.has_come_round(landing) {
+    if @landings.has_come_round(@landing(id)) {
       message = "the song never ends: this jump is taken again and again"
       fail Problem { offset: jump.offset, message }
     }
   }
+}
+
+fn Route.landing(self, jump: JumpId) -> Landing {
+  Landing { jump, frames: @cursor.frames, jumps_ever_taken: @log.times_taken.size }
 }
