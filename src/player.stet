@@ -3,7 +3,7 @@ import ./music { Bar, Tempo }
 import ./problem { Problem }
 import ./riffs { ShiftedBar }
 import ./route { Route }
-import ./song { BarId, Song }
+import ./song { BarId, Song, are_sound }
 import ./stopwatch { Stopwatch }
 import ./ties { BrokenTie, Hand }
 import ./tuning { Tuning }
@@ -22,6 +22,8 @@ pub type Player {
 
 // Plays the whole song, passing each bar to `listen`, and returns the player as it ends.
 pub fn perform<E>(song: Song, listen: fn(PlayedBar) fails E) -> Player {
+  proved require are_sound(song.riffs)
+
   var player = Player {}, route = Route.new(song)
   while route.next(song) is some(action) {
     invariant route.follows(song)

@@ -17,11 +17,15 @@ type Reader {
   riff_ids: Map<Text, RiffId> = Map(),
   scope: Scope = Scope { prefix: "", meter: music.common_time },
 }
+  claim song.are_sound(@song.riffs)
+  claim every _, id in @riff_ids { 0 <= Int(id) < @song.riffs.size }
 
 // A riff has its own bar numbers and time signature, and the song's go on after it.
 type Scope { prefix: Text, meter: Meter, bar_count: Int = 0 }
 
 pub fn read_song(text: Str) -> Song {
+  claim if succeeds { song.are_sound(result.riffs) }
+
   var reader = Reader { tokens: Tokens.new(text) }
   while not reader.tokens.peek().text.is_empty() { reader.read_statement() }
   if reader.open_blocks.last() is some(id) {
@@ -163,6 +167,8 @@ fn Reader.read_riff(edit self) {
 }
 
 fn Reader.read_call(edit self) -> Call {
+  claim if succeeds { 0 <= Int(result.riff) < @song.riffs.size }
+
   name = @tokens.name()
   riff = @riff_ids.get(name.text)
     else fail name.problem("no riff named {name.text} has been defined yet")

@@ -1,21 +1,75 @@
 // Unfolds a part into its bars, one at a time, since riffs of riffs can come to a great many.
-import ./song { BarId, Call, Part, Song }
+part proofs/riffs
+
+import ./song { BarId, Call, Part, Song, are_sound }
 
 pub data ShiftedBar { id: BarId, shift: Int }
+
+// The same, for claims, whose shifts have no limit.
+pub spec data Cue { id: BarId, shift: Int }
+
+// A part's bars, as README.md describes them. Shifts add up, and a different last bar replaces the
+// riff's own without being shifted with it.
+pub spec fn bars_of(song: Song, part: Part, shift: Int) -> [Cue] {
+  decreases (part.rank(), 1, 0)
+
+  match part {
+    :bar(id) => [Cue { id, shift }]
+    :riff(call) => {
+      riff = song.riffs.get(Int(call.riff)) else return []
+      bars = bars_of_all(song, riff.parts, shift + call.shift, part.rank())
+      if call.last is some(id) { without_last(bars) + [Cue { id, shift }] } else { bars }
+    }
+  }
+}
+
+// The rank is that of the riff which has these parts. It only shows that the recursion ends.
+spec fn bars_of_all(song: Song, parts: [Part], shift: Int, rank: Int) -> [Cue] {
+  decreases (max(rank, 0), 0, parts.size)
+
+  first = parts.first() else return []
+  if first.rank() >= rank { return [] }
+  bars_of(song, first, shift) + bars_of_all(song, parts[1..], shift, rank)
+}
+
+spec fn without_last(bars: [Cue]) -> [Cue] { bars[..max(bars.size - 1, 0)] }
 
 // `is_cut_short` means that the part's last bar is left out, since another replaces it.
 type Pending { part: Part, shift: Int, is_cut_short: Bool }
 
 // The part that's to be played next is the last in the list.
 pub type Unfolding { song: read Song, pending: List<Pending> }
+  claim are_sound(@song.riffs)
+
+spec fn Pending.bars(self, song: Song) -> [Cue] {
+  bars = bars_of(song, @part, @shift)
+  if @is_cut_short { without_last(bars) } else { bars }
+}
+
+spec fn bars_in(song: Song, pending: [Pending]) -> [Cue] {
+  next = pending.last() else return []
+  next.bars(song) + bars_in(song, pending[..pending.size - 1])
+}
+
+pub spec fn Unfolding.to_come(self) -> [Cue] { bars_in(@song, @pending) }
 
 pub fn unfold(song: Song, part: Part) -> Unfolding {
+  proved require are_sound(song.riffs)
+  claim result.to_come() == bars_of(song, part, 0)
+
   Unfolding { song, pending: [Pending { part, shift: 0, is_cut_short: false }] }
 }
 
 pub Unfolding is Iterator {
   fn next(edit self) -> ShiftedBar? {
+    claim match result {
+      some(bar) => (old self).to_come() == [Cue { id: bar.id, shift: bar.shift }] + @to_come()
+      none => (old self).to_come().is_empty()
+    }
+
     loop {
+      invariant @to_come() == (old self).to_come()
+
       Pending { part, shift, is_cut_short } = try @pending.pop()
       match part {
         :bar(id) => if not is_cut_short { return ShiftedBar { id, shift } }
@@ -26,13 +80,25 @@ pub Unfolding is Iterator {
 }
 
 fn Unfolding.open(edit self, call: Call, outer_shift: Int, is_cut_short: Bool) {
+  claim @to_come()
+    == Pending { part: :riff(call), shift: outer_shift, is_cut_short }.bars(@song)
+      + (old self).to_come()
+
   if call.last is some(id) {
     @pending.push(Pending { part: :bar(id), shift: outer_shift, is_cut_short })
   }
 
   parts = @song.riffs[call.riff].parts
   loses_last_bar = is_cut_short or call.last is not none
+  spec shift = outer_shift + call.shift
+  spec later = @to_come()
   for at, part in reverse parts {
+    spec bars = bars_of_all(@song, parts[at..], shift, Int(call.riff) + 1)
+
+    invariant @to_come() == (if loses_last_bar { without_last(bars) } else { bars }) + later
+    invariant at == parts.size or not bars.is_empty()
+
+    proof has_bars(@song, part, shift)
     @pending.push(Pending {
       part,
       shift: outer_shift + call.shift,

@@ -11,7 +11,6 @@ pub type RiffId = index of Song.riffs
 // The name is what the output calls the bar: 3 for the song's third, or intro.3 for a riff's.
 pub data WrittenBar { name: Text, bar: Bar, offset: Size }
 
-// A riff's parts name only earlier riffs, and there's at least one part.
 pub data Riff { parts: List<Part> }
 pub data Call { riff: RiffId, shift: Int, last: BarId? }
 pub type Part = bar(BarId) | riff(Call)
@@ -48,3 +47,17 @@ pub data Song {
 pub fn Song.new() -> Song { Song { blocks: [Block { kind: :whole_song, offset: 0 }] } }
 
 pub fn Song.root(self) -> BlockId { BlockId.at(@blocks, 0) }
+
+// A bar has rank 0, and each riff outranks those that were defined before it.
+pub spec fn Part.rank(self) -> Int {
+  claim result >= 0
+
+  if self is :riff(call) { max(Int(call.riff), 0) + 1 } else { 0 }
+}
+
+// Each riff has at least one part, and its parts name only earlier riffs.
+pub spec fn are_sound(riffs: [Riff]) -> Bool {
+  every at, riff in riffs {
+    not riff.parts.is_empty() and every part in riff.parts { part.rank() <= at }
+  }
+}
