@@ -1,5 +1,5 @@
 // Plays a song bar by bar, and keeps all that carries over from one bar to the next.
-import ./music { Bar, Tempo }
+import ./music { Bar, Strings, Tempo }
 import ./problem { Problem }
 import ./riffs { ShiftedBar }
 import ./route { Route }
@@ -18,6 +18,31 @@ pub type Player {
   pub readonly reached: Set<BarId> = Set(),
   hand: Hand = Hand.new(),
   previous_name: Text? = none,
+  // Every bar that was played, in order.
+  pub readonly heard: ProofOnly<List<PlayedBar>> = proof_only([]),
+}
+  claim all_ties_hold(@heard)
+  claim match @heard.last() {
+    some(played) => @hand.held == last_notes(played.bar) and @hand.tuning == played.tuning
+    none => @hand.held == music.silence
+  }
+
+spec fn last_notes(bar: Bar) -> Strings { bar.beats.last()?.strings else music.silence }
+
+// Each tie continues the beat before it, which may be in the bar before. None opens the song.
+pub spec fn all_ties_hold(bars: [PlayedBar]) -> Bool {
+  every at, played in bars {
+    if at == 0 {
+      ties.ties_hold(music.silence, played.tuning, played.bar.beats, played.tuning)
+    } else {
+      ties.ties_hold(
+        last_notes(bars[at - 1].bar),
+        bars[at - 1].tuning,
+        played.bar.beats,
+        played.tuning,
+      )
+    }
+  }
 }
 
 // Plays the whole song, passing each bar to `listen`, and returns the player as it ends.
@@ -53,7 +78,7 @@ fn shifted_name(name: Str, shift: Int) -> Text {
 }
 
 fn Player.play(edit self, id: BarId, name: Str, bar: Bar) -> PlayedBar {
-  claim succeeds == ties.ties_hold(old @hand, bar.beats, old @tuning)
+  claim succeeds == ties.ties_hold(old @hand.held, old @hand.tuning, bar.beats, old @tuning)
   claim if succeeds {
     result.bar == bar and @hand.held == bar.beats[bar.beats.size - 1].strings
   }
@@ -62,12 +87,18 @@ fn Player.play(edit self, id: BarId, name: Str, bar: Bar) -> PlayedBar {
     result.tuning == old @tuning and @hand.tuning == result.tuning
   }
 
-  @hand.play(bar, @tuning) catch broken { fail @explain(broken, name, bar) }
+  claim if succeeds { @heard == old @heard + [result] }
+
+  var hand = @hand  // A bar that's refused leaves the player as it was.
+  hand.play(bar, @tuning) catch broken { fail @explain(broken, name, bar) }
+  @hand = hand
   @stopwatch.add(bar.meter.ticks(), @tempo)
   @bars_played += 1
   @reached.add(id)
   @previous_name = name
-  PlayedBar { name, bar, tempo: @tempo, tuning: @tuning }
+  played = PlayedBar { name, bar, tempo: @tempo, tuning: @tuning }
+  @heard = proof_only(@heard + [played])
+  played
 }
 
 fn Player.explain(self, broken: BrokenTie, name: Str, bar: Bar) -> Problem {

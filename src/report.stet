@@ -2,7 +2,7 @@
 import scan
 import ./player { Player }
 import ./reader
-import ./song { BarId, Song }
+import ./song { BarId, Song, are_sound }
 import ./staff { Staff }
 
 pub fn unroll<E>(text: Str, print: fn([u8]) fails E) {
@@ -10,13 +10,24 @@ pub fn unroll<E>(text: Str, print: fn([u8]) fails E) {
 
   // A silent rehearsal finds any mistake before something is printed. Playing twice, and keeping
   // nothing, lets a long song take no more memory than a short one.
-  rehearsed = player.perform(song, _ => {})
+  _ = player.perform(song, _ => {})
 
   var staff = Staff.new()
-  _ = player.perform(song, played => print(staff.add(played)))
+  finished = draw(song, edit staff, print)
   print(staff.flush())
-  print(duration(rehearsed))
-  print(never_reached(text, song, rehearsed))
+  print(duration(finished))
+  print(never_reached(text, song, finished))
+}
+
+fn draw<E>(song: Song, edit staff: Staff, print: fn([u8]) fails E) -> Player {
+  proved require are_sound(song.riffs) and staff.drawn.is_empty()
+
+  // Ties are judged on the very bars that are drawn, in the order that they're drawn.
+  claim if succeeds {
+    staff.drawn == result.heard and player.all_ties_hold(staff.drawn)
+  }
+
+  player.perform(song, played => print(staff.add(played)))
 }
 
 fn duration(finished: Player) -> Text {

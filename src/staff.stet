@@ -20,12 +20,20 @@ fn Drawing.text(self) -> Text {
   "{@names.trim_end()}\n{@strings.join("\n")}\n{@lengths.trim_end()}\n\n"
 }
 
-pub type Staff { line: Drawing? = none, previous: PlayedBar? = none }
+pub type Staff {
+  line: Drawing? = none,
+  previous: PlayedBar? = none,
+  // Every bar that it was given, in order.
+  pub readonly drawn: ProofOnly<List<PlayedBar>> = proof_only([]),
+}
 
 pub fn Staff.new() -> Staff { Staff {} }
 
 // Adds a bar, and returns any text that's now ready to print.
 pub fn Staff.add(edit self, played: PlayedBar) -> Text {
+  claim @drawn == old @drawn + [played]
+
+  @drawn = proof_only(@drawn + [played])
   drawing = draw_bar(played)
   heading = describe_changes(@previous, played)
   @previous = played

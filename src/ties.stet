@@ -27,10 +27,10 @@ pub spec fn continues(before: Strings, was: Tuning, strings: Strings, now: Tunin
   }
 }
 
-pub spec fn ties_hold(hand: Hand, beats: [Beat], now: Tuning) -> Bool {
+pub spec fn ties_hold(held: Strings, was: Tuning, beats: [Beat], now: Tuning) -> Bool {
   every at in 0..beats.size {
     if at == 0 {
-      continues(hand.held, hand.tuning, beats[0].strings, now)
+      continues(held, was, beats[0].strings, now)
     } else {
       continues(beats[at - 1].strings, now, beats[at].strings, now)
     }
@@ -38,7 +38,7 @@ pub spec fn ties_hold(hand: Hand, beats: [Beat], now: Tuning) -> Bool {
 }
 
 pub fn Hand.play(edit self, bar: Bar, now: Tuning) {
-  claim succeeds == ties_hold(old self, bar.beats, now)
+  claim succeeds == ties_hold(old @held, old @tuning, bar.beats, now)
   claim if succeeds {
     @held == bar.beats[bar.beats.size - 1].strings and @tuning == now
   }
