@@ -1,14 +1,16 @@
 // Plays a song bar by bar, and keeps all that carries over from one bar to the next.
+import ./directions { actions_in }
 import ./music { Bar, Strings, Tempo }
 import ./problem { Problem }
 import ./riffs { ShiftedBar }
 import ./route { Route }
+import ./score { are_played_as, entries, entries_for }
 import ./song { BarId, Song, are_sound }
 import ./stopwatch { Stopwatch }
 import ./ties { BrokenTie, Hand }
 import ./tuning { Tuning }
 
-pub data PlayedBar { name: Text, bar: Bar, tempo: Tempo, tuning: Tuning }
+pub data PlayedBar { id: BarId, name: Text, bar: Bar, tempo: Tempo, tuning: Tuning }
 
 pub type Player {
   pub readonly tempo: Tempo = 120,
@@ -48,16 +50,27 @@ pub spec fn all_ties_hold(bars: [PlayedBar]) -> Bool {
 // Plays the whole song, passing each bar to `listen`, and returns the player as it ends.
 pub fn perform<E>(song: Song, listen: fn(PlayedBar) fails E) -> Player {
   proved require are_sound(song.riffs)
+  claim if succeeds { score.is_performance(song, result.heard) }
 
   var player = Player {}, route = Route.new(song)
   while route.next(song) is some(action) {
-    invariant route.follows(song)
+    spec done = actions_in(song, route.steps.count)
+
+    invariant route.follows(song) and are_played_as(song, entries(song, done), player.heard)
+    invariant player.tempo == score.tempo_after(done) and player.tuning == score.tuning_after(done)
 
     match action {
       :tempo(tempo) => player.tempo = tempo
       :tuning(retuned) => player.tuning = retuned
       :jump(_) => {}
       :play(part, offset) => for ShiftedBar { id, shift } in riffs.unfold(song, part) {
+        spec due = entries(song, actions_in(song, route.steps.count))
+
+        invariant player.heard.size <= due.size
+          and are_played_as(song, due[..player.heard.size], player.heard)
+        invariant due[player.heard.size..]
+          == entries_for(_rest.to_come(), player.tempo, player.tuning)
+
         written = song.bars[id]
         name = shifted_name(written.name, shift)
         bar = written.bar.shifted(shift) catch off {
@@ -84,7 +97,10 @@ fn Player.play(edit self, id: BarId, name: Str, bar: Bar) -> PlayedBar {
   }
 
   claim if succeeds {
-    result.tuning == old @tuning and @hand.tuning == result.tuning
+    result.id == id
+      and result.tempo == old @tempo
+      and result.tuning == old @tuning
+      and @hand.tuning == result.tuning
   }
 
   claim if succeeds { @heard == old @heard + [result] }
@@ -96,7 +112,7 @@ fn Player.play(edit self, id: BarId, name: Str, bar: Bar) -> PlayedBar {
   @bars_played += 1
   @reached.add(id)
   @previous_name = name
-  played = PlayedBar { name, bar, tempo: @tempo, tuning: @tuning }
+  played = PlayedBar { id, name, bar, tempo: @tempo, tuning: @tuning }
   @heard = proof_only(@heard + [played])
   played
 }
