@@ -32,25 +32,25 @@ pub type Player {
 spec fn last_notes(bar: Bar) -> Strings { bar.beats.last()?.strings else music.silence }
 
 // Each tie continues the beat before it, which may be in the bar before. None opens the song.
-pub spec fn all_ties_hold(bars: [PlayedBar]) -> Bool {
-  every at, played in bars {
-    if at == 0 {
-      ties.ties_hold(music.silence, played.tuning, played.bar.beats, played.tuning)
-    } else {
-      ties.ties_hold(
-        last_notes(bars[at - 1].bar),
-        bars[at - 1].tuning,
-        played.bar.beats,
-        played.tuning,
-      )
-    }
+pub spec fn may_follow(previous: PlayedBar?, played: PlayedBar) -> Bool {
+  PlayedBar { bar, tuning: now, .. } = played
+  match previous {
+    some(earlier) => ties.ties_hold(last_notes(earlier.bar), earlier.tuning, bar.beats, now)
+    none => ties.ties_hold(music.silence, now, bar.beats, now)
   }
+}
+
+pub spec fn all_ties_hold(bars: [PlayedBar]) -> Bool {
+  every at, played in bars { may_follow(bars.get(at - 1), played) }
 }
 
 // Plays the whole song, passing each bar to `listen`, and returns the player as it ends.
 pub fn perform<E>(song: Song, listen: fn(PlayedBar) fails E) -> Player {
   proved require are_sound(song.riffs)
   claim if succeeds { score.is_performance(song, result.heard) }
+
+  // A song is refused only if there's no right way to play it.
+  claim if fails Problem(_) { not score.can_be_played(song) }
 
   var player = Player {}, route = Route.new(song)
   while route.next(song) is some(action) {
@@ -71,6 +71,7 @@ pub fn perform<E>(song: Song, listen: fn(PlayedBar) fails E) -> Player {
         invariant due[player.heard.size..]
           == entries_for(_rest.to_come(), player.tempo, player.tuning)
 
+        proof score.shift_has_to_fit(song, route.steps.count, player.heard.size)
         written = song.bars[id]
         name = shifted_name(written.name, shift)
         bar = written.bar.shifted(shift) catch off {
@@ -78,6 +79,8 @@ pub fn perform<E>(song: Song, listen: fn(PlayedBar) fails E) -> Player {
           fail Problem { offset, message }
         }
 
+        spec next = PlayedBar { id, name, bar, tempo: player.tempo, tuning: player.tuning }
+        proof score.ties_have_to_hold(song, route.steps.count, player.heard, next)
         listen(player.play(id, name, bar))
       }
     }

@@ -1,5 +1,7 @@
 // What a song sounds like when it's played straight through. None of this is built into the
 // program. It's what the claims on the player are about.
+part proofs/score
+
 import ./directions { Steps, actions_in, is_over_after }
 import ./music { Tempo }
 import ./player { PlayedBar }
@@ -51,4 +53,8 @@ pub spec fn is_performance(song: Song, bars: [PlayedBar]) -> Bool {
     is_over_after(song, steps.count)
       and are_played_as(song, entries(song, actions_in(song, steps.count)), bars)
   }
+}
+
+pub spec fn can_be_played(song: Song) -> Bool {
+  any bars: List<PlayedBar> { is_performance(song, bars) }
 }

@@ -76,3 +76,25 @@ pub proof fn circling_song_never_ends(song: Song, first: Int, second: Int) {
     is_never_over(song, first, second, steps.count)
   }
 }
+
+proof fn actions_only_grow(song: Song, steps: Int, later: Int) {
+  require 0 <= steps <= later
+  claim actions_in(song, steps).is_prefix_of(actions_in(song, later))
+  claim if is_over_after(song, steps) { actions_in(song, later) == actions_in(song, steps) }
+
+  if steps < later {
+    actions_only_grow(song, steps, later - 1)
+    if is_over_after(song, steps) { stays_stopped(song, steps, later - 1) }
+  }
+}
+
+pub proof fn end_has_every_action(song: Song, steps: Int, all: Int) {
+  require steps >= 0, is_over_after(song, all)
+  claim actions_in(song, steps).is_prefix_of(actions_in(song, all))
+
+  if steps <= all {
+    actions_only_grow(song, steps, all)
+  } else {
+    actions_only_grow(song, all, steps)
+  }
+}

@@ -1,0 +1,67 @@
+// Lemmas which show that a mistake part of the way through rules out any performance.
+part of score
+
+proof fn entries_only_grow(song: Song, actions: [Action], more: [Action]) {
+  require actions.is_prefix_of(more)
+  claim entries(song, actions).is_prefix_of(entries(song, more))
+
+  if actions.size < more.size { entries_only_grow(song, actions, more[..more.size - 1]) }
+}
+
+proof fn performance_starts_with(song: Song, steps: Int, bars: [PlayedBar]) {
+  require steps >= 0, is_performance(song, bars)
+
+  spec due = entries(song, actions_in(song, steps))
+  claim due.size <= bars.size and are_played_as(song, due, bars[..due.size])
+
+  prove every all: Steps {
+    if is_over_after(song, all.count) {
+      due.is_prefix_of(entries(song, actions_in(song, all.count)))
+    }
+  } by {
+    directions.end_has_every_action(song, steps, all.count)
+    entries_only_grow(song, actions_in(song, steps), actions_in(song, all.count))
+  }
+}
+
+pub proof fn shift_has_to_fit(song: Song, steps: Int, at: Int) {
+  spec due = entries(song, actions_in(song, steps))
+
+  require steps >= 0, 0 <= at < due.size
+
+  claim if can_be_played(song) {
+    song.bars.get(Int(due[at].cue.id)) is some(written) and written.bar.can_shift(due[at].cue.shift)
+  }
+
+  prove every bars: List<PlayedBar> {
+    if is_performance(song, bars) { at < bars.size and is_played_as(song, due[at], bars[at]) }
+  } by {
+    performance_starts_with(song, steps, bars)
+  }
+}
+
+proof fn has_same_notes(song: Song, entry: Entry, one: PlayedBar, other: PlayedBar) {
+  require is_played_as(song, entry, one), is_played_as(song, entry, other)
+  claim one.tuning == other.tuning and one.bar.beats.size == other.bar.beats.size
+  claim every at, beat in one.bar.beats { beat.strings == other.bar.beats[at].strings }
+}
+
+pub proof fn ties_have_to_hold(song: Song, steps: Int, heard: [PlayedBar], next: PlayedBar) {
+  spec due = entries(song, actions_in(song, steps))
+
+  require steps >= 0, heard.size < due.size
+  require are_played_as(song, due[..heard.size], heard), is_played_as(song, due[heard.size], next)
+
+  claim if can_be_played(song) { player.may_follow(heard.last(), next) }
+
+  prove every bars: List<PlayedBar> {
+    if is_performance(song, bars) { player.may_follow(heard.last(), next) }
+  } by {
+    performance_starts_with(song, steps, bars)
+    at = heard.size
+    has_same_notes(song, due[at], bars[at], next)
+    if at > 0 {
+      has_same_notes(song, due[at - 1], bars[at - 1], heard[at - 1])
+    }
+  }
+}
