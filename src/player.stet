@@ -23,6 +23,10 @@ pub type Player {
   // Every bar that was played, in order.
   pub readonly heard: ProofOnly<List<PlayedBar>> = proof_only([]),
 }
+  // The duration is that of what was played, with each bar at its own tempo.
+  claim @stopwatch.instants()
+    == @heard.sum(played => stopwatch.instants_in(played.bar.meter.ticks(), played.tempo))
+  claim @bars_played == @heard.size
   claim all_ties_hold(@heard)
   claim match @heard.last() {
     some(played) => @hand.held == last_notes(played.bar) and @hand.tuning == played.tuning
