@@ -17,7 +17,7 @@ pub type Player {
   pub readonly tuning: Tuning = tuning.standard,
   pub readonly bars_played: Int = 0,
   pub readonly stopwatch: Stopwatch = Stopwatch.new(),
-  pub readonly reached: Set<BarId> = Set(),
+  reached: Set<BarId> = Set(),
   hand: Hand = Hand.new(),
   previous_name: Text? = none,
   // Every bar that was played, in order.
@@ -27,6 +27,9 @@ pub type Player {
   claim @stopwatch.instants()
     == @heard.sum(played => stopwatch.instants_in(played.bar.meter.ticks(), played.tempo))
   claim @bars_played == @heard.size
+  claim every id: BarId {
+    @reached.has(id) == any played in @heard { played.id == id }
+  }
   claim all_ties_hold(@heard)
   claim match @heard.last() {
     some(played) => @hand.held == last_notes(played.bar) and @hand.tuning == played.tuning
@@ -91,6 +94,23 @@ pub fn perform<E>(song: Song, listen: fn(PlayedBar) fails E) -> Player {
   }
 
   player
+}
+
+pub fn Player.never_reached(self, song: Song) -> List<BarId> {
+  // Every written bar is either played or listed, and never both.
+  claim every id: BarId {
+    result.has(id) == (0 <= Int(id) < song.bars.size and every played in @heard { played.id != id })
+  }
+
+  // They're listed once each, as they're written.
+  claim every i in 1..result.size { Int(result[i - 1]) < Int(result[i]) }
+
+  var missed = List<BarId>()
+  for id: BarId, _ in song.bars {
+    if not @reached.has(id) { missed.push(id) }
+  }
+
+  missed
 }
 
 fn shifted_name(name: Str, shift: Int) -> Text {

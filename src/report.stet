@@ -2,7 +2,7 @@
 import scan
 import ./player { Player }
 import ./reader
-import ./song { BarId, Song, are_sound }
+import ./song { Song, are_sound }
 import ./staff { Staff }
 
 pub fn unroll<E>(text: Str, print: fn([u8]) fails E) {
@@ -37,10 +37,9 @@ fn duration(finished: Player) -> Text {
 fn never_reached(text: Str, song: Song, finished: Player) -> Text {
   lines = scan.LineIndex.new(text)
   var missed = ""
-  for id: BarId, bar in song.bars {
-    if not finished.reached.has(id) {
-      missed += "  bar {bar.name} (line {lines.line_at(bar.offset)})\n"
-    }
+  for id in finished.never_reached(song) {
+    bar = song.bars[id]
+    missed += "  bar {bar.name} (line {lines.line_at(bar.offset)})\n"
   }
 
   if missed.is_empty() { "Never reached: none\n" } else { "Never reached:\n{missed}" }
