@@ -33,8 +33,33 @@ pub fn Pitch.parse(text: Str) -> Pitch? {
 
 pub fn Pitch.text(self) -> Text { "{@letter.name.upper_ascii()}{@accidental.sign}" }
 
+// The pitch's place on the circle of fifths, where C is 0. A sharp takes it seven further round.
+spec fn Pitch.fifths(self) -> Int {
+  natural = match @letter {
+    :f => -1
+    :c => 0
+    :g => 1
+    :d => 2
+    :a => 3
+    :e => 4
+    :b => 5
+  }
+
+  match @accidental {
+    :natural => natural
+    :sharp => natural + 7
+    :flat => natural - 7
+  }
+}
+
 // Counts semitones up from C, so that D# and Eb come out the same.
-pub fn Pitch.semitone(self) -> Int { (@letter.semitones + @accidental.semitones).floor_mod(12) }
+pub fn Pitch.semitone(self) -> Int {
+  // The claims on ties compare pitches by this, so it's checked another way: a fifth is 7
+  // semitones.
+  claim result == (7 * @fifths()).floor_mod(12)
+
+  (@letter.semitones + @accidental.semitones).floor_mod(12)
+}
 
 // The first pitch is that of string 1, the thinnest.
 pub data Tuning { pitches: [Pitch; music.string_count] }
