@@ -110,7 +110,7 @@ fn Route.step(edit self, song: Song) -> Action? {
       fail problem
     }
 
-    prove if @landings.given != old @landings.given {
+    prove if @landings.given != old @landings.given and not @landings.given.is_empty() {
       @landing(id).is_at(song, place_after(song, @steps.count))
     }
   }
@@ -121,6 +121,9 @@ fn Route.step(edit self, song: Song) -> Action? {
 // Takes the jump that the player has come to, if it's due.
 fn Route.meet_jump(edit self, song: Song, id: JumpId) {
   proved require @cursor.song == song
+  spec is_new = (old @log).is_due(id) and not (old @log).taken.has(id)
+  spec watched = if not is_new { old @landings.given } else { [] }
+
   claim if (old @log).is_due(id) {
     @log.times_taken.has(id) and match song.jumps[id].target {
       some(mark) => fails or @cursor.is_at_path(song.marks[mark].path)
@@ -135,11 +138,10 @@ fn Route.meet_jump(edit self, song: Song, id: JumpId) {
   claim match directions.after_jump(song, (old self).place(), id) {
     some(place) => @place() == place
       and if fails {
-        (old @landings.given).has(@landing(id)) and @landing(id).is_at(song, place)
+        watched.has(@landing(id)) and @landing(id).is_at(song, place)
       } else {
-        @landings.given == old @landings.given
-          or (@landings.given == old @landings.given + [@landing(id)]
-            and @landing(id).is_at(song, place))
+        @landings.given == watched
+          or (@landings.given == watched + [@landing(id)] and @landing(id).is_at(song, place))
       }
     none => fails
   }
@@ -149,14 +151,19 @@ fn Route.meet_jump(edit self, song: Song, id: JumpId) {
       and (old @log).is_due(id)
       and song.jumps[id].target is some(mark)
       and song.marks[mark].offset < song.jumps[id].offset {
-    @landings.given == old @landings.given + [@landing(id)]
+    @landings.given == watched + [@landing(id)]
   }
 
   jump = song.jumps[id]
+  jumps_ever_taken = @log.times_taken.size
   if not @log.decide(id) {
     if @cursor.skip_repeats_before == jump.offset { @cursor.skip_repeats_before = 0 }
     return
   }
+
+  // No earlier landing can come round again after a new jump. To go on counting them would only
+  // make an endless song go round more often before it's noticed.
+  if @log.times_taken.size > jumps_ever_taken { @landings = CycleFinder<Landing>.new() }
 
   @cursor.skip_repeats_before = if jump.skips_repeats { jump.offset } else { 0 }
   target = jump.target else return @cursor.move_to_end()

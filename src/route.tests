@@ -1,4 +1,6 @@
 import ./helpers { played }
+import ./player
+import ./reader
 
 test "a jump marked once is taken once, and then passed" {
   expect played("| r/1 | mark segno | r/1 | jump segno once | r/1 |") == "1 2 2 3"
@@ -66,6 +68,14 @@ test "a song that goes round forever is refused" {
   expect played("mark a jump a") == endless
   expect played("mark a jump b once | r/1 | mark b jump c mark c jump a") == endless
   expect played(`mark a repeat 3 { | r/1 | ending 3 { jump a } }`) == endless
+}
+
+test "an endless song is refused within a few laps, however many jumps came first" {
+  var text = "", bars = 0
+  for i in 0..300 { text += "mark m{i} | r/1 | jump m{i} once " }
+  song = reader.read_song(text + "jump m0")
+  expect player.perform(song, _ => bars += 1) fails Problem { .. }
+  expect bars <= 600 + 3 * 300
 }
 
 test "a jump that's taken many times needn't be endless" {

@@ -31,3 +31,28 @@ expect_duration '0:04.000 (2 bars)'
   echo 'play r100000 +2'
 } > song.tab
 expect_duration '0:02.000 (1 bar)'
+
+# Plays song.tab, and checks that it's refused as endless, with nothing printed.
+expect_endless() {
+  code=0
+  "$PROGRAM" song.tab > out 2> err || code=$?
+  [ "$code" = 1 ]
+  [ ! -s out ]
+  grep -qF 'the song never ends' err
+}
+
+# One jump back is taken on each of many passes, and still the song ends.
+long_lap="repeat 50000 { jump b mark a $bar jump c mark b jump a mark c }"
+echo "$long_lap" > song.tab
+expect_duration '1666:40.000 (50,000 bars)'
+
+# The same passes are one lap of an endless song.
+echo "mark top $long_lap jump top" > song.tab
+expect_endless
+
+# A song only turns endless after many jumps.
+{
+  seq 50000 | awk -v bar="$bar" '{ print "mark m" $1, bar, "jump m" $1, "once" }'
+  echo 'jump m1'
+} > song.tab
+expect_endless
