@@ -22,6 +22,8 @@ SPEC.md is a brief, so these were decided here, and the owner may want them othe
 
 ## Other rules that a user would notice
 - Only the first mistake is reported. Mistakes in the text come before those in the playing.
+- An endless song is reported at one of the jumps back in its loop. A mistake that only shows on a
+  later lap may be reported in its place.
 - A bar that's never reached still has to be full, but its ties and shifts aren't checked.
 - A riff's bar is never reached if the riff is never played, or if `last` always replaces that bar.
 - An ending for a pass that never comes isn't a mistake. Its bars are listed as never reached.

@@ -121,20 +121,44 @@ A jump within a repeat stays on its pass, and a jump into one from outside start
 into an ending on another pass is refused, and so is a song that would never end.
 
 ## What's proved, and what's tested
-Proved, for every song:
+The proofs start from the song as it was read, and end at the bars that are handed over to be drawn.
+They hold for every song, but don't say that a run finishes. src/directions.stet and src/score.stet
+state what a song means, apart from the code that plays it.
+
+Proved:
+- **The bars that are drawn are the whole song, in playing order,** by the rules above for repeats,
+  endings, jumps and riffs. None is left out or added. A song that was read is refused only if it
+  can't be played by those rules.
 - **The note lengths fill each bar exactly,** also when it's shifted. A bar is refused for its
   length only if they don't. Dots and triplets are never rounded.
 - **Nothing in an alternate ending is played except on its numbered passes,** even after a jump, and
-  a player who comes to an ending on one of its passes enters it. Counting the passes is only tested.
-- **A jump marked `once` is never taken twice.** A jump that's neither spent nor waiting for another
-  goes to its mark, or the song is refused. One that is spent or waiting leaves the player in place.
-  Working out where a mark is, and what `after` has seen, is only tested.
-- **A bar's ties are accepted exactly when each continues the same string and fret from the beat
-  before it,** at the same pitch. For a bar's first beat, that's the last beat of the bar played
-  before. Handing the bars over in playing order, and telling pitches apart, are only tested.
+  a player who comes to an ending on one of its passes enters it. A repeat's passes go 1, 2, … up to
+  its count, unless a jump leaves it or `no-repeats` starts it on its last. A jump within a repeat
+  stays on its pass.
+- **A jump marked `once` is never taken twice.** `after` waits until a jump to its mark has been
+  taken, and no longer. A jump that's neither spent nor waiting goes to its mark, and is refused only
+  if it leads into an ending on another pass, or the song never ends. One that is spent or waiting
+  leaves the player in place.
+- **Each tie continues the same string and fret, at the same pitch, from the beat drawn before it,**
+  across bar lines, jumps and shifts.
+- **A shift moves each fret by that much,** and keeps its string, its tie and its length. It's
+  refused only if a note would leave the neck.
+- **Each bar has the tempo and tuning that the player last came to,** whatever jumps came between.
+- **The duration is the exact sum of the bars that are drawn,** each at its own tempo, rounded once
+  to the nearest millisecond. The count of bars is theirs too.
+- **Every written bar is either drawn or listed as never reached,** and never both.
+- **A song that ends is never taken for an endless one, and an endless one is never accepted.** That
+  it's refused, and isn't followed forever, is only partly proved: every jump back is shown to a
+  cycle finder, which notices any cycle that it's shown. That an endless song's jumps back must form
+  such a cycle is only tested.
 
-Only tested: reading the text, unfolding and shifting riffs, carrying tempo and tuning, the duration,
-the bars never reached, noticing an endless song, and the drawing. Besides the examples, the output
-for thousands of random songs is compared with that of a separate, plain player. They have chords,
-rests, dots, triplets, ties and retunings on every string, changes of time, and tempos that need
-rounding.
+Only tested:
+- Reading the text: its notes, which time a bar is in, how blocks nest, and where each mark is.
+- Writing the text: drawing the bars and their names, and putting the duration and the list of bars
+  never reached into words.
+- Which mistake a refusal names and where it points, that nothing else is printed, and the exit codes.
+
+Besides the examples, the output for thousands of random songs is read back and compared with that of
+a separate, plain player. They have chords, rests, dots, triplets, ties and retunings on every string,
+changes of time, and tempos that need rounding. test/large.sh plays very long, very deep and endless
+songs.

@@ -2,6 +2,7 @@
 import scan
 import ./player { Player }
 import ./reader
+import ./score
 import ./song { Song, are_sound }
 import ./staff { Staff }
 
@@ -22,10 +23,13 @@ pub fn unroll<E>(text: Str, print: fn([u8]) fails E) {
 fn draw<E>(song: Song, edit staff: Staff, print: fn([u8]) fails E) -> Player {
   proved require are_sound(song.riffs) and staff.drawn.is_empty()
 
-  // Ties are judged on the very bars that are drawn, in the order that they're drawn.
+  // The bars that are drawn are the very ones that were played, in the same order. So it's on those
+  // that ties are judged, and those that the summary is about.
   claim if succeeds {
     staff.drawn == result.heard and player.all_ties_hold(staff.drawn)
   }
+
+  claim if succeeds { score.is_performance(song, staff.drawn) }
 
   player.perform(song, played => print(staff.add(played)))
 }
