@@ -78,8 +78,6 @@ pub fn Route.next(edit self, song: Song) -> Action? {
   claim if fails { not directions.ends(song) }
 
   while not @cursor.frames.is_empty() {
-    invariant @follows(song) and actions_in(song, @steps.count) == done
-
     if @step(song) is some(action) { return action }
   }
 
@@ -108,10 +106,6 @@ fn Route.step(edit self, song: Song) -> Action? {
       }
 
       fail problem
-    }
-
-    prove if @landings.given != old @landings.given and not @landings.given.is_empty() {
-      @landing(id).is_at(song, place_after(song, @steps.count))
     }
   }
 

@@ -31,6 +31,7 @@ pub proof fn refused_song_never_ends(song: Song, steps: Int) {
     if other.count >= steps {
       stays_stopped(song, steps, other.count)
     } else if other.count >= 0 {
+      // Had it ended earlier, it would have stayed over.
       stays_stopped(song, other.count, steps)
     }
   }
@@ -95,6 +96,7 @@ pub proof fn end_has_every_action(song: Song, steps: Int, all: Int) {
   if steps <= all {
     actions_only_grow(song, steps, all)
   } else {
+    // Steps past the end add nothing.
     actions_only_grow(song, all, steps)
   }
 }

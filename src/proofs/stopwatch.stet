@@ -5,11 +5,7 @@ proof fn divides_factorial(divisor: Int, n: Int) {
   require 1 <= divisor <= n
   claim factorial(n) / divisor * divisor == factorial(n)
 
-  unfold factorial(n)
-  if divisor < n {
-    divides_factorial(divisor, n - 1)
-    prove factorial(n) == n * (factorial(n - 1) / divisor) * divisor
-  }
+  if divisor < n { divides_factorial(divisor, n - 1) }
 }
 
 proof fn instants_add_up(some_ticks: Int, more: Int, tempo: Tempo) {
@@ -29,6 +25,5 @@ proof fn rounds_alike(ms: Int, above: Int, below: Int, instants: Int, scale: Int
 
   claim -192 * scale < 2 * scaled <= 192 * scale
 
-  prove error * scale == scaled * below
   prove -192 * below * scale < 2 * error * scale <= 192 * below * scale
 }
