@@ -15,6 +15,13 @@ test "a song comes from a file or from standard input" with scenarios {
   })
 }
 
+test "a comment ends with its line, even if that's a lone CR" with scenarios {
+  with_tool(() => {
+    result = run_command("", input: "# Title\r| 1:0/1 |\r| 1:2/1 |\r")
+    expect result.stdout.ends_with("Duration: 0:04.000 (2 bars)\nNever reached: none\n")
+  })
+}
+
 test "a mistake is reported with its line and column" with scenarios {
   with_tool(() => {
     write_file("song.tab", "| r/1 |\n| r/1 | r/2 |\n")
