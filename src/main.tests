@@ -1,5 +1,6 @@
 // These tests run the real main on a simulated machine.
 import server/scenarios { CommandResult, run_command, write_file }
+import ./random_songs
 
 fn with_tool(scene: fn()) { scenarios.run(main, autostart: false, scene) }
 
@@ -19,6 +20,26 @@ test "a comment ends with its line, even if that's a lone CR" with scenarios {
   with_tool(() => {
     result = run_command("", input: "# Title\r| 1:0/1 |\r| 1:2/1 |\r")
     expect result.stdout.ends_with("Duration: 0:04.000 (2 bars)\nNever reached: none\n")
+  })
+}
+
+table LineBreak       | text: Str {
+  lf                  | "\n"
+  cr_lf               | "\r\n"
+  cr                  | "\r"
+  next_line           | "\u{85}"
+  line_separator      | "\u{2028}"
+  paragraph_separator | "\u{2029}"
+}
+
+// Every bar of a random song has a comment. Its mistakes and unreached bars have line numbers.
+test "how lines end changes nothing" (seed: Int, breaks: [LineBreak; 3]) with scenarios {
+  song = random_songs.write(random_songs.compose(seed))
+  var mixed = ""
+  for at, line in song.lines() { mixed += line + breaks[at % breaks.size].text }
+
+  with_tool(() => {
+    expect run_command("", input: mixed) == run_command("", input: song)
   })
 }
 
