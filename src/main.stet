@@ -27,7 +27,7 @@ fn main() -> u8 {
   }
 
   contents = bytes.utf8() else return io.report(unreadable_input, "playtab: {name} isn't UTF-8")
-  text = contents.trim_prefix("\u{feff}")
+  text = with_lf_line_breaks(contents.trim_prefix("\u{feff}"))
   io.with_stdout(print => report.unroll(text, print)) catch e {
     return match e {
       Problem(problem) => report_problem(name, text, problem)
@@ -36,6 +36,16 @@ fn main() -> u8 {
   }
 
   0
+}
+
+// Only LF ends a comment, or counts as a line in a message, so every other line break becomes one.
+fn with_lf_line_breaks(contents: Str) -> Text {
+  var text = contents.replace("\r\n", "\n")
+  for line_break in ["\r", "\u{85}", "\u{2028}", "\u{2029}"] {
+    text = text.replace(line_break, "\n")
+  }
+
+  text
 }
 
 fn report_problem(name: Str, text: Str, problem: Problem) -> u8 {
