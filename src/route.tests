@@ -78,6 +78,15 @@ test "an endless song is refused within a few laps, however many jumps came firs
   expect bars <= 600 + 3 * 300
 }
 
+test "an endless song is refused within two laps, however many passes came first" {
+  lead_in = `ending 1-299 { jump c }`
+  lap = `ending 300 { repeat 100 { | r/1 | } }`
+  song = reader.read_song("repeat 300 \{ jump b mark a {lead_in} {lap} mark b jump a mark c }")
+  var bars = 0
+  expect player.perform(song, _ => bars += 1) fails Problem { .. }
+  expect bars <= 2 * 100
+}
+
 test "a jump that's taken many times needn't be endless" {
   expect played(`repeat 4 { jump b mark a | r/1 | jump c mark b jump a mark c }`) == "1 1 1 1"
 
