@@ -57,9 +57,9 @@ fn State.has_jumped_to(self, lines: [Line], mark: Int) -> Bool {
   false
 }
 
-// Returns the lines in the order that they're visited. An endless song is followed until it's in
-// the same state a fourth time, which is far enough to have tried every tie.
-pub fn visit(lines: [Line]) -> (List<Line>, Outcome) {
+// Returns the lines in the order that they're visited. An endless song is followed for some laps of
+// its loop, and three are enough to have tried every tie.
+pub fn visit(lines: [Line], laps: Int = 3) -> (List<Line>, Outcome) {
   var visited = List<Line>(), seen = Map<State, Int>()
   var state = State {
     at: 0,
@@ -70,7 +70,7 @@ pub fn visit(lines: [Line]) -> (List<Line>, Outcome) {
 
   while state.at < lines.size {
     seen.increment(state)
-    if seen.get(state) == 4 { return (visited, :endless) }
+    if seen.get(state) == laps + 1 { return (visited, :endless) }
 
     here = state.at
     visited.push(lines[here])
@@ -108,7 +108,7 @@ pub fn visit(lines: [Line]) -> (List<Line>, Outcome) {
 }
 
 // Returns a line's bars, each with its shift.
-fn bars_of(song: ModelSong, line: Line) -> List<(ModelBar, Int)> {
+pub fn bars_of(song: ModelSong, line: Line) -> List<(ModelBar, Int)> {
   if line is :bar(bar) { return [(bar, 0)] }
   :play(play) = line else return []
   var bars = song.riffs[play.riff]

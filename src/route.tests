@@ -1,5 +1,7 @@
 import ./helpers { played }
+import ./model
 import ./player
+import ./random_songs
 import ./reader
 
 test "a jump marked once is taken once, and then passed" {
@@ -85,6 +87,23 @@ test "an endless song is refused within two laps, however many passes came first
   var bars = 0
   expect player.perform(song, _ => bars += 1) fails Problem { .. }
   expect bars <= 2 * 100
+}
+
+test "any endless song is refused within two laps" {
+  set_time_limit(120s)
+  var endless_songs = 0
+  for seed in 0..5000 {
+    composed = random_songs.compose(seed)
+    (visited, :endless) = model.visit(composed.lines, laps: 2) else continue
+    endless_songs += 1
+
+    song = reader.read_song(random_songs.write(composed))
+    var bars = 0
+    expect player.perform(song, _ => bars += 1) fails Problem { .. }
+    expect bars <= visited.sum(line => model.bars_of(composed, line).size)
+  }
+
+  expect endless_songs >= 500
 }
 
 test "a jump that's taken many times needn't be endless" {
