@@ -148,9 +148,7 @@ Proved:
   to the nearest millisecond. The count of bars is theirs too.
 - **Every written bar is either drawn or listed as never reached,** and never both.
 - **A song that ends is never taken for an endless one, and an endless one is never accepted.** That
-  it's refused, and isn't followed forever, is only partly proved: every jump back is shown to a
-  cycle finder, which starts afresh only at a jump that was never taken before, and notices any cycle
-  that it's shown. That an endless song's jumps back must form such a cycle is only tested.
+  it's refused within two laps of its loop, and isn't followed forever, is only tested.
 
 Only tested:
 - Reading the text: its notes, which time a bar is in, how blocks nest, and where each mark is.

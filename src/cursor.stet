@@ -66,6 +66,12 @@ spec fn has_pass_left(song: Song, frame: Frame) -> Bool {
     and frame.pass < times
 }
 
+// Whether the player has passed all the items of the innermost block.
+pub fn Cursor.is_pass_over(self) -> Bool {
+  frame = @frames[@frames.size - 1]
+  frame.done >= @song.blocks[frame.block].items.size
+}
+
 // Passes one item, or the end of a block. It returns the item if that's something to do.
 pub fn Cursor.step(edit self) -> Action? {
   require not @frames.is_empty()
@@ -97,15 +103,14 @@ pub fn Cursor.step(edit self) -> Action? {
     entered.done == 0 and is_on_first_pass(@song, entered, @skip_repeats_before)
   }
 
-  frame = @frames[@frames.size - 1]
-  items = @song.blocks[frame.block].items
-  if frame.done >= items.size {
+  if @is_pass_over() {
     @finish_pass()
     return none
   }
 
+  frame = @frames[@frames.size - 1]
   @frames[@frames.size - 1].done += 1
-  match items[frame.done] {
+  match @song.blocks[frame.block].items[frame.done] {
     :action(action) => return action
     :block(block) => _ = @enter(block)
   }
@@ -122,15 +127,18 @@ pub spec fn Cursor.is_at_path(self, path: [Size]) -> Bool {
 }
 
 // Moves to a mark. The blocks around both places stay on their passes, and the rest are entered
-// afresh. It fails if one of those is an ending for other passes.
-pub fn Cursor.move_to(edit self, path: [Size]) {
+// afresh. It fails if one of those is an ending for other passes. It returns the depth of the
+// innermost block that's around both.
+pub fn Cursor.move_to(edit self, path: [Size]) -> Size {
   require not @frames.is_empty() and not path.is_empty()
   claim match directions.land(@song, old @frames, path, path.size - 1, @skip_repeats_before) {
     some(landed) => succeeds and @frames == landed
     none => fails
   }
 
-  claim if succeeds { @is_at_path(path) }
+  claim if succeeds {
+    @is_at_path(path) and directions.parts_at(old @frames, path, result)
+  }
 
   // A jump within a repeat stays on its pass, and a jump into one starts it afresh.
   claim if succeeds {
@@ -171,6 +179,8 @@ pub fn Cursor.move_to(edit self, path: [Size]) {
 
     @frames[@frames.size - 1].done = path[@frames.size - 1]
   }
+
+  depth
 }
 
 // Enters the block that the player has come to, unless it's an ending for other passes.

@@ -56,6 +56,11 @@ pub spec fn shares_block(frames: [Frame], path: [Size], depth: Int) -> Bool {
   0 <= depth < min(frames.size, path.size) and every i in 0..depth { frames[i].done == path[i] }
 }
 
+// Whether this is the depth of the innermost block that the player and a mark are both inside.
+pub spec fn parts_at(frames: [Frame], path: [Size], depth: Int) -> Bool {
+  shares_block(frames, path, depth) and not shares_block(frames, path, depth + 1)
+}
+
 // Follows a mark's path down to a depth. It's none if that leads into an ending for other passes.
 pub spec fn land(
   song: Song,

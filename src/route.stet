@@ -2,20 +2,17 @@
 part proofs/route
 
 import ./cursor { Cursor, Frame }
-import ./cycles { CycleFinder }
 import ./directions { Place, Steps, actions_in, place_after }
 import ./jumps { JumpLog }
 import ./problem { Problem }
 import ./song { Action, JumpId, Song }
 
-// All that decides where a song goes from a jump that was just taken. What the log decides depends
-// only on which jumps were ever taken, and since those only grow, their count stands for them.
-data Landing { jump: JumpId, frames: List<Frame>, jumps_ever_taken: Int }
-
 pub type Route {
   cursor: Cursor,
   log: JumpLog,
-  landings: CycleFinder<Landing> = CycleFinder<Landing>.new(),
+  // For the block at each depth, the jumps back that were taken on its present pass, and since the
+  // last jump that was new. Each is kept under the innermost block around both it and its mark.
+  jumps_back: List<Set<JumpId>> = [],
   pub readonly steps: ProofOnly<Steps> = proof_only(Steps { count: 0 }),
 }
   claim @log.jumps == @cursor.song.jumps
@@ -28,27 +25,16 @@ spec fn Route.place(self) -> Place {
   }
 }
 
-spec fn Landing.is_at(self, song: Song, place: Place?) -> Bool {
-  place is some(at)
-    and at.frames == @frames
-    and not @frames.is_empty()
-    and at.taken.size == @jumps_ever_taken
-    and song.jumps.get(Int(@jump)) is some(jump)
-    and at.skip_repeats_before == directions.skip_after(jump)
+spec fn Route.has_gone_back(self, depth: Int, id: JumpId) -> Bool {
+  @jumps_back.get(depth) is some(ids) and ids.has(id)
 }
 
-spec fn Landing.was_within(self, song: Song, steps: Int) -> Bool {
-  any earlier: Steps {
-    0 <= earlier.count <= steps and @is_at(song, place_after(song, earlier.count))
-  }
-}
-
-// The route is where the directions lead in its number of steps, by way of each of its landings.
+// The route is where the directions lead in its number of steps, by way of each of its jumps back.
 pub spec fn Route.follows(self, song: Song) -> Bool {
   @cursor.song == song
     and @steps.count >= 0
     and place_after(song, @steps.count) == @place()
-    and every landing in @landings.given { landing.was_within(song, @steps.count) }
+    and were_taken(song, @jumps_back, @place(), @steps.count)
 }
 
 pub fn Route.new(song: Song) -> Route {
@@ -95,57 +81,62 @@ fn Route.step(edit self, song: Song) -> Action? {
 
   claim if fails { not directions.ends(song) }
 
-  @steps = proof_only(Steps { count: @steps.count + 1 })
-  action = @cursor.step()
-  if action is some(:jump(id)) {
-    @meet_jump(song, id) catch problem {
-      proof if place_after(song, @steps.count) is none {
-        directions.refused_song_never_ends(song, @steps.count)
-      } else {
-        lands_again(song, @landing(id), @steps.count)
-      }
-
-      fail problem
+  // Between jumps, a jump back is forgotten only when its pass is over.
+  claim if succeeds and result is not some(:jump(_)) {
+    every depth in 0..(old @cursor.frames).size {
+      @jumps_back.get(depth) == (old @jumps_back).get(depth)
+        or (depth == (old @cursor.frames).size - 1 and (old @cursor).is_pass_over())
     }
   }
+
+  if @cursor.is_pass_over() { @jumps_back.truncate(@cursor.frames.size - 1) }
+
+  @steps = proof_only(Steps { count: @steps.count + 1 })
+  action = @cursor.step()
+  if action is some(:jump(id)) { @meet_jump(song, id) }
 
   action
 }
 
 // Takes the jump that the player has come to, if it's due.
 fn Route.meet_jump(edit self, song: Song, id: JumpId) {
-  proved require @cursor.song == song
-  spec is_new = (old @log).is_due(id) and not (old @log).taken.has(id)
-  spec watched = if not is_new { old @landings.given } else { [] }
+  proved require @cursor.song == song and @steps.count >= 1
+  proved require place_after(song, @steps.count) == directions.after_jump(song, @place(), id)
+  proved require were_taken(song, @jumps_back, @place(), @steps.count - 1)
+  spec is_due = (old @log).is_due(id)
+  spec is_new = is_due and not (old @log).taken.has(id)
 
-  claim if (old @log).is_due(id) {
+  claim if is_due {
     @log.times_taken.has(id) and match song.jumps[id].target {
       some(mark) => fails or @cursor.is_at_path(song.marks[mark].path)
       none => succeeds and @cursor.frames.is_empty()
     }
   } else {
-    succeeds and @cursor.frames == old @cursor.frames
+    succeeds and @cursor.frames == old @cursor.frames and identical(@jumps_back, old @jumps_back)
   }
 
-  // A jump is refused only if it leads into an ending for other passes, or back to where it has
-  // led before.
-  claim match directions.after_jump(song, (old self).place(), id) {
-    some(place) => @place() == place
-      and if fails {
-        watched.has(@landing(id)) and @landing(id).is_at(song, place)
-      } else {
-        @landings.given == watched
-          or (@landings.given == watched + [@landing(id)] and @landing(id).is_at(song, place))
-      }
-    none => fails
-  }
+  // A jump is refused only if it leads into an ending for other passes, or round and round.
+  claim if succeeds { @follows(song) } else { not directions.ends(song) }
 
-  // Every jump back is watched for a cycle.
+  // A jump back isn't taken twice on one pass, unless a new jump came between.
   claim if succeeds
-      and (old @log).is_due(id)
+      and is_due
       and song.jumps[id].target is some(mark)
       and song.marks[mark].offset < song.jumps[id].offset {
-    @landings.given == watched + [@landing(id)]
+    every depth in 0..(old @cursor.frames).size {
+      if directions.parts_at(old @cursor.frames, song.marks[mark].path, depth) {
+        @has_gone_back(depth, id) and (is_new or not (old self).has_gone_back(depth, id))
+      }
+    }
+  }
+
+  // Only a new jump forgets the jumps back of a block that it stays inside.
+  claim if succeeds and is_due and not is_new and song.jumps[id].target is some(mark) {
+    every depth, ids in old @jumps_back {
+      if directions.shares_block(old @cursor.frames, song.marks[mark].path, depth) {
+        every other in ids { @has_gone_back(depth, other) }
+      }
+    }
   }
 
   jump = song.jumps[id]
@@ -155,27 +146,36 @@ fn Route.meet_jump(edit self, song: Song, id: JumpId) {
     return
   }
 
-  // No earlier landing can come round again after a new jump. To go on counting them would only
-  // make an endless song go round more often before it's noticed.
-  if @log.times_taken.size > jumps_ever_taken { @landings = CycleFinder<Landing>.new() }
+  // A new jump is spent, or ends another's wait, so the song may go another way from now on.
+  if @log.times_taken.size > jumps_ever_taken { @jumps_back.clear() }
 
   @cursor.skip_repeats_before = if jump.skips_repeats { jump.offset } else { 0 }
   target = jump.target else return @cursor.move_to_end()
   mark = song.marks[target]
-  @cursor.move_to(mark.path) catch wrong {
+  spec from = @cursor.frames
+  depth = @cursor.move_to(mark.path) catch wrong {
+    proof directions.refused_song_never_ends(song, @steps.count)
     message = "mark {mark.name} is in an ending that isn't played on pass {wrong.pass}"
     fail Problem { offset: jump.offset, message }
   }
 
-  // An endless song has to keep jumping back, and that's the jump that its author should look at.
-  if mark.offset < jump.offset {
-    if @landings.has_come_round(@landing(id)) {
-      message = "the song never ends: this jump is taken again and again"
-      fail Problem { offset: jump.offset, message }
-    }
+  prove every outer in 0..=depth {
+    start_of_pass(@cursor.frames, outer) == start_of_pass(from, outer)
   }
-}
 
-fn Route.landing(self, jump: JumpId) -> Landing {
-  Landing { jump, frames: @cursor.frames, jumps_ever_taken: @log.times_taken.size }
+  @jumps_back.truncate(depth + 1)  // The passes of the blocks that it left are over.
+  if mark.offset > jump.offset { return }
+
+  // An endless song has to keep jumping back, and the outermost of those jumps stays on one pass.
+  // It lands just as it did the time before, so it's noticed by the second lap.
+  proof lands_alike(song, from, mark.path, depth, mark.path.size - 1, @cursor.skip_repeats_before)
+  @jumps_back.grow_to(depth + 1, Set())
+  if @jumps_back[depth].has(id) {
+    proof comes_again(song, @steps.count)
+    message = "the song never ends: this jump is taken again and again"
+    fail Problem { offset: jump.offset, message }
+  }
+
+  @jumps_back[depth].add(id)
+  prove was_at(song, landing(song, id, start_of_pass(from, depth), @log.taken), @steps.count)
 }

@@ -56,3 +56,8 @@ expect_endless
   echo 'jump m1'
 } > song.tab
 expect_endless
+
+# A long lap only begins on the last of many passes, each of which took the same jump back.
+lap="ending 50000 { repeat 50000 { $bar } }"
+echo "repeat 50000 { jump b mark a ending 1-49999 { jump c } $lap mark b jump a mark c }" > song.tab
+expect_endless

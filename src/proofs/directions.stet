@@ -37,15 +37,6 @@ pub proof fn refused_song_never_ends(song: Song, steps: Int) {
   }
 }
 
-pub proof fn taken_only_grows(song: Song, steps: Int, later: Int) {
-  require 0 <= steps <= later
-  claim if place_after(song, later) is some(now) {
-    place_after(song, steps) is some(was) and was.taken.is_prefix_of(now.taken)
-  }
-
-  if steps < later { taken_only_grows(song, steps, later - 1) }
-}
-
 proof fn same_future(song: Song, first: Int, second: Int, more: Int) {
   require first >= 0, second >= 0, more >= 0, place_after(song, first) == place_after(song, second)
   claim place_after(song, first + more) == place_after(song, second + more)

@@ -1,17 +1,64 @@
 // Lemmas about the route.
 part of route
 
-// Two visits with the same landing are to the same place, so the song goes round forever.
-proof fn lands_again(song: Song, landing: Landing, steps: Int) {
-  require landing.was_within(song, steps - 1), landing.is_at(song, place_after(song, steps))
+// The frames as they were when the block at this depth began its present pass.
+spec fn start_of_pass(frames: [Frame], depth: Int) -> [Frame] {
+  frame = frames.get(depth) else return []
+  frames[..depth] + [Frame { ..frame, done: 0 }]
+}
+
+// Where a jump leads from these frames, if it has been taken before.
+spec fn landing(song: Song, id: JumpId, frames: [Frame], taken: [JumpId]) -> Place? {
+  jump = try song.jumps.get(Int(id))
+  path = (try song.marks.get(Int(try jump.target))).path
+  skip_repeats_before = directions.skip_after(jump)
+  landed = try directions.land(song, frames, path, path.size - 1, skip_repeats_before)
+  Place { frames: landed, skip_repeats_before, taken }
+}
+
+spec fn was_at(song: Song, place: Place?, steps: Int) -> Bool {
+  any earlier: Steps {
+    0 <= earlier.count <= steps and place_after(song, earlier.count) == place
+  }
+}
+
+// The player has been where each of these jumps leads from the present pass of its block.
+spec fn were_taken(song: Song, jumps_back: [Set<JumpId>], place: Place, steps: Int) -> Bool {
+  place.frames.is_empty()
+    or (jumps_back.size <= place.frames.size and every depth, ids in jumps_back {
+      every id in ids {
+        was_at(song, landing(song, id, start_of_pass(place.frames, depth), place.taken), steps)
+      }
+    })
+}
+
+// Where a jump lands doesn't depend on how far through the pass it's taken.
+proof fn lands_alike(
+  song: Song,
+  frames: [Frame],
+  path: [Size],
+  depth: Int,
+  deeper: Int,
+  skip: Int,
+) {
+  require directions.parts_at(frames, path, depth), depth <= deeper
+  claim directions.land(song, frames, path, deeper, skip)
+    == directions.land(song, start_of_pass(frames, depth), path, deeper, skip)
+
+  if depth < deeper { lands_alike(song, frames, path, depth, deeper - 1, skip) }
+}
+
+// A song that comes to the same place twice goes round forever.
+proof fn comes_again(song: Song, steps: Int) {
+  require was_at(song, place_after(song, steps), steps - 1),
+    not directions.is_over_after(song, steps)
   claim not directions.ends(song)
 
   prove every earlier: Steps {
-    if 0 <= earlier.count < steps and landing.is_at(song, place_after(song, earlier.count)) {
+    if 0 <= earlier.count < steps and place_after(song, earlier.count) == place_after(song, steps) {
       not directions.ends(song)
     }
   } by {
-    directions.taken_only_grows(song, earlier.count, steps)
     directions.circling_song_never_ends(song, earlier.count, steps)
   }
 }
