@@ -1,3 +1,4 @@
+import tasks
 import ./model { Heard, HeardBeat, ModelTime, Outcome, Performance }
 import ./random_songs
 
@@ -27,6 +28,21 @@ test "nothing is printed if a mistake comes late in the song" {
 test "a riff's bar is never reached if the riff isn't played, or it's always replaced" {
   song = "riff a \{ | r/1 | r/1 | }\nriff b \{ | r/1 | }\nplay a last | r/1 |"
   expect output(song).ends_with("Never reached:\n  bar a.2 (line 1)\n  bar b.1 (line 2)\n")
+}
+
+// Returns how many bytes are printed, and fails if that takes too much memory for the text's size.
+fn unroll_in_proportion(text: Str) -> Int {
+  tasks.isolated(limits: tasks.Limits { memory: 100 * text.size }, () => {
+    var size = 0
+    unroll(text, bytes => size += bytes.size)
+    size
+  })
+}
+
+test "marks in deeply nested repeats take little memory" {
+  var text = ""
+  for i in 0..3000 { text += "repeat 1 \{ mark m{i} " }
+  expect unroll_in_proportion(text + "| r/1 |" + "}".repeat(3000)) == output("| r/1 |").size
 }
 
 // Returns what's written after a word in a heading, such as `[tempo 96, time 3/4]`.
