@@ -45,6 +45,26 @@ test "marks in deeply nested repeats take little memory" {
   expect unroll_in_proportion(text + "| r/1 |" + "}".repeat(3000)) == output("| r/1 |").size
 }
 
+// Each `N` becomes a number, which makes its names unique.
+table Passage | text: Str {
+  bar         | "| 1:0/1 |"
+  settings    | "tempo 90 time 2/4 tuning D A D G B E | r/2 |"
+  riff        | `riff rN { | 1:0/1 | } play rN +2 last | r/1 |`
+  unreached   | "jump aN | r/1 | mark aN"
+  once_back   | "mark aN | r/1 | jump aN once"
+  always_back | "jump bN mark aN | r/1 | jump cN mark bN jump aN mark cN"
+}
+
+test "memory keeps in proportion to the text, however deep any passage is nested" {
+  set_time_limit(120s)
+  depth = 2000
+  passage = each(Passage.all)
+  opening = each(`repeat 1 {`, `ending 1-2 {`)
+  var text = `repeat 2 {`
+  for i in 0..depth { text += " {opening} {passage.text.replace("N", "{i}")}" }
+  expect unroll_in_proportion(text + "}".repeat(depth + 1)) > depth
+}
+
 // Returns what's written after a word in a heading, such as `[tempo 96, time 3/4]`.
 fn setting(heading: Str, word: Str) -> Str? {
   rest = try heading.cut_text("{word} ").1
