@@ -3,7 +3,7 @@
 part proofs/directions
 
 import ./cursor { Frame }
-import ./song { Action, BlockId, Item, Jump, JumpId, Pass, Song }
+import ./song { Action, BlockId, Item, Jump, JumpId, Pass, Song, Spot }
 
 // The item that comes next in a block, or none at its end.
 spec fn item_ahead(song: Song, frame: Frame) -> Item? {
@@ -48,6 +48,19 @@ pub spec fn walk(song: Song, frames: [Frame], skip_repeats_before: Int) -> [Fram
     passed + [Frame { block, done: 0, pass }]
   } else {
     passed
+  }
+}
+
+// How many items have begun in each block around a spot, from the whole song inward.
+pub spec fn path_to(song: Song, spot: Spot) -> [Size] {
+  decreases max(Int(spot.block) + 1, 0)
+  claim not result.is_empty()
+
+  block = song.blocks.get(Int(spot.block)) else return [spot.done]
+  if block.outside is some(outer) and Int(outer.block) < Int(spot.block) {
+    path_to(song, outer) + [spot.done]
+  } else {
+    [spot.done]
   }
 }
 
@@ -112,7 +125,7 @@ pub spec fn after_jump(song: Song, place: Place, id: JumpId) -> Place? {
   taken = if place.taken.has(id) { place.taken } else { place.taken + [id] }
   skip_repeats_before = skip_after(jump)
   target = jump.target else return Place { frames: [], skip_repeats_before, taken }
-  path = (try song.marks.get(Int(target))).path
+  path = path_to(song, (try song.marks.get(Int(target))).spot)
   frames = try land(song, place.frames, path, path.size - 1, skip_repeats_before)
   Place { frames, skip_repeats_before, taken }
 }

@@ -1,6 +1,6 @@
 // Collects a song's marks as it's read. A jump may name a mark that's only placed further on.
 import ./problem { Problem }
-import ./song { Mark, MarkId }
+import ./song { Mark, MarkId, Spot }
 import ./tokens { Token }
 
 type Entry { name: Text, first_mention: Size, mark: Mark? = none }
@@ -18,14 +18,14 @@ pub fn MarkTable.mention(edit self, name: Token) -> MarkId {
   id
 }
 
-pub fn MarkTable.place(edit self, name: Token, take path: List<Size>) {
+pub fn MarkTable.place(edit self, name: Token, spot: Spot) {
   id = @mention(name)
   edit entry = @entries[Int(id)]
   if entry.mark is not none {
     fail name.problem("there's already a mark named {name.text}")
   }
 
-  entry.mark = Mark { name: name.text, path, offset: name.offset }
+  entry.mark = Mark { name: name.text, spot, offset: name.offset }
 }
 
 // Returns the marks in the order of their ids.

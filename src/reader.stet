@@ -5,7 +5,7 @@ import ./notation
 import ./problem { Problem }
 import ./song {
   Action, BarId, Block, BlockId, Call, Jump, JumpId, Kind, MarkId, Part, Pass, PassRange, Riff,
-  RiffId, Song, WrittenBar,
+  RiffId, Song, Spot, WrittenBar,
 }
 import ./tokens { Token, Tokens, whole_number }
 
@@ -52,7 +52,7 @@ fn Reader.read_statement(edit self) {
       @open_block(word, :ending(read_passes(edit @tokens)))
     }
     "}" => _ = @open_blocks.pop() else fail word.problem("there's no block for this `}` to close")
-    "mark" => @place_mark()
+    "mark" => @marks.place(@tokens.name(), @spot())
     "jump" => @read_jump(word)
     "stop" => @read_stop(word)
     "once" | "after" | "no-repeats" => {
@@ -64,6 +64,11 @@ fn Reader.read_statement(edit self) {
 
 fn Reader.current_block(self) -> BlockId { @open_blocks.last() else @song.root() }
 
+fn Reader.spot(self) -> Spot {
+  block = @current_block()
+  Spot { block, done: @song.blocks[block].items.size }
+}
+
 fn Reader.add(edit self, take action: Action) {
   @song.blocks[@current_block()].items.push(:action(action))
 }
@@ -73,14 +78,8 @@ fn Reader.open_block(edit self, word: Token, take kind: Kind) {
   @song.blocks.push(Block { kind, offset: word.offset })
   id = BlockId.at(@song.blocks, @song.blocks.size - 1)
   @song.blocks[@current_block()].items.push(:block(id))
+  @song.blocks[id].outside = @spot()
   @open_blocks.push(id)
-}
-
-fn Reader.place_mark(edit self) {
-  name = @tokens.name()
-  var path: List<Size> = [@song.blocks[@song.root()].items.size]
-  for id in @open_blocks { path.push(@song.blocks[id].items.size) }
-  @marks.place(name, path)
 }
 
 fn Reader.read_jump(edit self, word: Token) {

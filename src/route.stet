@@ -2,7 +2,7 @@
 part proofs/route
 
 import ./cursor { Cursor, Frame }
-import ./directions { Place, Steps, actions_in, place_after }
+import ./directions { Place, Steps, actions_in, path_to, place_after }
 import ./jumps { JumpLog }
 import ./problem { Problem }
 import ./song { Action, JumpId, Song }
@@ -108,7 +108,7 @@ fn Route.meet_jump(edit self, song: Song, id: JumpId) {
 
   claim if is_due {
     @log.times_taken.has(id) and match song.jumps[id].target {
-      some(mark) => fails or @cursor.is_at_path(song.marks[mark].path)
+      some(mark) => fails or @cursor.is_at_path(path_to(song, song.marks[mark].spot))
       none => succeeds and @cursor.frames.is_empty()
     }
   } else {
@@ -124,7 +124,7 @@ fn Route.meet_jump(edit self, song: Song, id: JumpId) {
       and song.jumps[id].target is some(mark)
       and song.marks[mark].offset < song.jumps[id].offset {
     every depth in 0..(old @cursor.frames).size {
-      if directions.parts_at(old @cursor.frames, song.marks[mark].path, depth) {
+      if directions.parts_at(old @cursor.frames, path_to(song, song.marks[mark].spot), depth) {
         @has_gone_back(depth, id) and (is_new or not (old self).has_gone_back(depth, id))
       }
     }
@@ -133,7 +133,7 @@ fn Route.meet_jump(edit self, song: Song, id: JumpId) {
   // Only a new jump forgets the jumps back of a block that it stays inside.
   claim if succeeds and is_due and not is_new and song.jumps[id].target is some(mark) {
     every depth, ids in old @jumps_back {
-      if directions.shares_block(old @cursor.frames, song.marks[mark].path, depth) {
+      if directions.shares_block(old @cursor.frames, path_to(song, song.marks[mark].spot), depth) {
         every other in ids { @has_gone_back(depth, other) }
       }
     }
@@ -152,8 +152,9 @@ fn Route.meet_jump(edit self, song: Song, id: JumpId) {
   @cursor.skip_repeats_before = if jump.skips_repeats { jump.offset } else { 0 }
   target = jump.target else return @cursor.move_to_end()
   mark = song.marks[target]
+  path = song.path_to(mark.spot)
   spec from = @cursor.frames
-  depth = @cursor.move_to(mark.path) catch wrong {
+  depth = @cursor.move_to(path) catch wrong {
     proof directions.refused_song_never_ends(song, @steps.count)
     message = "mark {mark.name} is in an ending that isn't played on pass {wrong.pass}"
     fail Problem { offset: jump.offset, message }
@@ -168,7 +169,7 @@ fn Route.meet_jump(edit self, song: Song, id: JumpId) {
 
   // An endless song has to keep jumping back, and the outermost of those jumps stays on one pass.
   // It lands just as it did the time before, so it's noticed by the second lap.
-  proof lands_alike(song, from, mark.path, depth, mark.path.size - 1, @cursor.skip_repeats_before)
+  proof lands_alike(song, from, path, depth, path.size - 1, @cursor.skip_repeats_before)
   @jumps_back.grow_to(depth + 1, Set())
   if @jumps_back[depth].has(id) {
     proof comes_again(song, @steps.count)

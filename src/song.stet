@@ -1,4 +1,5 @@
 // A song as it's written.
+import ./directions
 import ./music { Bar, Tempo }
 import ./tuning { Tuning }
 
@@ -21,11 +22,14 @@ pub type Item = action(Action) | block(BlockId)
 pub type Pass = Int where it >= 1
 pub data PassRange { first: Pass, last: Pass }
 pub type Kind = whole_song | repeat(times: Pass) | ending(passes: List<PassRange>)
-pub data Block { kind: Kind, items: List<Item> = [], offset: Size }
 
-// For each block around the mark, from the whole song inward, the path says how many of its items
-// begin before the mark.
-pub data Mark { name: Text, path: List<Size>, offset: Size }
+// A place in a block, where `done` of its items have begun.
+pub data Spot { block: BlockId, done: Size }
+
+// `outside` is its spot in the block around it, where it's the last item to have begun.
+pub data Block { kind: Kind, items: List<Item> = [], outside: Spot? = none, offset: Size }
+
+pub data Mark { name: Text, spot: Spot, offset: Size }
 
 pub data Jump {
   target: MarkId?,  // A `stop` is a jump with no target.
@@ -47,6 +51,26 @@ pub data Song {
 pub fn Song.new() -> Song { Song { blocks: [Block { kind: :whole_song, offset: 0 }] } }
 
 pub fn Song.root(self) -> BlockId { BlockId.at(@blocks, 0) }
+
+// For each block around a spot, from the whole song inward, says how many of its items have begun.
+// It's worked out when it's needed, since a path for every mark could take far more memory than the
+// song does.
+pub fn Song.path_to(self, spot: Spot) -> List<Size> {
+  claim result == directions.path_to(self, spot)
+
+  var inner = spot, path = List<Size>()
+  while @blocks[inner.block].outside is some(outer) {
+    invariant directions.path_to(self, inner) + path.reversed() == directions.path_to(self, spot)
+
+    if Int(outer.block) >= Int(inner.block) { panic("a block is opened after the one around it") }
+    path.push(inner.done)
+    inner = outer
+  }
+
+  path.push(inner.done)
+  path.reverse()
+  path
+}
 
 // A bar has rank 0, and each riff outranks those that were defined before it.
 pub spec fn Part.rank(self) -> Int {

@@ -10,7 +10,7 @@ spec fn start_of_pass(frames: [Frame], depth: Int) -> [Frame] {
 // Where a jump leads from these frames, if it has been taken before.
 spec fn landing(song: Song, id: JumpId, frames: [Frame], taken: [JumpId]) -> Place? {
   jump = try song.jumps.get(Int(id))
-  path = (try song.marks.get(Int(try jump.target))).path
+  path = path_to(song, (try song.marks.get(Int(try jump.target))).spot)
   skip_repeats_before = directions.skip_after(jump)
   landed = try directions.land(song, frames, path, path.size - 1, skip_repeats_before)
   Place { frames: landed, skip_repeats_before, taken }
