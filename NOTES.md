@@ -9,7 +9,13 @@ SPEC.md is a brief, so these were decided here, and the owner may want them othe
   doesn't name it. Here a bar keeps the time that it was written in, as on paper.
 - **Is a riff's different last bar shifted with the riff?** Here it's played as written.
 - **How long may a song be?** The spec sets no limit, so there's none. A site that runs strangers'
-  songs should set a time limit, since a few lines can ask for billions of bars.
+  songs should set a time limit, since a few lines can ask for billions of bars. A limit on output
+  won't do: `repeat 1000000000000 { ending 1 { | r/1 | } }` goes through every pass to print one bar.
+- **Which time is a riff's different last bar in?** Here it's the time where `play` is written, and
+  not the riff's. So if a riff sets 3/4 in a song in 4/4, a `last` bar in 3/4 is refused unless
+  `time 3/4` comes before the `play`. It could take the time of the bar that it replaces instead.
+- **Is a jump that's never taken a mistake?** Here it isn't, and nothing says so unless it leaves a
+  bar unreached. Even `jump a after a`, with no other jump to `a`, is accepted.
 
 ## Rules that must always hold
 1. An alternate ending plays only on its numbered passes.
@@ -33,7 +39,8 @@ SPEC.md is a brief, so these were decided here, and the owner may want them othe
 - A bar after `last` is numbered with the song or the riff that it's written in.
 - A shift is at most 36 frets either way. One that takes a note off the neck is reported at the
   song's `play`.
-- A tuning has no octaves, and D# is the same pitch as Eb.
+- A tuning has no octaves, and D# is the same pitch as Eb. A string that's retuned and then put back,
+  with no bar between, keeps its tie.
 - The duration is added up exactly, and rounded once to the millisecond. It's in minutes and seconds.
 - Lines of tablature wrap between bars at 80 columns, and a wider bar gets a line of its own. A change
   of tuning, tempo or time starts a new line.

@@ -10,6 +10,7 @@ any bars that are never reached.
 With no file, or with `-`, it reads standard input. It exits with 0 if the song was played, even
 with bars never reached. For a mistake in the song it prints only `FILE:LINE:COLUMN: what's wrong`,
 on standard error, and exits with 1. A wrong option or unreadable input is 2, and lost output is 3.
+A closed pipe, as after `| head`, ends it quietly with 141.
 
 ## An example
 This is examples/porch.tab:
@@ -159,4 +160,5 @@ Only tested:
 Besides the examples, the output for thousands of random songs is read back and compared with that of
 a separate, plain player. They have chords, rests, dots, triplets, ties and retunings on every string,
 changes of time, and tempos that need rounding. test/large.sh plays very long, very deep and endless
-songs.
+songs. Other tests check that the kind of line break changes nothing, and that memory keeps in
+proportion to the text.
