@@ -3,19 +3,12 @@
 ## Open questions about the spec
 SPEC.md is a brief, so these were decided here, and the owner may want them otherwise.
 
-- **Are repeats played again after a jump back?** Players differ. Here they are, unless the jump
-  says `no-repeats`.
-- **Does the time signature cross a jump?** The spec carries tuning, tempo and held notes, and
-  doesn't name it. Here a bar keeps the time that it was written in, as on paper.
-- **Is a riff's different last bar shifted with the riff?** Here it's played as written.
 - **How long may a song be?** The spec sets no limit, so there's none. A site that runs strangers'
   songs should set a time limit, since a few lines can ask for billions of bars. A limit on output
   won't do: `repeat 1000000000000 { ending 1 { | r/1 | } }` goes through every pass to print one bar.
 - **Which time is a riff's different last bar in?** Here it's the time where `play` is written, and
   not the riff's. So if a riff sets 3/4 in a song in 4/4, a `last` bar in 3/4 is refused unless
   `time 3/4` comes before the `play`. It could take the time of the bar that it replaces instead.
-- **Is a jump that's never taken a mistake?** Here it isn't, and nothing says so unless it leaves a
-  bar unreached. Even `jump a after a`, with no other jump to `a`, is accepted.
 
 ## Rules that must always hold
 1. An alternate ending plays only on its numbered passes.
@@ -34,6 +27,7 @@ SPEC.md is a brief, so these were decided here, and the owner may want them othe
 - A riff's bar is never reached if the riff is never played, or if `last` always replaces that bar.
 - An ending for a pass that never comes isn't a mistake. Its bars are listed as never reached.
 - `after` has to name a mark that some jump goes to.
+- A jump that's never taken isn't a mistake, even `jump a after a` with no other jump to `a`.
 - A name begins with an ASCII letter, and goes on with letters, digits, `-` and `_`. Riffs and marks
   have separate names, and each is known outside the block that it's written in.
 - A bar after `last` is numbered with the song or the riff that it's written in.

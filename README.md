@@ -93,7 +93,8 @@ These go between bars.
 | `time 6/8` | The time of the bars that are written after it, with up to 99 beats | 4/4 |
 
 Tempo and tuning change when the player comes to them, and carry across jumps. So to get the first
-tempo back after a jump, write it after the mark. A pickup bar needs its own time, such as `time 1/4`.
+tempo back after a jump, write it after the mark. A bar keeps its written time across jumps. A pickup
+bar needs its own time, such as `time 1/4`.
 
 ### Riffs
 | Write | To |
@@ -118,8 +119,9 @@ tempo back after a jump, write it after the mark. A pickup bar needs its own tim
 A jump may have `once`, `after` and `no-repeats` together, in that order. D.C. al Fine is
 `mark top … stop after top … jump top`, and the example shows D.S. al Coda.
 
-A jump within a repeat stays on its pass, and a jump into one from outside starts at pass 1. A jump
-into an ending on another pass is refused, and so is a song that would never end.
+Repeats are played again after a jump, unless it says `no-repeats`. A jump within a repeat stays on
+its pass, and a jump into one from outside starts at pass 1. A jump into an ending on another pass is
+refused, and so is a song that would never end.
 
 ## What's proved, and what's tested
 The proofs start from the song as it was read, and end at the bars that are handed over to be drawn.
