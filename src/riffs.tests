@@ -44,3 +44,11 @@ test "a bar that was replaced can't go off the neck, or be tied to" {
   expect played("{lick} play lick last | ~1:5/1 |")
     == "nothing to tie 1:5 to: string 1 is at fret 3 when bar 1 follows bar lick.1"
 }
+
+const waltz = `riff waltz { time 3/4 | 1:0/2. | 1:2/2. | }`
+
+test "a waltz's different last bar is in 3/4, though the song is in 4/4" {
+  expect played("{waltz} play waltz last | 1:3/2. | | 1:5/1 |") == "waltz.1 1 2"
+  expect played("{waltz} play waltz last | 1:3/1 |")
+    == "this bar is 1/4 of a whole note too long for 3/4 time"
+}
