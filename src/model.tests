@@ -108,11 +108,11 @@ pub fn visit(lines: [Line], laps: Int = 3) -> (List<Line>, Outcome) {
 }
 
 // Returns a line's bars, each with its shift.
-pub fn bars_of(song: ModelSong, line: Line) -> List<(ModelBar, Int)> {
+pub fn bars_of(riffs: [List<Line>], line: Line) -> List<(ModelBar, Int)> {
   if line is :bar(bar) { return [(bar, 0)] }
   :play(play) = line else return []
-  var bars = song.riffs[play.riff]
-    .flat_map(inner => bars_of(song, inner))
+  var bars = riffs[play.riff]
+    .flat_map(inner => bars_of(riffs, inner))
     .map(((bar, shift)) => (bar, shift + play.shift))
   if play.last is some(last) { bars[bars.size - 1] = (last, 0) }
   bars
@@ -166,7 +166,7 @@ pub fn play(song: ModelSong) -> Performance {
   for line in visited {
     if line is :tempo(new_tempo) { tempo = new_tempo }
     if line is :tune(new_tuning) { tuning = new_tuning }
-    for (bar, shift) in bars_of(song, line) {
+    for (bar, shift) in bars_of(song.riffs, line) {
       label = bar.name + if shift == 0 { "" } else if shift > 0 { "+{shift}" } else { "{shift}" }
       for note in bar.beats.flat_map(beat => beat.notes) {
         if 0 <= note.fret + shift <= 36 { continue }

@@ -13,7 +13,7 @@ type Composer {
   rng: random.Rng,
   drone_string: Int,
   time: ModelTime = ModelTime { count: 4, unit: 4 },
-  riff_count: Int = 0,
+  riffs: List<List<Line>> = [],
   prefix: Text = "",
   bar_count: Int = 0,
 }
@@ -34,8 +34,8 @@ fn Composer.divide(edit self, value: Int) -> List<Text> {
 }
 
 // Returns lengths that fill a bar. Each binary digit of its count of beats is one note's worth.
-fn Composer.rhythm(edit self) -> List<Text> {
-  var lengths = List<Text>(), left = @time.count, value = @time.unit
+fn Composer.rhythm(edit self, time: ModelTime) -> List<Text> {
+  var lengths = List<Text>(), left = time.count, value = time.unit
   while left > 0 {
     if left % 2 == 1 or value == 1 {
       lengths += @divide(value)
@@ -71,9 +71,9 @@ fn Composer.notes(
   notes
 }
 
-fn Composer.bar(edit self) -> ModelBar {
+fn Composer.bar(edit self, time: ModelTime) -> ModelBar {
   @bar_count += 1
-  lengths = @rhythm()
+  lengths = @rhythm(time)
   var beats = List<ModelBeat>()
   var notes: List<ModelNote> = [
     ModelNote { string: @drone_string, fret: drone_fret, is_tied: false },
@@ -87,7 +87,7 @@ fn Composer.bar(edit self) -> ModelBar {
     beats.push(ModelBeat { notes, length })
   }
 
-  ModelBar { name: "{@prefix}{@bar_count}", time: @time, beats }
+  ModelBar { name: "{@prefix}{@bar_count}", time, beats }
 }
 
 fn Composer.change_time(edit self) -> Line {
@@ -109,14 +109,20 @@ fn Composer.retune(edit self) -> Line {
 }
 
 fn Composer.music(edit self) -> Line {
-  if @riff_count == 0 or not @one_in(3) { return :bar(@bar()) }
+  if @riffs.is_empty() or not @one_in(3) { return :bar(@bar(@time)) }
 
-  last = if @one_in(2) { some(@bar()) } else { none }
-  :play(ModelPlay {
-    riff: @rng.below(@riff_count),
+  var play = ModelPlay {
+    riff: @rng.below(@riffs.size),
     shift: [-2, 0, 0, 2, 2, 12][@rng.below(6)],
-    last,
-  })
+    last: none,
+  }
+
+  if @one_in(2) {
+    (replaced, _) = model.bars_of(@riffs, :play(play)).last() else panic("a riff has bars")
+    play.last = @bar(replaced.time)
+  }
+
+  :play(play)
 }
 
 fn Composer.jump(edit self, targets: [Int]) -> ModelJump {
@@ -166,9 +172,9 @@ fn Composer.lines(edit self) -> List<Line> {
 }
 
 // A riff begins in the song's time, and any time that it sets ends with it.
-fn Composer.riff(edit self) -> List<Line> {
+fn Composer.add_riff(edit self) {
   outside = @time
-  @prefix = "riff{@riff_count}."
+  @prefix = "riff{@riffs.size}."
   var parts = List<Line>()
   for _ in 0..=@rng.below(3) {
     if @one_in(4) { parts.push(@change_time()) }
@@ -176,21 +182,21 @@ fn Composer.riff(edit self) -> List<Line> {
   }
 
   @time = outside
-  @riff_count += 1
+  @riffs.push(parts)
   @prefix = ""
   @bar_count = 0
-  parts
 }
 
 pub fn compose(seed: Int) -> ModelSong {
   var rng = random.new(seed)
   drone_string = 1 + rng.below(6)
-  var composer = Composer { rng, drone_string }, riffs = List<List<Line>>()
+  var composer = Composer { rng, drone_string }
   if composer.one_in(2) { _ = composer.change_time() }
   time = composer.time
-  for _ in 0..composer.rng.below(4) { riffs.push(composer.riff()) }
+  for _ in 0..composer.rng.below(4) { composer.add_riff() }
 
-  ModelSong { time, riffs, lines: composer.lines() }
+  lines = composer.lines()
+  ModelSong { time, riffs: composer.riffs, lines }
 }
 
 fn write_notes(notes: [ModelNote]) -> Text {
