@@ -6,14 +6,11 @@ SPEC.md is a brief, so these were decided here, and the owner may want them othe
 - **How long may a song be?** The spec sets no limit, so there's none. A site that runs strangers'
   songs should set a time limit, since a few lines can ask for billions of bars. A limit on output
   won't do: `repeat 1000000000000 { ending 1 { | r/1 | } }` goes through every pass to print one bar.
-- **Which time is a riff's different last bar in?** Here it's the time where `play` is written, and
-  not the riff's. So if a riff sets 3/4 in a song in 4/4, a `last` bar in 3/4 is refused unless
-  `time 3/4` comes before the `play`. It could take the time of the bar that it replaces instead.
 
 ## Rules that must always hold
 1. An alternate ending plays only on its numbered passes.
 2. A jump marked `once` is taken once.
-3. The note lengths in a bar fill it exactly.
+3. The note lengths in a bar fill its time exactly, `last` bars too.
 4. A tied note continues the same string and fret, in the order actually played.
 5. Tuning and tempo carry across every jump, and the duration is that of what was played.
 6. Every written bar is either played or listed as never reached, and never both.

@@ -104,6 +104,9 @@ bar needs its own time, such as `time 1/4`.
 | `play NAME +5` | Play it five frets up, open strings too, or down with `-5`. Shifts of riffs in riffs add up. |
 | `play NAME +5 last \| 1:0/1 \|` | Play this bar in place of its last one. The `+5` doesn't shift this bar. |
 
+A `last` bar takes the time of the bar that it replaces, even if that comes from an inner riff or
+from another `last`.
+
 ### Repeats and jumps
 | Write | To |
 |-|-|

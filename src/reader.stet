@@ -156,10 +156,10 @@ fn Reader.read_riff(edit self) {
     }
   }
 
-  if parts.is_empty() { fail name.problem("riff {name.text} has no bars") }
-
+  last_part = parts.last() else fail name.problem("riff {name.text} has no bars")
+  last_bar = @song.last_bar_of(last_part)
   @scope = outside
-  @song.riffs.push(Riff { parts })
+  @song.riffs.push(Riff { parts, last_bar })
 
   // The name is known only from here on, so no riff can play itself.
   @riff_ids[name.text] = RiffId.at(@song.riffs, @song.riffs.size - 1)
@@ -174,8 +174,9 @@ fn Reader.read_call(edit self) -> Call {
   shift = notation.read_shift(edit @tokens)
   if not @tokens.eat("last") { return Call { riff, shift, last: none } }
 
+  meter = @song.bars[@song.riffs[riff].last_bar].bar.meter
   @tokens.demand("|")
-  last = @read_bar()
+  last = @read_bar(meter)
   if notation.starts_beat(@tokens.peek()) {
     fail @tokens.peek().problem("`last` takes one bar, so begin the next with its own `|`")
   }
@@ -185,14 +186,14 @@ fn Reader.read_call(edit self) -> Call {
 
 // Reads a run of bars, whose first `|` has been consumed.
 fn Reader.read_bars(edit self) -> List<BarId> {
-  var ids: List<BarId> = [@read_bar()]
-  while notation.starts_beat(@tokens.peek()) { ids.push(@read_bar()) }
+  var ids: List<BarId> = [@read_bar(@scope.meter)]
+  while notation.starts_beat(@tokens.peek()) { ids.push(@read_bar(@scope.meter)) }
   ids
 }
 
-fn Reader.read_bar(edit self) -> BarId {
+fn Reader.read_bar(edit self, meter: Meter) -> BarId {
   offset = @tokens.peek().offset
-  bar = notation.read_bar(edit @tokens, @scope.meter)
+  bar = notation.read_bar(edit @tokens, meter)
   @scope.bar_count += 1
   @song.bars.push(WrittenBar { name: "{@scope.prefix}{@scope.bar_count}", bar, offset })
   BarId.at(@song.bars, @song.bars.size - 1)

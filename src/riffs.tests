@@ -52,3 +52,8 @@ test "a waltz's different last bar is in 3/4, though the song is in 4/4" {
   expect played("{waltz} play waltz last | 1:3/1 |")
     == "this bar is 1/4 of a whole note too long for 3/4 time"
 }
+
+test "a last bar takes its time from an inner riff, and not from a `time` near it" {
+  outer = "{waltz} riff outer \{ | r/1 | play waltz time 2/4 }"
+  expect played("{outer} time 6/4 play outer last | r/2. |") == "outer.1 waltz.1 1"
+}

@@ -12,7 +12,9 @@ pub type RiffId = index of Song.riffs
 // The name is what the output calls the bar: 3 for the song's third, or intro.3 for a riff's.
 pub data WrittenBar { name: Text, bar: Bar, offset: Size }
 
-pub data Riff { parts: List<Part> }
+// `last_bar` is the one that it ends on, however deep in other riffs that's written.
+pub data Riff { parts: List<Part>, last_bar: BarId }
+
 pub data Call { riff: RiffId, shift: Int, last: BarId? }
 pub type Part = bar(BarId) | riff(Call)
 
@@ -51,6 +53,13 @@ pub data Song {
 pub fn Song.new() -> Song { Song { blocks: [Block { kind: :whole_song, offset: 0 }] } }
 
 pub fn Song.root(self) -> BlockId { BlockId.at(@blocks, 0) }
+
+pub fn Song.last_bar_of(self, part: Part) -> BarId {
+  match part {
+    :bar(id) => id
+    :riff(call) => call.last else @riffs[call.riff].last_bar
+  }
+}
 
 // For each block around a spot, from the whole song inward, says how many of its items have begun.
 // It's worked out when it's needed, since a path for every mark could take far more memory than the
