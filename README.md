@@ -103,9 +103,10 @@ bar needs its own time, such as `time 1/4`.
 | `play NAME` | Play it |
 | `play NAME +5` | Play it five frets up, open strings too, or down with `-5`. Shifts of riffs in riffs add up. |
 | `play NAME +5 last \| 1:0/1 \|` | Play this bar in place of its last one. The `+5` doesn't shift this bar. |
+| `play NAME last time 2/4 \| 1:0/2 \|` | The same, in another time. The bars written after it keep the time that they had. |
 
-A `last` bar takes the time of the bar that it replaces, even if that comes from an inner riff or
-from another `last`.
+Without its own `time`, a `last` bar takes that of the bar that it replaces, even if that comes from
+an inner riff or from another `last`.
 
 ### Repeats and jumps
 | Write | To |

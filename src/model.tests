@@ -6,7 +6,7 @@ pub data ModelNote { string: Int, fret: Int, is_tied: Bool }
 pub data ModelBeat { notes: List<ModelNote>, length: Text }
 pub data ModelBar { name: Text, time: ModelTime, beats: List<ModelBeat> }
 pub data ModelJump { target: Int?, is_once: Bool, after: Int?, skips_repeats: Bool }
-pub data ModelPlay { riff: Int, shift: Int, last: ModelBar? }
+pub data ModelPlay { riff: Int, shift: Int, last: ModelBar?, gives_time: Bool = false }
 
 pub type Line =
   | bar(ModelBar)

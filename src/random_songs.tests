@@ -90,12 +90,12 @@ fn Composer.bar(edit self, time: ModelTime) -> ModelBar {
   ModelBar { name: "{@prefix}{@bar_count}", time, beats }
 }
 
-fn Composer.change_time(edit self) -> Line {
-  @time = ModelTime {
-    count: 1 + @rng.below(7),
-    unit: [1, 2, 4, 4, 8, 8, 16, 32, 64][@rng.below(9)],
-  }
+fn Composer.any_time(edit self) -> ModelTime {
+  ModelTime { count: 1 + @rng.below(7), unit: [1, 2, 4, 4, 8, 8, 16, 32, 64][@rng.below(9)] }
+}
 
+fn Composer.change_time(edit self) -> Line {
+  @time = @any_time()
   :time(@time)
 }
 
@@ -119,7 +119,9 @@ fn Composer.music(edit self) -> Line {
 
   if @one_in(2) {
     (replaced, _) = model.bars_of(@riffs, :play(play)).last() else panic("a riff has bars")
-    play.last = @bar(replaced.time)
+    play.gives_time = @one_in(3)
+    time = if play.gives_time { @any_time() } else { replaced.time }
+    play.last = @bar(time)
   }
 
   :play(play)
@@ -222,7 +224,11 @@ fn write_line(line: Line) -> Text {
   match line {
     :bar(bar) => write_bar(bar)
     :play(play) => {
-      last = if play.last is some(bar) { " last {write_bar(bar)}" } else { "" }
+      var last = ""
+      if play.last is some(bar) {
+        last = " last {if play.gives_time { write_time(bar.time) } else { "" }} {write_bar(bar)}"
+      }
+
       "play riff{play.riff} {if play.shift < 0 { "" } else { "+" }}{play.shift}{last}"
     }
     :tempo(tempo) => "tempo {tempo}"

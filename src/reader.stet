@@ -174,7 +174,8 @@ fn Reader.read_call(edit self) -> Call {
   shift = notation.read_shift(edit @tokens)
   if not @tokens.eat("last") { return Call { riff, shift, last: none } }
 
-  meter = @song.bars[@song.riffs[riff].last_bar].bar.meter
+  replaced = @song.bars[@song.riffs[riff].last_bar].bar
+  meter = if @tokens.eat("time") { notation.read_meter(edit @tokens) } else { replaced.meter }
   @tokens.demand("|")
   last = @read_bar(meter)
   if notation.starts_beat(@tokens.peek()) {

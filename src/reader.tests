@@ -77,3 +77,12 @@ test "only one bar can replace a riff's last" {
   expect refusal(`riff a { | r/1 | } play a last | r/1 | r/1 |`)
     == "39: `last` takes one bar, so begin the next with its own `|`"
 }
+
+test "a last bar with its own time has to fill that" {
+  expect refusal(`riff a { | r/1 | } play a last time 2/4 | r/1 |`)
+    == "42: this bar is 1/2 of a whole note too long for 2/4 time"
+  expect refusal(`riff a { | r/1 | } play a last time 2/4 | r/2 | | r/2 |`)
+    == "50: this bar is 1/2 of a whole note too short for 4/4 time"
+  expect refusal(`riff a { | r/1 | } play a last time | r/1 |`)
+    == "36: expected a number of beats from 1 to 99, but found `|`"
+}

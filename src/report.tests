@@ -30,6 +30,108 @@ test "a riff's bar is never reached if the riff isn't played, or it's always rep
   expect output(song).ends_with("Never reached:\n  bar a.2 (line 1)\n  bar b.1 (line 2)\n")
 }
 
+test "a last bar is drawn and timed in the time of the bar that it replaces" {
+  song = """
+    riff waltz \{ time 3/4 | 1:0/2. | 1:2/2. | }
+    play waltz last | 1:3/2. |
+    | 1:5/1 |
+    """
+
+  expect output(song) == """
+    [tuning E A D G B E, tempo 120, time 3/4]
+        waltz.1   1
+    E |-0-------|-3-------|
+    B |---------|---------|
+    G |---------|---------|
+    D |---------|---------|
+    A |---------|---------|
+    E |---------|---------|
+        2.        2.
+
+    [time 4/4]
+        2
+    E |-5---------|
+    B |-----------|
+    G |-----------|
+    D |-----------|
+    A |-----------|
+    E |-----------|
+        1
+
+    Duration: 0:05.000 (3 bars)
+    Never reached:
+      bar waltz.2 (line 1)
+
+    """
+}
+
+test "`last time` is for that one bar, and for any that replaces it" {
+  song = """
+    riff lick \{ | 2:3/1 | 2:5/1 | }
+    riff verse \{ play lick last time 2/4 | 2:7/2 | }
+    play verse
+    play verse +2 last | 2:8/4 2:10 |
+    | 2:0/1 |
+    """
+
+  expect output(song) == """
+    [tuning E A D G B E, tempo 120, time 4/4]
+        lick.1
+    E |-----------|
+    B |-3---------|
+    G |-----------|
+    D |-----------|
+    A |-----------|
+    E |-----------|
+        1
+
+    [time 2/4]
+        verse.1
+    E |--------|
+    B |-7------|
+    G |--------|
+    D |--------|
+    A |--------|
+    E |--------|
+        2
+
+    [time 4/4]
+        lick.1+2
+    E |-----------|
+    B |-5---------|
+    G |-----------|
+    D |-----------|
+    A |-----------|
+    E |-----------|
+        1
+
+    [time 2/4]
+        1
+    E |---------|
+    B |-8---10--|
+    G |---------|
+    D |---------|
+    A |---------|
+    E |---------|
+        4   4
+
+    [time 4/4]
+        2
+    E |-----------|
+    B |-0---------|
+    G |-----------|
+    D |-----------|
+    A |-----------|
+    E |-----------|
+        1
+
+    Duration: 0:08.000 (5 bars)
+    Never reached:
+      bar lick.2 (line 1)
+
+    """
+}
+
 // Returns how many bytes are printed, and fails if that takes too much memory for the text's size.
 fn unroll_in_proportion(text: Str) -> Int {
   tasks.isolated(limits: tasks.Limits { memory: 100 * text.size }, () => {
