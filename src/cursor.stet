@@ -73,7 +73,7 @@ pub fn Cursor.is_pass_over(self) -> Bool {
 }
 
 // Passes one item, or the end of a block. It returns the item if that's something to do.
-pub fn Cursor.step(edit self) -> Action? {
+pub fn Cursor.advance(edit self) -> Action? {
   require not @frames.is_empty()
   spec depth = (old @frames).size - 1
   spec was = (old @frames)[depth]

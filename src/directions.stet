@@ -1,4 +1,4 @@
-// The way through a song, a step at a time, as README.md describes it. None of this is built into
+// The way through a song, a move at a time, as README.md describes it. None of this is built into
 // the program. It's what the claims on the route are about, so it calls none of the route's code.
 part proofs/directions
 
@@ -141,8 +141,8 @@ pub spec fn next_place(song: Song, place: Place) -> Place? {
 }
 
 // It's none once a jump has led into an ending for other passes.
-pub spec fn place_after(song: Song, steps: Int) -> Place? {
-  if steps > 0 { return next_place(song, try place_after(song, steps - 1)) }
+pub spec fn place_after(song: Song, moves: Int) -> Place? {
+  if moves > 0 { return next_place(song, try place_after(song, moves - 1)) }
 
   Place {
     frames: [Frame { block: BlockId(0), done: 0, pass: 1 }],
@@ -151,22 +151,22 @@ pub spec fn place_after(song: Song, steps: Int) -> Place? {
   }
 }
 
-// All that the player comes to in these steps, in order.
-pub spec fn actions_in(song: Song, steps: Int) -> [Action] {
-  if steps <= 0 { return [] }
+// All that the player comes to in these moves, in order.
+pub spec fn actions_in(song: Song, moves: Int) -> [Action] {
+  if moves <= 0 { return [] }
 
-  earlier = actions_in(song, steps - 1)
-  place = place_after(song, steps - 1) else return earlier
+  earlier = actions_in(song, moves - 1)
+  place = place_after(song, moves - 1) else return earlier
   if action_ahead(song, place.frames) is some(action) { earlier + [action] } else { earlier }
 }
 
-pub spec fn is_over_after(song: Song, steps: Int) -> Bool {
-  place_after(song, steps) is some(place) and place.frames.is_empty()
+pub spec fn is_over_after(song: Song, moves: Int) -> Bool {
+  place_after(song, moves) is some(place) and place.frames.is_empty()
 }
 
 // Unlike an Int, this has no limit.
-pub spec data Steps { count: Int }
+pub spec data Moves { count: Int }
 
 pub spec fn ends(song: Song) -> Bool {
-  any steps: Steps { is_over_after(song, steps.count) }
+  any moves: Moves { is_over_after(song, moves.count) }
 }

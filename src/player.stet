@@ -61,7 +61,7 @@ pub fn perform<E>(song: Song, listen: fn(PlayedBar) fails E) -> Player {
 
   var player = Player {}, route = Route.new(song)
   while route.next(song) is some(action) {
-    spec done = actions_in(song, route.steps.count)
+    spec done = actions_in(song, route.moves.count)
 
     invariant route.follows(song) and are_played_as(song, entries(song, done), player.heard)
     invariant player.tempo == score.tempo_after(done) and player.tuning == score.tuning_after(done)
@@ -71,14 +71,14 @@ pub fn perform<E>(song: Song, listen: fn(PlayedBar) fails E) -> Player {
       :tuning(retuned) => player.tuning = retuned
       :jump(_) => {}
       :play(part, offset) => for ShiftedBar { id, shift } in riffs.unfold(song, part) {
-        spec due = entries(song, actions_in(song, route.steps.count))
+        spec due = entries(song, actions_in(song, route.moves.count))
 
         invariant player.heard.size <= due.size
           and are_played_as(song, due[..player.heard.size], player.heard)
         invariant due[player.heard.size..]
           == entries_for(_rest.to_come(), player.tempo, player.tuning)
 
-        proof score.shift_has_to_fit(song, route.steps.count, player.heard.size)
+        proof score.shift_has_to_fit(song, route.moves.count, player.heard.size)
         written = song.bars[id]
         name = shifted_name(written.name, shift)
         bar = written.bar.shifted(shift) catch off {
@@ -87,7 +87,7 @@ pub fn perform<E>(song: Song, listen: fn(PlayedBar) fails E) -> Player {
         }
 
         spec next = PlayedBar { id, name, bar, tempo: player.tempo, tuning: player.tuning }
-        proof score.ties_have_to_hold(song, route.steps.count, player.heard, next)
+        proof score.ties_have_to_hold(song, route.moves.count, player.heard, next)
         listen(player.play(id, name, bar))
       }
     }

@@ -2,7 +2,7 @@
 part proofs/route
 
 import ./cursor { Cursor, Frame }
-import ./directions { Place, Steps, actions_in, path_to, place_after }
+import ./directions { Place, Moves, actions_in, path_to, place_after }
 import ./jumps { JumpLog }
 import ./problem { Problem }
 import ./song { Action, JumpId, Song }
@@ -13,7 +13,7 @@ pub type Route {
   // For the block at each depth, the jumps back that were taken on its present pass, and since the
   // last jump that was new. Each is kept under the innermost block around both it and its mark.
   jumps_back: List<Set<JumpId>> = [],
-  pub readonly steps: ProofOnly<Steps> = proof_only(Steps { count: 0 }),
+  pub readonly moves: ProofOnly<Moves> = proof_only(Moves { count: 0 }),
 }
   claim @log.jumps == @cursor.song.jumps
 
@@ -29,16 +29,16 @@ spec fn Route.has_gone_back(self, depth: Int, id: JumpId) -> Bool {
   @jumps_back.get(depth) is some(ids) and ids.has(id)
 }
 
-// The route is where the directions lead in its number of steps, by way of each of its jumps back.
+// The route is where the directions lead in its number of moves, by way of each of its jumps back.
 pub spec fn Route.follows(self, song: Song) -> Bool {
   @cursor.song == song
-    and @steps.count >= 0
-    and place_after(song, @steps.count) == @place()
-    and were_taken(song, @jumps_back, @place(), @steps.count)
+    and @moves.count >= 0
+    and place_after(song, @moves.count) == @place()
+    and were_taken(song, @jumps_back, @place(), @moves.count)
 }
 
 pub fn Route.new(song: Song) -> Route {
-  claim result.follows(song) and result.steps.count == 0
+  claim result.follows(song) and result.moves.count == 0
 
   Route { cursor: Cursor.new(song), log: JumpLog.new(song.jumps) }
 }
@@ -47,14 +47,14 @@ pub fn Route.new(song: Song) -> Route {
 // has been dealt with.
 pub fn Route.next(edit self, song: Song) -> Action? {
   proved require @follows(song)
-  spec done = actions_in(song, old @steps.count)
+  spec done = actions_in(song, old @moves.count)
 
   // Nothing on the way is left out, added or out of order.
   claim if succeeds {
     @follows(song) and match result {
-      some(action) => actions_in(song, @steps.count) == done + [action]
+      some(action) => actions_in(song, @moves.count) == done + [action]
       none =>
-        actions_in(song, @steps.count) == done and directions.is_over_after(song, @steps.count)
+        actions_in(song, @moves.count) == done and directions.is_over_after(song, @moves.count)
     }
   }
 
@@ -64,17 +64,17 @@ pub fn Route.next(edit self, song: Song) -> Action? {
   claim if fails { not directions.ends(song) }
 
   while not @cursor.frames.is_empty() {
-    if @step(song) is some(action) { return action }
+    if @advance(song) is some(action) { return action }
   }
 
   none
 }
 
-fn Route.step(edit self, song: Song) -> Action? {
+fn Route.advance(edit self, song: Song) -> Action? {
   proved require @follows(song) and not @cursor.frames.is_empty()
   claim if succeeds {
     @follows(song)
-      and @steps.count == old @steps.count + 1
+      and @moves.count == old @moves.count + 1
       and result == directions.action_ahead(song, old @cursor.frames)
       and (result is some(:jump(_)) or identical(@log, old @log))
   }
@@ -91,8 +91,8 @@ fn Route.step(edit self, song: Song) -> Action? {
 
   if @cursor.is_pass_over() { @jumps_back.truncate(@cursor.frames.size - 1) }
 
-  @steps = proof_only(Steps { count: @steps.count + 1 })
-  action = @cursor.step()
+  @moves = proof_only(Moves { count: @moves.count + 1 })
+  action = @cursor.advance()
   if action is some(:jump(id)) { @meet_jump(song, id) }
 
   action
@@ -100,9 +100,9 @@ fn Route.step(edit self, song: Song) -> Action? {
 
 // Takes the jump that the player has come to, if it's due.
 fn Route.meet_jump(edit self, song: Song, id: JumpId) {
-  proved require @cursor.song == song and @steps.count >= 1
-  proved require place_after(song, @steps.count) == directions.after_jump(song, @place(), id)
-  proved require were_taken(song, @jumps_back, @place(), @steps.count - 1)
+  proved require @cursor.song == song and @moves.count >= 1
+  proved require place_after(song, @moves.count) == directions.after_jump(song, @place(), id)
+  proved require were_taken(song, @jumps_back, @place(), @moves.count - 1)
   spec is_due = (old @log).is_due(id)
   spec is_new = is_due and not (old @log).taken.has(id)
 
@@ -155,7 +155,7 @@ fn Route.meet_jump(edit self, song: Song, id: JumpId) {
   path = song.path_to(mark.spot)
   spec from = @cursor.frames
   depth = @cursor.move_to(path) catch wrong {
-    proof directions.refused_song_never_ends(song, @steps.count)
+    proof directions.refused_song_never_ends(song, @moves.count)
     message = "mark {mark.name} is in an ending that isn't played on pass {wrong.pass}"
     fail Problem { offset: jump.offset, message }
   }
@@ -172,11 +172,11 @@ fn Route.meet_jump(edit self, song: Song, id: JumpId) {
   proof lands_alike(song, from, path, depth, path.size - 1, @cursor.skip_repeats_before)
   @jumps_back.grow_to(depth + 1, Set())
   if @jumps_back[depth].has(id) {
-    proof comes_again(song, @steps.count)
+    proof comes_again(song, @moves.count)
     message = "the song never ends: this jump is taken again and again"
     fail Problem { offset: jump.offset, message }
   }
 
   @jumps_back[depth].add(id)
-  prove was_at(song, landing(song, id, start_of_pass(from, depth), @log.taken), @steps.count)
+  prove was_at(song, landing(song, id, start_of_pass(from, depth), @log.taken), @moves.count)
 }

@@ -2,7 +2,7 @@
 // program. It's what the claims on the player are about.
 part proofs/score
 
-import ./directions { Steps, actions_in, is_over_after }
+import ./directions { Moves, actions_in, is_over_after }
 import ./music { Tempo }
 import ./player { PlayedBar }
 import ./riffs { Cue }
@@ -49,9 +49,9 @@ pub spec fn are_played_as(song: Song, due: [Entry], bars: [PlayedBar]) -> Bool {
 
 // These bars are the whole song, from its start to its end, and all their ties hold.
 pub spec fn is_performance(song: Song, bars: [PlayedBar]) -> Bool {
-  player.all_ties_hold(bars) and any steps: Steps {
-    is_over_after(song, steps.count)
-      and are_played_as(song, entries(song, actions_in(song, steps.count)), bars)
+  player.all_ties_hold(bars) and any moves: Moves {
+    is_over_after(song, moves.count)
+      and are_played_as(song, entries(song, actions_in(song, moves.count)), bars)
   }
 }
 

@@ -16,23 +16,23 @@ pub proof fn stays_lost(
 }
 
 // Nothing changes once the song is over, or refused.
-proof fn stays_stopped(song: Song, steps: Int, later: Int) {
-  require 0 <= steps <= later, is_over_after(song, steps) or place_after(song, steps) is none
-  claim place_after(song, later) == place_after(song, steps)
+proof fn stays_stopped(song: Song, moves: Int, later: Int) {
+  require 0 <= moves <= later, is_over_after(song, moves) or place_after(song, moves) is none
+  claim place_after(song, later) == place_after(song, moves)
 
-  if steps < later { stays_stopped(song, steps, later - 1) }
+  if moves < later { stays_stopped(song, moves, later - 1) }
 }
 
-pub proof fn refused_song_never_ends(song: Song, steps: Int) {
-  require steps >= 0, place_after(song, steps) is none
+pub proof fn refused_song_never_ends(song: Song, moves: Int) {
+  require moves >= 0, place_after(song, moves) is none
   claim not ends(song)
 
-  prove every other: Steps { not is_over_after(song, other.count) } by {
-    if other.count >= steps {
-      stays_stopped(song, steps, other.count)
+  prove every other: Moves { not is_over_after(song, other.count) } by {
+    if other.count >= moves {
+      stays_stopped(song, moves, other.count)
     } else if other.count >= 0 {
       // Had it ended earlier, it would have stayed over.
-      stays_stopped(song, other.count, steps)
+      stays_stopped(song, other.count, moves)
     }
   }
 }
@@ -45,17 +45,17 @@ proof fn same_future(song: Song, first: Int, second: Int, more: Int) {
 }
 
 // Any time after the second visit to a place is like a time one lap earlier.
-proof fn is_never_over(song: Song, first: Int, second: Int, steps: Int) {
+proof fn is_never_over(song: Song, first: Int, second: Int, moves: Int) {
   require 0 <= first < second, place_after(song, first) == place_after(song, second)
   require not is_over_after(song, second)
-  decreases max(steps, 0)
-  claim not is_over_after(song, steps)
+  decreases max(moves, 0)
+  claim not is_over_after(song, moves)
 
-  if steps > second {
-    same_future(song, first, second, steps - second)
-    is_never_over(song, first, second, first + steps - second)
-  } else if steps >= 0 and is_over_after(song, steps) {
-    stays_stopped(song, steps, second)
+  if moves > second {
+    same_future(song, first, second, moves - second)
+    is_never_over(song, first, second, first + moves - second)
+  } else if moves >= 0 and is_over_after(song, moves) {
+    stays_stopped(song, moves, second)
   }
 }
 
@@ -64,30 +64,30 @@ pub proof fn circling_song_never_ends(song: Song, first: Int, second: Int) {
   require not is_over_after(song, second)
   claim not ends(song)
 
-  prove every steps: Steps { not is_over_after(song, steps.count) } by {
-    is_never_over(song, first, second, steps.count)
+  prove every moves: Moves { not is_over_after(song, moves.count) } by {
+    is_never_over(song, first, second, moves.count)
   }
 }
 
-proof fn actions_only_grow(song: Song, steps: Int, later: Int) {
-  require 0 <= steps <= later
-  claim actions_in(song, steps).is_prefix_of(actions_in(song, later))
-  claim if is_over_after(song, steps) { actions_in(song, later) == actions_in(song, steps) }
+proof fn actions_only_grow(song: Song, moves: Int, later: Int) {
+  require 0 <= moves <= later
+  claim actions_in(song, moves).is_prefix_of(actions_in(song, later))
+  claim if is_over_after(song, moves) { actions_in(song, later) == actions_in(song, moves) }
 
-  if steps < later {
-    actions_only_grow(song, steps, later - 1)
-    if is_over_after(song, steps) { stays_stopped(song, steps, later - 1) }
+  if moves < later {
+    actions_only_grow(song, moves, later - 1)
+    if is_over_after(song, moves) { stays_stopped(song, moves, later - 1) }
   }
 }
 
-pub proof fn end_has_every_action(song: Song, steps: Int, all: Int) {
-  require steps >= 0, is_over_after(song, all)
-  claim actions_in(song, steps).is_prefix_of(actions_in(song, all))
+pub proof fn end_has_every_action(song: Song, moves: Int, all: Int) {
+  require moves >= 0, is_over_after(song, all)
+  claim actions_in(song, moves).is_prefix_of(actions_in(song, all))
 
-  if steps <= all {
-    actions_only_grow(song, steps, all)
+  if moves <= all {
+    actions_only_grow(song, moves, all)
   } else {
-    // Steps past the end add nothing.
-    actions_only_grow(song, all, steps)
+    // Moves past the end add nothing.
+    actions_only_grow(song, all, moves)
   }
 }

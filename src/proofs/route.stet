@@ -16,18 +16,18 @@ spec fn landing(song: Song, id: JumpId, frames: [Frame], taken: [JumpId]) -> Pla
   Place { frames: landed, skip_repeats_before, taken }
 }
 
-spec fn was_at(song: Song, place: Place?, steps: Int) -> Bool {
-  any earlier: Steps {
-    0 <= earlier.count <= steps and place_after(song, earlier.count) == place
+spec fn was_at(song: Song, place: Place?, moves: Int) -> Bool {
+  any earlier: Moves {
+    0 <= earlier.count <= moves and place_after(song, earlier.count) == place
   }
 }
 
 // The player has been where each of these jumps leads from the present pass of its block.
-spec fn were_taken(song: Song, jumps_back: [Set<JumpId>], place: Place, steps: Int) -> Bool {
+spec fn were_taken(song: Song, jumps_back: [Set<JumpId>], place: Place, moves: Int) -> Bool {
   place.frames.is_empty()
     or (jumps_back.size <= place.frames.size and every depth, ids in jumps_back {
       every id in ids {
-        was_at(song, landing(song, id, start_of_pass(place.frames, depth), place.taken), steps)
+        was_at(song, landing(song, id, start_of_pass(place.frames, depth), place.taken), moves)
       }
     })
 }
@@ -49,16 +49,16 @@ proof fn lands_alike(
 }
 
 // A song that comes to the same place twice goes round forever.
-proof fn comes_again(song: Song, steps: Int) {
-  require was_at(song, place_after(song, steps), steps - 1),
-    not directions.is_over_after(song, steps)
+proof fn comes_again(song: Song, moves: Int) {
+  require was_at(song, place_after(song, moves), moves - 1),
+    not directions.is_over_after(song, moves)
   claim not directions.ends(song)
 
-  prove every earlier: Steps {
-    if 0 <= earlier.count < steps and place_after(song, earlier.count) == place_after(song, steps) {
+  prove every earlier: Moves {
+    if 0 <= earlier.count < moves and place_after(song, earlier.count) == place_after(song, moves) {
       not directions.ends(song)
     }
   } by {
-    directions.circling_song_never_ends(song, earlier.count, steps)
+    directions.circling_song_never_ends(song, earlier.count, moves)
   }
 }

@@ -8,26 +8,26 @@ proof fn entries_only_grow(song: Song, actions: [Action], more: [Action]) {
   if actions.size < more.size { entries_only_grow(song, actions, more[..more.size - 1]) }
 }
 
-proof fn performance_starts_with(song: Song, steps: Int, bars: [PlayedBar]) {
-  require steps >= 0, is_performance(song, bars)
+proof fn performance_starts_with(song: Song, moves: Int, bars: [PlayedBar]) {
+  require moves >= 0, is_performance(song, bars)
 
-  spec due = entries(song, actions_in(song, steps))
+  spec due = entries(song, actions_in(song, moves))
   claim due.size <= bars.size and are_played_as(song, due, bars[..due.size])
 
-  prove every all: Steps {
+  prove every all: Moves {
     if is_over_after(song, all.count) {
       due.is_prefix_of(entries(song, actions_in(song, all.count)))
     }
   } by {
-    directions.end_has_every_action(song, steps, all.count)
-    entries_only_grow(song, actions_in(song, steps), actions_in(song, all.count))
+    directions.end_has_every_action(song, moves, all.count)
+    entries_only_grow(song, actions_in(song, moves), actions_in(song, all.count))
   }
 }
 
-pub proof fn shift_has_to_fit(song: Song, steps: Int, at: Int) {
-  spec due = entries(song, actions_in(song, steps))
+pub proof fn shift_has_to_fit(song: Song, moves: Int, at: Int) {
+  spec due = entries(song, actions_in(song, moves))
 
-  require steps >= 0, 0 <= at < due.size
+  require moves >= 0, 0 <= at < due.size
 
   claim if can_be_played(song) {
     song.bars.get(Int(due[at].cue.id)) is some(written) and written.bar.can_shift(due[at].cue.shift)
@@ -36,7 +36,7 @@ pub proof fn shift_has_to_fit(song: Song, steps: Int, at: Int) {
   prove every bars: List<PlayedBar> {
     if is_performance(song, bars) { at < bars.size and is_played_as(song, due[at], bars[at]) }
   } by {
-    performance_starts_with(song, steps, bars)
+    performance_starts_with(song, moves, bars)
   }
 }
 
@@ -46,10 +46,10 @@ proof fn has_same_notes(song: Song, entry: Entry, one: PlayedBar, other: PlayedB
   claim every at, beat in one.bar.beats { beat.strings == other.bar.beats[at].strings }
 }
 
-pub proof fn ties_have_to_hold(song: Song, steps: Int, heard: [PlayedBar], next: PlayedBar) {
-  spec due = entries(song, actions_in(song, steps))
+pub proof fn ties_have_to_hold(song: Song, moves: Int, heard: [PlayedBar], next: PlayedBar) {
+  spec due = entries(song, actions_in(song, moves))
 
-  require steps >= 0, heard.size < due.size
+  require moves >= 0, heard.size < due.size
   require are_played_as(song, due[..heard.size], heard), is_played_as(song, due[heard.size], next)
 
   claim if can_be_played(song) { player.may_follow(heard.last(), next) }
@@ -57,7 +57,7 @@ pub proof fn ties_have_to_hold(song: Song, steps: Int, heard: [PlayedBar], next:
   prove every bars: List<PlayedBar> {
     if is_performance(song, bars) { player.may_follow(heard.last(), next) }
   } by {
-    performance_starts_with(song, steps, bars)
+    performance_starts_with(song, moves, bars)
     at = heard.size
     has_same_notes(song, due[at], bars[at], next)
     if at > 0 {
