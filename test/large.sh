@@ -61,3 +61,37 @@ expect_endless
 lap="ending 50000 { repeat 50000 { $bar } }"
 echo "repeat 50000 { jump b mark a ending 1-49999 { jump c } $lap mark b jump a mark c }" > song.tab
 expect_endless
+
+# Plays song.tab, and checks that it's soon refused as too long, at the line and column given.
+expect_too_long() {
+  code=0
+  timeout 10 "$PROGRAM" song.tab > out 2> err || code=$?
+  [ "$code" = 1 ] || { echo "exit code $code, and not too long at $1"; exit 1; }
+  [ ! -s out ]
+  echo "song.tab:$1: the song is too long: it takes more than 2,000,000 steps" | diff - err
+}
+
+echo 'repeat 1000000000000 { ending 1 { | r/1 | } }' > song.tab
+expect_too_long 1:24
+
+{
+  echo 'riff r0 { | 1:0/1 | }'
+  seq 40 | awk '{ print "riff r" $1 " { play r" $1 - 1 " play r" $1 - 1 " }" }'
+  echo 'play r40'
+} > song.tab
+expect_too_long 42:1
+
+# 49 passes take 40,002 steps each. The 50th has room for its own, a beat and 39,900 endings.
+{
+  echo 'repeat 40000 {'
+  seq 40000 | awk '{ print "ending " $1 " { | r/1 | }" }'
+  echo '}'
+} > song.tab
+expect_too_long 39902:1
+
+# The first 1,999 laps take 1,999,000 steps.
+{
+  echo 'mark a'
+  seq 40000 | sed 's/.*/jump a once/'
+} > song.tab
+expect_too_long 1002:1
