@@ -6,7 +6,7 @@ import ./cursor { Frame }
 import ./song { Action, BlockId, Item, Jump, JumpId, Pass, Song, Spot }
 
 // The item that comes next in a block, or none at its end.
-spec fn item_ahead(song: Song, frame: Frame) -> Item? {
+pub spec fn item_ahead(song: Song, frame: Frame) -> Item? {
   block = try song.blocks.get(Int(frame.block))
   block.items.get(frame.done)
 }

@@ -6,6 +6,7 @@ import ./riffs { ShiftedBar }
 import ./route { Route }
 import ./score { are_played_as, entries, entries_for }
 import ./song { BarId, Song, are_sound }
+import ./steps
 import ./stopwatch { Stopwatch }
 import ./ties { BrokenTie, Hand }
 import ./tuning { Tuning }
@@ -58,6 +59,9 @@ pub fn perform<E>(song: Song, listen: fn(PlayedBar) fails E) -> Player {
 
   // A song is refused only if there's no right way to play it.
   claim if fails Problem(_) { not score.can_be_played(song) }
+
+  // No song that's over the limit gets through.
+  claim if succeeds { not steps.is_too_long(song, 2_000_000) }
 
   var player = Player {}, route = Route.new(song)
   while route.next(song) is some(action) {

@@ -8,16 +8,24 @@ import ./staff { Staff }
 
 pub fn unroll<E>(text: Str, print: fn([u8]) fails E) {
   song = reader.read_song(text)
-
-  // A silent rehearsal finds any mistake before something is printed. Playing twice, and keeping
-  // nothing, lets a long song take no more memory than a short one.
-  _ = player.perform(song, _ => {})
+  rehearse(song)
 
   var staff = Staff.new()
   finished = draw(song, edit staff, print)
   print(staff.flush())
   print(duration(finished))
   print(never_reached(text, song, finished))
+}
+
+// A silent rehearsal finds any mistake before something is printed. Playing twice, and keeping
+// nothing, lets a long song take no more memory than a short one.
+fn rehearse(song: Song) {
+  proved require are_sound(song.riffs)
+
+  // Playing always ends. It's claimed here because the second time has to wait for its output.
+  claim terminates
+
+  _ = player.perform(song, _ => {})
 }
 
 fn draw<E>(song: Song, edit staff: Staff, print: fn([u8]) fails E) -> Player {

@@ -34,6 +34,25 @@ spec fn bars_of_all(song: Song, parts: [Part], shift: Int, rank: Int) -> [Cue] {
 
 spec fn without_last(bars: [Cue]) -> [Cue] { bars[..max(bars.size - 1, 0)] }
 
+// How often the player comes to a `play` in a part. One counts even if its bars are all replaced.
+pub spec fn plays_in(song: Song, part: Part) -> Int {
+  decreases (part.rank(), 1, 0)
+  claim result >= 0
+
+  :riff(call) = part else return 0
+  riff = song.riffs.get(Int(call.riff)) else return 1
+  1 + plays_in_all(song, riff.parts, part.rank())
+}
+
+spec fn plays_in_all(song: Song, parts: [Part], rank: Int) -> Int {
+  decreases (max(rank, 0), 0, parts.size)
+  claim result >= 0
+
+  first = parts.first() else return 0
+  if first.rank() >= rank { return 0 }
+  plays_in(song, first) + plays_in_all(song, parts[1..], rank)
+}
+
 // `is_cut_short` means that the part's last bar is left out, since another replaces it.
 type Pending { part: Part, shift: Int, is_cut_short: Bool }
 
