@@ -1,11 +1,7 @@
 # Notes
 
 ## Open questions about the spec
-SPEC.md is a brief, so these were decided here, and the owner may want them otherwise.
-
-- **How long may a song be?** The spec sets no limit, so there's none. A site that runs strangers'
-  songs should set a time limit, since a few lines can ask for billions of bars. A limit on output
-  won't do: `repeat 1000000000000 { ending 1 { | r/1 | } }` goes through every pass to print one bar.
+None.
 
 ## Rules that must always hold
 1. An alternate ending plays only on its numbered passes.
@@ -15,11 +11,24 @@ SPEC.md is a brief, so these were decided here, and the owner may want them othe
 5. Tuning and tempo carry across every jump, and the duration is that of what was played.
 6. Every written bar is either played or listed as never reached, and never both.
 7. A song that would go on forever is refused, and a song that ends is never taken for one.
+8. Every song is played whole or refused. It's never cut short, and never followed past the limit of
+   2,000,000 steps.
+9. A song within the limit is never called too long.
 
 ## Other rules that a user would notice
 - Only the first mistake is reported. Mistakes in the text come before those in the playing.
 - An endless song is reported at one of the jumps back in its loop. A mistake that only shows on a
   later lap may be reported in its place.
+- A tied note is a beat, and takes a step. A bar that `last` replaces takes none, but a `play` still
+  does, even if its only bar is replaced.
+- A repeat's one pass under `no-repeats` takes a step. A pass that a jump lands in takes none of its
+  own, even if the mark is just after the `{`. The blocks around a mark all count, also those that
+  the player was already in.
+- A pass that's the step too many is reported at the word `repeat`, and a jump's extra steps at the
+  jump. The `last` bar of the song's own `play` isn't inside a riff, so it's reported at its beat.
+- Steps are counted before what takes them is done. So a beat or a jump that goes past the limit
+  makes the song too long, even if it has another mistake or shows the song to be endless. A mistake
+  in an earlier beat of that bar comes first.
 - A bar that's never reached still has to be full, but its ties and shifts aren't checked.
 - A riff's bar is never reached if the riff is never played, or if `last` always replaces that bar.
 - An ending for a pass that never comes isn't a mistake. Its bars are listed as never reached.

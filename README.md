@@ -127,6 +127,17 @@ Repeats are played again after a jump, unless it says `no-repeats`. A jump withi
 its pass, and a jump into one from outside starts at pass 1. A jump into an ending on another pass is
 refused, and so is a song that would never end.
 
+### How long a song may be
+A song may take at most 2,000,000 steps, counted in playing order:
+- one for each beat played, whether a note, a chord or a rest;
+- one for each pass of a repeat that starts at its `{`;
+- one for each `play` (inside riffs too), `ending`, `jump`, `stop`, `tempo` and `tuning`, each time
+  the player comes to it, whether or not it does anything;
+- for a jump that's taken, one more for each repeat and ending around its mark.
+
+A longer song is refused as too long, at what took the step too many, or at the song's `play` if
+that's inside a riff. A mistake or an endless loop that's met sooner is reported instead.
+
 ## What's proved, and what's tested
 The proofs start from the song as it was read, and end at the bars that are handed over to be drawn.
 They hold for every song, but don't say that a run finishes. src/directions.stet and src/score.stet

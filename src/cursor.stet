@@ -1,6 +1,7 @@
 // Keeps the player's place in the song, and counts the passes of the repeats around it.
 import ./directions { shares_block }
 import ./song { Action, BlockId, Item, Pass, PassRange, Song }
+import ./steps
 
 // A block that the player is inside. `done` counts the items that were begun on this pass.
 pub data Frame { block: BlockId, done: Size, pass: Pass }
@@ -70,6 +71,22 @@ spec fn has_pass_left(song: Song, frame: Frame) -> Bool {
 pub fn Cursor.is_pass_over(self) -> Bool {
   frame = @frames[@frames.size - 1]
   frame.done >= @song.blocks[frame.block].items.size
+}
+
+// Where the next move is written, if it takes a step. Bars and riffs are counted as they're played.
+pub fn Cursor.step_ahead(self) -> Size? {
+  require not @frames.is_empty()
+  claim steps.to_walk(@song, @frames) == if result is none { 0 } else { 1 }
+
+  frame = @frames[@frames.size - 1]
+  block = @song.blocks[frame.block]
+  match block.items.get(frame.done) {
+    some(:block(inner)) => @song.blocks[inner].offset
+    some(:action(:tempo(_, offset) | :tuning(_, offset))) => offset
+    some(:action(:jump(id))) => @song.jumps[id].offset
+    some(:action(:play(_, _))) => none
+    none => if block.kind is :repeat(times) and frame.pass < times { block.offset } else { none }
+  }
 }
 
 // Passes one item, or the end of a block. It returns the item if that's something to do.

@@ -5,6 +5,8 @@ import cli
 import io
 import scan
 import system
+import ./budget { TooLong }
+import ./player
 import ./problem { Problem }
 import ./report
 
@@ -19,6 +21,9 @@ data Options {
 
 Options is cli.Cli { file as "FILE" }
 
+// Only tests play a song with another limit.
+claim before player.perform(limit: limit) { limit == 2_000_000 }
+
 fn main() -> u8 {
   options = cli.read<Options>("playtab") catch e { return cli.report(e) }
   name = options.file?.text() else "-"
@@ -31,6 +36,7 @@ fn main() -> u8 {
   io.with_stdout(print => report.unroll(text, print)) catch e {
     return match e {
       Problem(problem) => report_problem(name, text, problem)
+      TooLong(too_long) => report_problem(name, text, too_long.problem())
       io.Error(reason) => io.report(lost_output, "playtab: the output is incomplete: {reason}")
     }
   }

@@ -111,12 +111,16 @@ pub fn Bar.shifted(self, shift: Int) -> Bar {
   claim succeeds == @can_shift(shift)
   claim if succeeds { result.is_shift_of(self, shift) }
 
+  Bar { meter: @meter, beats: shift_beats(@beats, shift) }
+}
+
+pub fn shift_beats(written: [Beat], shift: Int) -> List<Beat> {
   var beats = List<Beat>()
-  for beat in @beats {
+  for beat in written {
     beats.push(Beat { ..beat, strings: shift_strings(beat.strings, shift) })
   }
 
-  Bar { meter: @meter, beats }
+  beats
 }
 
 fn shift_strings(strings: Strings, shift: Int) -> Strings {

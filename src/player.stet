@@ -1,11 +1,12 @@
 // Plays a song bar by bar, and keeps all that carries over from one bar to the next.
+import ./budget { Budget, TooLong }
 import ./directions { actions_in }
-import ./music { Bar, Strings, Tempo }
+import ./music { Bar, Beat, OffNeck, Strings, Tempo }
 import ./problem { Problem }
 import ./riffs { ShiftedBar }
 import ./route { Route }
 import ./score { are_played_as, entries, entries_for }
-import ./song { BarId, Song, are_sound }
+import ./song { BarId, Part, Song, are_sound }
 import ./steps
 import ./stopwatch { Stopwatch }
 import ./ties { BrokenTie, Hand }
@@ -53,52 +54,73 @@ pub spec fn all_ties_hold(bars: [PlayedBar]) -> Bool {
 }
 
 // Plays the whole song, passing each bar to `listen`, and returns the player as it ends.
-pub fn perform<E>(song: Song, listen: fn(PlayedBar) fails E) -> Player {
+pub fn perform<E>(
+  song: Song,
+  listen: fn(PlayedBar) fails E,
+  limit: Size = budget.most_steps,
+) -> Player {
   proved require are_sound(song.riffs)
   claim if succeeds { score.is_performance(song, result.heard) }
 
   // A song is refused only if there's no right way to play it.
   claim if fails Problem(_) { not score.can_be_played(song) }
 
-  // No song that's over the limit gets through.
-  claim if succeeds { not steps.is_too_long(song, 2_000_000) }
+  // No song that's over the limit gets through, and none that's within it is called too long.
+  claim if succeeds { not steps.is_too_long(song, limit) }
+  claim if fails TooLong(_) { steps.is_too_long(song, limit) }
 
-  var player = Player {}, route = Route.new(song)
-  while route.next(song) is some(action) {
+  var player = Player {}, route = Route.new(song), budget = Budget.new(limit)
+  while route.next(song, edit budget) is some(action) {
     spec done = actions_in(song, route.moves.count)
 
     invariant route.follows(song) and are_played_as(song, entries(song, done), player.heard)
     invariant player.tempo == score.tempo_after(done) and player.tuning == score.tuning_after(done)
+    invariant budget.limit == limit and budget.spent == steps.taken_by(song, route.moves.count)
+    decreases budget.left()
 
     match action {
-      :tempo(tempo) => player.tempo = tempo
-      :tuning(retuned) => player.tuning = retuned
+      :tempo(tempo, _) => player.tempo = tempo
+      :tuning(retuned, _) => player.tuning = retuned
       :jump(_) => {}
-      :play(part, offset) => for ShiftedBar { id, shift } in riffs.unfold(song, part) {
-        spec due = entries(song, actions_in(song, route.moves.count))
+      :play(part, offset) => {
+        var unfolding = riffs.unfold(song, part)
+        while unfolding.next(edit budget, offset) is some(ShiftedBar { id, shift }) {
+          spec due = entries(song, actions_in(song, route.moves.count))
 
-        invariant player.heard.size <= due.size
-          and are_played_as(song, due[..player.heard.size], player.heard)
-        invariant due[player.heard.size..]
-          == entries_for(_rest.to_come(), player.tempo, player.tuning)
+          invariant player.heard.size <= due.size
+            and are_played_as(song, due[..player.heard.size], player.heard)
+          invariant due[player.heard.size..]
+            == entries_for(unfolding.to_come(), player.tempo, player.tuning)
+          invariant budget.limit == limit
+            and budget.spent + unfolding.plays_to_come() + steps.beats_in(song, unfolding.to_come())
+              == steps.taken_by(song, route.moves.count)
+          decreases budget.left()
 
-        proof score.shift_has_to_fit(song, route.moves.count, player.heard.size)
-        written = song.bars[id]
-        name = shifted_name(written.name, shift)
-        bar = written.bar.shifted(shift) catch off {
-          message = "bar {name} would need fret {off.fret} on string {off.string + 1}"
-          fail Problem { offset, message }
+          written = song.bars[id]
+          name = shifted_name(written.name, shift)
+          budget.spend(written.bar.beats.size, offset) catch too_long {
+            proof score.next_bar_can_follow(song, route.moves.count, player.heard)
+            player.check_opening(name, written.bar, budget.left(), shift, offset)
+            if is_in_riff(part, id) { fail too_long }
+            fail TooLong { ..too_long, offset: written.bar.beats[budget.left()].offset }
+          }
+
+          proof score.shift_has_to_fit(song, route.moves.count, player.heard.size)
+          bar = written.bar.shifted(shift) catch off { fail explain_shift(off, name, offset) }
+          spec next = PlayedBar { id, name, bar, tempo: player.tempo, tuning: player.tuning }
+          proof score.ties_have_to_hold(song, route.moves.count, player.heard, next)
+          listen(player.play(id, name, bar))
         }
-
-        spec next = PlayedBar { id, name, bar, tempo: player.tempo, tuning: player.tuning }
-        proof score.ties_have_to_hold(song, route.moves.count, player.heard, next)
-        listen(player.play(id, name, bar))
       }
     }
   }
 
+  proof steps.ends_within(song, route.moves.count, limit)
   player
 }
+
+// Whether one of a part's bars is written inside a riff. The part's own `last` bar isn't.
+fn is_in_riff(part: Part, id: BarId) -> Bool { part is :riff(call) and call.last != id }
 
 pub fn Player.never_reached(self, song: Song) -> List<BarId> {
   // Every written bar is either played or listed, and never both.
@@ -136,9 +158,7 @@ fn Player.play(edit self, id: BarId, name: Str, bar: Bar) -> PlayedBar {
 
   claim if succeeds { @heard == old @heard + [result] }
 
-  var hand = @hand  // A bar that's refused leaves the player as it was.
-  hand.play(bar, @tuning) catch broken { fail @explain(broken, name, bar) }
-  @hand = hand
+  @hand = @hand_after(name, bar.beats)
   @stopwatch.add(bar.meter.ticks(), @tempo)
   @bars_played += 1
   @reached.add(id)
@@ -148,7 +168,46 @@ fn Player.play(edit self, id: BarId, name: Str, bar: Bar) -> PlayedBar {
   played
 }
 
-fn Player.explain(self, broken: BrokenTie, name: Str, bar: Bar) -> Problem {
+fn Player.hand_after(self, name: Str, beats: [Beat]) -> Hand {
+  claim succeeds == ties.ties_hold(@hand.held, @hand.tuning, beats, @tuning)
+  claim if succeeds and beats.last() is some(last) {
+    result.held == last.strings and result.tuning == @tuning
+  }
+
+  var hand = @hand
+  hand.play(beats, @tuning) catch broken { fail @explain(broken, name, beats) }
+  hand
+}
+
+// Looks for a mistake in a bar's first beats, when the limit falls before its end.
+fn Player.check_opening(self, name: Str, written: Bar, count: Size, shift: Int, offset: Size) {
+  require count <= written.beats.size
+  claim if fails {
+    every played: PlayedBar {
+      if played.bar.is_shift_of(written, shift) and played.tuning == @tuning {
+        not may_follow(@heard.last(), played)
+      }
+    }
+  }
+
+  beats = music.shift_beats(written.beats[..count], shift) catch off {
+    fail explain_shift(off, name, offset)
+  }
+
+  prove every played: PlayedBar {
+    if played.bar.is_shift_of(written, shift) {
+      every at, beat in beats { beat.strings == played.bar.beats[at].strings }
+    }
+  }
+
+  _ = @hand_after(name, beats)
+}
+
+fn explain_shift(off: OffNeck, name: Str, offset: Size) -> Problem {
+  Problem { offset, message: "bar {name} would need fret {off.fret} on string {off.string + 1}" }
+}
+
+fn Player.explain(self, broken: BrokenTie, name: Str, beats: [Beat]) -> Problem {
   fault = match broken.cause {
     :silent => "isn't sounding"
     :other_fret(fret) => "is at fret {fret}"
@@ -165,7 +224,7 @@ fn Player.explain(self, broken: BrokenTie, name: Str, bar: Bar) -> Problem {
 
   string = broken.string + 1
   Problem {
-    offset: bar.beats[broken.beat].offset,
+    offset: beats[broken.beat].offset,
     message: "nothing to tie {string}:{broken.fret} to: string {string} {fault} {moment}",
   }
 }

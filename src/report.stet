@@ -1,17 +1,18 @@
 // Turns a song's text into the whole output.
 import scan
+import ./budget
 import ./player { Player }
 import ./reader
 import ./score
 import ./song { Song, are_sound }
 import ./staff { Staff }
 
-pub fn unroll<E>(text: Str, print: fn([u8]) fails E) {
+pub fn unroll<E>(text: Str, print: fn([u8]) fails E, limit: Size = budget.most_steps) {
   song = reader.read_song(text)
-  rehearse(song)
+  rehearse(song, limit)
 
   var staff = Staff.new()
-  finished = draw(song, edit staff, print)
+  finished = draw(song, limit, edit staff, print)
   print(staff.flush())
   print(duration(finished))
   print(never_reached(text, song, finished))
@@ -19,16 +20,16 @@ pub fn unroll<E>(text: Str, print: fn([u8]) fails E) {
 
 // A silent rehearsal finds any mistake before something is printed. Playing twice, and keeping
 // nothing, lets a long song take no more memory than a short one.
-fn rehearse(song: Song) {
+fn rehearse(song: Song, limit: Size) {
   proved require are_sound(song.riffs)
 
   // Playing always ends. It's claimed here because the second time has to wait for its output.
   claim terminates
 
-  _ = player.perform(song, _ => {})
+  _ = player.perform(song, _ => {}, limit)
 }
 
-fn draw<E>(song: Song, edit staff: Staff, print: fn([u8]) fails E) -> Player {
+fn draw<E>(song: Song, limit: Size, edit staff: Staff, print: fn([u8]) fails E) -> Player {
   proved require are_sound(song.riffs) and staff.drawn.is_empty()
 
   // The bars that are drawn are the very ones that were played, in the same order. So it's on those
@@ -39,7 +40,7 @@ fn draw<E>(song: Song, edit staff: Staff, print: fn([u8]) fails E) -> Player {
 
   claim if succeeds { score.is_performance(song, staff.drawn) }
 
-  player.perform(song, played => print(staff.add(played)))
+  player.perform(song, played => print(staff.add(played)), limit)
 }
 
 fn duration(finished: Player) -> Text {

@@ -1,10 +1,14 @@
 import tasks
+import ./budget { TooLong }
 import ./model { Heard, HeardBeat, ModelTime, Outcome, Performance }
 import ./random_songs
 
-fn output(text: Str) -> Text {
+fn output(text: Str, limit: Size = budget.most_steps) -> Text {
   var printed = List<u8>()
-  unroll(text, bytes => printed.extend(bytes))
+  unroll(text, bytes => printed.extend(bytes), limit) catch TooLong(too_long) {
+    fail too_long.problem()
+  }
+
   printed.utf8_lossy()
 }
 
@@ -133,10 +137,11 @@ test "`last time` is for that one bar, and for any that replaces it" {
 }
 
 // Returns how many bytes are printed, and fails if that takes too much memory for the text's size.
+// A jump at every depth takes more steps than a song may, so the limit is raised.
 fn unroll_in_proportion(text: Str) -> Int {
   tasks.isolated(limits: tasks.Limits { memory: 100 * text.size }, () => {
     var size = 0
-    unroll(text, bytes => size += bytes.size)
+    unroll(text, bytes => size += bytes.size, limit: 10 * budget.most_steps)
     size
   })
 }

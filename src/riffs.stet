@@ -1,6 +1,7 @@
 // Unfolds a part into its bars, one at a time, since riffs of riffs can come to a great many.
 part proofs/riffs
 
+import ./budget { Budget }
 import ./song { BarId, Call, Part, Song, are_sound }
 
 pub data ShiftedBar { id: BarId, shift: Int }
@@ -72,27 +73,47 @@ spec fn bars_in(song: Song, pending: [Pending]) -> [Cue] {
 
 pub spec fn Unfolding.to_come(self) -> [Cue] { bars_in(@song, @pending) }
 
+spec fn plays_pending(song: Song, pending: [Pending]) -> Int {
+  claim result >= 0
+
+  next = pending.last() else return 0
+  plays_in(song, next.part) + plays_pending(song, pending[..pending.size - 1])
+}
+
+pub spec fn Unfolding.plays_to_come(self) -> Int { plays_pending(@song, @pending) }
+
 pub fn unfold(song: Song, part: Part) -> Unfolding {
   proved require are_sound(song.riffs)
   claim result.to_come() == bars_of(song, part, 0)
+  claim result.plays_to_come() == plays_in(song, part)
 
   Unfolding { song, pending: [Pending { part, shift: 0, is_cut_short: false }] }
 }
 
-pub Unfolding is Iterator {
-  fn next(edit self) -> ShiftedBar? {
-    claim match result {
+// Returns the next bar. Each `play` on the way to it takes a step, for what's written at `offset`.
+pub fn Unfolding.next(edit self, edit budget: Budget, offset: Size) -> ShiftedBar? {
+  claim if succeeds {
+    match result {
       some(bar) => (old self).to_come() == [Cue { id: bar.id, shift: bar.shift }] + @to_come()
-      none => (old self).to_come().is_empty()
+      none => (old self).to_come().is_empty() and @plays_to_come() == 0
     }
+  }
 
-    loop {
-      invariant @to_come() == (old self).to_come()
+  spec total = old budget.spent + (old self).plays_to_come()
+  claim budget.limit == old budget.limit and budget.spent >= old budget.spent
+  claim if succeeds { budget.spent + @plays_to_come() == total } else { total > budget.limit }
 
-      Pending { part, shift, is_cut_short } = try @pending.pop()
-      match part {
-        :bar(id) => if not is_cut_short { return ShiftedBar { id, shift } }
-        :riff(call) => @open(call, shift, is_cut_short)
+  loop {
+    invariant @to_come() == (old self).to_come()
+    invariant budget.spent + @plays_to_come() == total
+    decreases (budget.left(), @pending.size)
+
+    Pending { part, shift, is_cut_short } = try @pending.pop()
+    match part {
+      :bar(id) => if not is_cut_short { return ShiftedBar { id, shift } }
+      :riff(call) => {
+        budget.spend(1, offset)
+        @open(call, shift, is_cut_short)
       }
     }
   }
@@ -102,6 +123,7 @@ fn Unfolding.open(edit self, call: Call, outer_shift: Int, is_cut_short: Bool) {
   claim @to_come()
     == Pending { part: :riff(call), shift: outer_shift, is_cut_short }.bars(@song)
       + (old self).to_come()
+  claim 1 + @plays_to_come() == plays_in(@song, :riff(call)) + (old self).plays_to_come()
 
   if call.last is some(id) {
     @pending.push(Pending { part: :bar(id), shift: outer_shift, is_cut_short })
@@ -115,6 +137,8 @@ fn Unfolding.open(edit self, call: Call, outer_shift: Int, is_cut_short: Bool) {
     spec bars = bars_of_all(@song, parts[at..], shift, Int(call.riff) + 1)
 
     invariant @to_come() == (if loses_last_bar { without_last(bars) } else { bars }) + later
+    invariant @plays_to_come()
+      == plays_in_all(@song, parts[at..], Int(call.riff) + 1) + (old self).plays_to_come()
     invariant at == parts.size or not bars.is_empty()
 
     proof has_bars(@song, part, shift)

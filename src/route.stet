@@ -1,11 +1,13 @@
 // Finds the way through a song: its repeats and endings by the cursor, and its jumps by the log.
 part proofs/route
 
+import ./budget { Budget, TooLong }
 import ./cursor { Cursor, Frame }
 import ./directions { Place, Moves, actions_in, path_to, place_after }
 import ./jumps { JumpLog }
 import ./problem { Problem }
 import ./song { Action, JumpId, Song }
+import ./steps
 
 pub type Route {
   cursor: Cursor,
@@ -44,9 +46,9 @@ pub fn Route.new(song: Song) -> Route {
 }
 
 // Moves on to the next thing to do, or returns none at the end of the song. If that's a jump, it
-// has been dealt with.
-pub fn Route.next(edit self, song: Song) -> Action? {
-  proved require @follows(song)
+// has been dealt with. It takes every step on the way, apart from those of a bar or a riff.
+pub fn Route.next(edit self, song: Song, edit budget: Budget) -> Action? {
+  proved require @follows(song) and budget.spent == steps.taken_by(song, @moves.count)
   spec done = actions_in(song, old @moves.count)
 
   // Nothing on the way is left out, added or out of order.
@@ -61,17 +63,32 @@ pub fn Route.next(edit self, song: Song) -> Action? {
   claim if succeeds { result is some(:jump(_)) or identical(@log, old @log) }
 
   // A song that ends is never refused as endless, or for any of its jumps.
-  claim if fails { not directions.ends(song) }
+  claim if fails Problem(_) { not directions.ends(song) }
+
+  claim budget.limit == old budget.limit
+  claim if fails TooLong(_) { steps.is_too_long(song, budget.limit) }
+  claim if succeeds {
+    budget.spent + steps.to_play(song, result) == steps.taken_by(song, @moves.count)
+      and budget.spent >= old budget.spent
+      and (result is none or steps.taken_by(song, @moves.count) > old budget.spent)
+  }
 
   while not @cursor.frames.is_empty() {
-    if @advance(song) is some(action) { return action }
+    // The only move that's free is out of a block.
+    decreases (budget.left(), @cursor.frames.size)
+
+    if @advance(song, edit budget) is some(action) { return action }
   }
 
   none
 }
 
-fn Route.advance(edit self, song: Song) -> Action? {
+fn Route.advance(edit self, song: Song, edit budget: Budget) -> Action? {
   proved require @follows(song) and not @cursor.frames.is_empty()
+
+  // No move is made once the song is past its limit, even in a song that's refused in the end.
+  proved require budget.spent == steps.taken_by(song, @moves.count)
+
   claim if succeeds {
     @follows(song)
       and @moves.count == old @moves.count + 1
@@ -79,7 +96,16 @@ fn Route.advance(edit self, song: Song) -> Action? {
       and (result is some(:jump(_)) or identical(@log, old @log))
   }
 
-  claim if fails { not directions.ends(song) }
+  claim if fails Problem(_) { not directions.ends(song) }
+
+  claim budget.limit == old budget.limit
+  claim if fails TooLong(_) { steps.taken_by(song, old @moves.count + 1) > budget.limit }
+  claim if succeeds {
+    budget.spent + steps.to_play(song, result) == steps.taken_by(song, @moves.count)
+      and budget.spent >= old budget.spent
+      and (steps.taken_by(song, @moves.count) > old budget.spent
+        or (result is none and @cursor.frames.size < (old @cursor.frames).size))
+  }
 
   // Between jumps, a jump back is forgotten only when its pass is over.
   claim if succeeds and result is not some(:jump(_)) {
@@ -89,17 +115,18 @@ fn Route.advance(edit self, song: Song) -> Action? {
     }
   }
 
+  if @cursor.step_ahead() is some(offset) { budget.spend(1, offset) }
   if @cursor.is_pass_over() { @jumps_back.truncate(@cursor.frames.size - 1) }
 
   @moves = proof_only(Moves { count: @moves.count + 1 })
   action = @cursor.advance()
-  if action is some(:jump(id)) { @meet_jump(song, id) }
+  if action is some(:jump(id)) { @meet_jump(song, id, edit budget) }
 
   action
 }
 
 // Takes the jump that the player has come to, if it's due.
-fn Route.meet_jump(edit self, song: Song, id: JumpId) {
+fn Route.meet_jump(edit self, song: Song, id: JumpId, edit budget: Budget) {
   proved require @cursor.song == song and @moves.count >= 1
   proved require place_after(song, @moves.count) == directions.after_jump(song, @place(), id)
   proved require were_taken(song, @jumps_back, @place(), @moves.count - 1)
@@ -115,8 +142,18 @@ fn Route.meet_jump(edit self, song: Song, id: JumpId) {
     succeeds and @cursor.frames == old @cursor.frames and identical(@jumps_back, old @jumps_back)
   }
 
-  // A jump is refused only if it leads into an ending for other passes, or round and round.
-  claim if succeeds { @follows(song) } else { not directions.ends(song) }
+  // Within the limit, a jump is refused only if it leads into an ending for other passes, or round
+  // and round.
+  claim if succeeds { @follows(song) }
+  claim if fails Problem(_) { not directions.ends(song) }
+
+  spec total = old budget.spent + steps.to_land(song, old @log.taken, :jump(id))
+  claim budget.limit == old budget.limit
+  claim if total > budget.limit {
+    fails TooLong(_)
+  } else {
+    budget.spent == total and not fails TooLong(_)
+  }
 
   // A jump back isn't taken twice on one pass, unless a new jump came between.
   claim if succeeds
@@ -153,6 +190,7 @@ fn Route.meet_jump(edit self, song: Song, id: JumpId) {
   target = jump.target else return @cursor.move_to_end()
   mark = song.marks[target]
   path = song.path_to(mark.spot)
+  budget.spend(path.size - 1, jump.offset)
   spec from = @cursor.frames
   depth = @cursor.move_to(path) catch wrong {
     proof directions.refused_song_never_ends(song, @moves.count)

@@ -12,12 +12,12 @@ import ./tuning { Tuning }
 // The tempo is the last one that the player came to, whatever jumps there have been since.
 pub spec fn tempo_after(actions: [Action]) -> Tempo {
   last = actions.last() else return 120
-  if last is :tempo(tempo) { tempo } else { tempo_after(actions[..actions.size - 1]) }
+  if last is :tempo(tempo, _) { tempo } else { tempo_after(actions[..actions.size - 1]) }
 }
 
 pub spec fn tuning_after(actions: [Action]) -> Tuning {
   last = actions.last() else return tuning.standard
-  if last is :tuning(retuned) { retuned } else { tuning_after(actions[..actions.size - 1]) }
+  if last is :tuning(retuned, _) { retuned } else { tuning_after(actions[..actions.size - 1]) }
 }
 
 // A bar that's to be played, and how.

@@ -18,7 +18,12 @@ pub data Riff { parts: List<Part>, last_bar: BarId }
 pub data Call { riff: RiffId, shift: Int, last: BarId? }
 pub type Part = bar(BarId) | riff(Call)
 
-pub type Action = play(Part, offset: Size) | tempo(Tempo) | tuning(Tuning) | jump(JumpId)
+pub type Action =
+  | play(Part, offset: Size)
+  | tempo(Tempo, offset: Size)
+  | tuning(Tuning, offset: Size)
+  | jump(JumpId)
+
 pub type Item = action(Action) | block(BlockId)
 
 pub type Pass = Int where it >= 1

@@ -1,5 +1,7 @@
 // How many steps a song takes, as README.md counts them. None of this is built into the program.
 // It's what the claims on the limit are about, so it calls none of the code that counts.
+part proofs/steps
+
 import ./cursor { Frame }
 import ./directions { Moves, Place, action_ahead, item_ahead, place_after }
 import ./riffs { Cue }
@@ -31,15 +33,17 @@ pub spec fn to_land(song: Song, taken: [JumpId], action: Action?) -> Int {
 
 // One for each `play`, inside riffs too, and one for each beat that's played.
 pub spec fn to_play(song: Song, action: Action?) -> Int {
+  claim result >= if action is some(:play(_, _)) { 1 } else { 0 }
+
   some(:play(part, _)) = action else return 0
   riffs.plays_in(song, part) + beats_in(song, riffs.bars_of(song, part, 0))
 }
 
 pub spec fn beats_in(song: Song, cues: [Cue]) -> Int {
-  claim result >= 0
+  claim result >= cues.size
 
   first = cues.first() else return 0
-  (song.bars.get(Int(first.id))?.bar.beats.size else 0) + beats_in(song, cues[1..])
+  (song.bars.get(Int(first.id))?.bar.beats.size else 1) + beats_in(song, cues[1..])
 }
 
 spec fn to_move_on(song: Song, place: Place) -> Int {

@@ -1,5 +1,5 @@
 // Holds notes from one beat to the next, and refuses a tie that has nothing to continue.
-import ./music { Bar, Beat, Strings }
+import ./music { Beat, Strings }
 import ./tuning { Tuning }
 
 // The last beat that was played, and how the guitar was tuned for it.
@@ -37,17 +37,15 @@ pub spec fn ties_hold(held: Strings, was: Tuning, beats: [Beat], now: Tuning) ->
   }
 }
 
-pub fn Hand.play(edit self, bar: Bar, now: Tuning) {
-  claim succeeds == ties_hold(old @held, old @tuning, bar.beats, now)
-  claim if succeeds {
-    @held == bar.beats[bar.beats.size - 1].strings and @tuning == now
-  }
+pub fn Hand.play(edit self, beats: [Beat], now: Tuning) {
+  claim succeeds == ties_hold(old @held, old @tuning, beats, now)
+  claim if succeeds and beats.last() is some(last) { @held == last.strings and @tuning == now }
 
-  for at, beat in bar.beats {
+  for at, beat in beats {
     invariant if at == 0 {
       self == old self
     } else {
-      @held == bar.beats[at - 1].strings and @tuning == now
+      @held == beats[at - 1].strings and @tuning == now
     }
 
     @check(at, beat.strings, now)

@@ -62,6 +62,12 @@ lap="ending 50000 { repeat 50000 { $bar } }"
 echo "repeat 50000 { jump b mark a ending 1-49999 { jump c } $lap mark b jump a mark c }" > song.tab
 expect_endless
 
+# Each of these takes exactly 2,000,000 steps.
+echo 'repeat 999999 { ending 1 { | 1:0/2 1:2 | } }' > song.tab
+expect_duration '0:02.000 (1 bar)'
+printf 'repeat 666666 { jump a mark a }\n| 1:0/2 r |\n' > song.tab
+expect_duration '0:02.000 (1 bar)'
+
 # Plays song.tab, and checks that it's soon refused as too long, at the line and column given.
 expect_too_long() {
   code=0
@@ -70,6 +76,12 @@ expect_too_long() {
   [ ! -s out ]
   echo "song.tab:$1: the song is too long: it takes more than 2,000,000 steps" | diff - err
 }
+
+# These are the same two songs, with one step more.
+echo 'repeat 999999 { ending 1 { | 1:0/2 1:2/4 1:3 | } }' > song.tab
+expect_too_long 1:17
+printf 'repeat 666666 { jump a mark a }\n| 1:0/2 r |\ntempo 90\n' > song.tab
+expect_too_long 3:1
 
 echo 'repeat 1000000000000 { ending 1 { | r/1 | } }' > song.tab
 expect_too_long 1:24

@@ -65,3 +65,22 @@ pub proof fn ties_have_to_hold(song: Song, moves: Int, heard: [PlayedBar], next:
     }
   }
 }
+
+pub proof fn next_bar_can_follow(song: Song, moves: Int, heard: [PlayedBar]) {
+  spec due = entries(song, actions_in(song, moves))
+
+  require moves >= 0, heard.size < due.size, are_played_as(song, due[..heard.size], heard)
+
+  spec can_follow = any next: PlayedBar {
+    is_played_as(song, due[heard.size], next) and player.may_follow(heard.last(), next)
+  }
+
+  claim if can_be_played(song) { can_follow }
+
+  prove every bars: List<PlayedBar> {
+    if is_performance(song, bars) { can_follow }
+  } by {
+    performance_starts_with(song, moves, bars)
+    ties_have_to_hold(song, moves, heard, bars[heard.size])
+  }
+}
