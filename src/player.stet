@@ -38,6 +38,8 @@ pub type Player {
     none => @hand.held == music.silence
   }
 
+spec fn Player.beats_heard(self) -> Int { @heard.sum(played => played.bar.beats.size) }
+
 spec fn last_notes(bar: Bar) -> Strings { bar.beats.last()?.strings else music.silence }
 
 // Each tie continues the beat before it, which may be in the bar before. None opens the song.
@@ -69,6 +71,9 @@ pub fn perform<E>(
   claim if succeeds { not steps.is_too_long(song, limit) }
   claim if fails TooLong(_) { steps.is_too_long(song, limit) }
 
+  // Whatever else is counted, and however it ends, no more beats than that are ever played.
+  claim before Player.play(earlier, _, _, bar) { earlier.beats_heard() + bar.beats.size <= limit }
+
   var player = Player {}, route = Route.new(song), budget = Budget.new(limit)
   while route.next(song, edit budget) is some(action) {
     spec done = actions_in(song, route.moves.count)
@@ -76,6 +81,7 @@ pub fn perform<E>(
     invariant route.follows(song) and are_played_as(song, entries(song, done), player.heard)
     invariant player.tempo == score.tempo_after(done) and player.tuning == score.tuning_after(done)
     invariant budget.limit == limit and budget.spent == steps.taken_by(song, route.moves.count)
+    invariant player.beats_heard() <= budget.spent
     decreases budget.left()
 
     match action {
@@ -94,6 +100,7 @@ pub fn perform<E>(
           invariant budget.limit == limit
             and budget.spent + unfolding.plays_to_come() + steps.beats_in(song, unfolding.to_come())
               == steps.taken_by(song, route.moves.count)
+          invariant player.beats_heard() <= budget.spent
           decreases budget.left()
 
           written = song.bars[id]
