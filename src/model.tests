@@ -23,7 +23,7 @@ pub type Line =
 // `time` is the one that the text opens with, above the riffs.
 pub data ModelSong { time: ModelTime, riffs: List<List<Line>>, lines: List<Line> }
 
-pub type Outcome = finished | endless | wrong_pass | off_neck | broken_tie
+pub type Outcome = finished | endless | wrong_pass | off_neck | broken_tie | too_long
 
 // Returns the lines that open the blocks around a line, from the outermost.
 fn blocks_around(lines: [Line], at: Int) -> List<Int> {
@@ -57,10 +57,14 @@ fn State.has_jumped_to(self, lines: [Line], mark: Int) -> Bool {
   false
 }
 
+// `steps` leaves out those of bars and riffs. A `}` that starts another pass is a visit to its
+// repeat.
+pub data Visit { at: Int, steps: Int }
+
 // Returns the lines in the order that they're visited. An endless song is followed for some laps of
 // its loop, and three are enough to have tried every tie.
-pub fn visit(lines: [Line], laps: Int = 3) -> (List<Line>, Outcome) {
-  var visited = List<Line>(), seen = Map<State, Int>()
+pub fn visit(lines: [Line], laps: Int = 3) -> (List<Visit>, Outcome) {
+  var visited = List<Visit>(), seen = Map<State, Int>()
   var state = State {
     at: 0,
     passes: lines.map(_ => 0),
@@ -73,7 +77,8 @@ pub fn visit(lines: [Line], laps: Int = 3) -> (List<Line>, Outcome) {
     if seen.get(state) == laps + 1 { return (visited, :endless) }
 
     here = state.at
-    visited.push(lines[here])
+    is_step = lines[here] is :repeat(_) | :ending(_) | :jump(_) | :tempo(_) | :tune(_)
+    visited.push(Visit { at: here, steps: if is_step { 1 } else { 0 } })
     state.at += 1
     match lines[here] {
       :repeat(_) | :ending(_) => if not state.enter(lines, here) {
@@ -84,6 +89,7 @@ pub fn visit(lines: [Line], laps: Int = 3) -> (List<Line>, Outcome) {
         if lines[opener] is :repeat(times) and state.passes[opener] < times {
           state.passes[opener] += 1
           state.at = opener + 1
+          visited.push(Visit { at: opener, steps: 1 })
         }
       }
       :jump(jump) => {
@@ -95,6 +101,7 @@ pub fn visit(lines: [Line], laps: Int = 3) -> (List<Line>, Outcome) {
         state.taken[here] = true
         state.skipping_to = if jump.skips_repeats { here } else { 0 }
         state.at = lines.find(:mark(target)) else panic("every mark is placed")
+        visited[visited.size - 1].steps += blocks_around(lines, state.at).size
         for opener in blocks_around(lines, state.at) {
           if blocks_around(lines, here).has(opener) { continue }
           if not state.enter(lines, opener) { return (visited, :wrong_pass) }
@@ -116,6 +123,14 @@ pub fn bars_of(riffs: [List<Line>], line: Line) -> List<(ModelBar, Int)> {
     .map(((bar, shift)) => (bar, shift + play.shift))
   if play.last is some(last) { bars[bars.size - 1] = (last, 0) }
   bars
+}
+
+// For each of a line's bars, returns how many plays are come to just before it.
+fn plays_before(riffs: [List<Line>], line: Line) -> List<Int> {
+  :play(play) = line else return bars_of(riffs, line).map(_ => 0)
+  var counts = riffs[play.riff].flat_map(inner => plays_before(riffs, inner))
+  counts[0] += 1
+  counts
 }
 
 pub const standard_tuning: List<Text> = ["E", "B", "G", "D", "A", "E"]
@@ -148,27 +163,43 @@ fn hear(beat: ModelBeat, shift: Int) -> HeardBeat {
   HeardBeat { strings, length: if beat.notes.is_empty() { "r{beat.length}" } else { beat.length } }
 }
 
-// If the song is refused, `complaint` is a part of the message.
+// If the song is refused, `complaint` is a part of the message. If it's too long, `last_line` is
+// the one that takes the step too many.
 pub data Performance {
   heard: List<Heard> = [],
   reached: Set<Text> = Set(),
   outcome: Outcome,
   complaint: Text,
+  steps: Int = 0,
+  last_line: Int? = none,
+}
+
+fn too_long(at: Int) -> Performance {
+  Performance { outcome: :too_long, complaint: "the song is too long", last_line: at }
 }
 
 data Sound { string: Int, fret: Int, pitch: Text }
 
-pub fn play(song: ModelSong) -> Performance {
+pub fn play(song: ModelSong, limit: Int = 2_000_000) -> Performance {
   (visited, outcome) = visit(song.lines)
   complaint = if outcome is :wrong_pass { "isn't played on pass" } else { "never ends" }
   var performance = Performance { outcome, complaint }
   var tempo = 120, tuning = standard_tuning, held = List<Sound>()
-  for line in visited {
+  for Visit { at, steps } in visited {
+    performance.steps += steps
+    if performance.steps > limit { return too_long(at) }
+
+    line = song.lines[at]
     if line is :tempo(new_tempo) { tempo = new_tempo }
     if line is :tune(new_tuning) { tuning = new_tuning }
-    for (bar, shift) in bars_of(song.riffs, line) {
+    plays = plays_before(song.riffs, line)
+    for i, (bar, shift) in bars_of(song.riffs, line) {
+      performance.steps += plays[i]
+      if performance.steps > limit { return too_long(at) }
+
+      within_limit = bar.beats.first_items(limit - performance.steps)
       label = bar.name + if shift == 0 { "" } else if shift > 0 { "+{shift}" } else { "{shift}" }
-      for note in bar.beats.flat_map(beat => beat.notes) {
+      for note in within_limit.flat_map(beat => beat.notes) {
         if 0 <= note.fret + shift <= 36 { continue }
         return Performance {
           outcome: :off_neck,
@@ -176,7 +207,7 @@ pub fn play(song: ModelSong) -> Performance {
         }
       }
 
-      for beat in bar.beats {
+      for beat in within_limit {
         var sounds = List<Sound>()
         for ModelNote { string, fret, is_tied } in beat.notes {
           sound = Sound { string, fret: fret + shift, pitch: usual_name(tuning[string - 1]) }
@@ -192,6 +223,9 @@ pub fn play(song: ModelSong) -> Performance {
 
         held = sounds
       }
+
+      performance.steps += bar.beats.size
+      if performance.steps > limit { return too_long(at) }
 
       beats = bar.beats.map(beat => hear(beat, shift))
       performance.heard.push(Heard { label, beats, tuning, tempo, time: bar.time })

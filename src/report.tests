@@ -248,16 +248,19 @@ fn expected_summary(text: Str, performance: Performance) -> Text {
     + "Never reached:{if missed.is_empty() { " none" } else { missed }}\n"
 }
 
-fn compare_with_model(seed: Int) -> Outcome {
+fn compare_with_model(seed: Int, limit: Size = budget.most_steps) -> Outcome {
   composed = random_songs.compose(seed)
   text = random_songs.write(composed)
-  expected = model.play(composed)
-  page = output(text) catch problem {
+  expected = model.play(composed, limit)
+  page = output(text, limit) catch problem {
     // An endless song may have a second mistake, and then either may be found first.
     if problem.message.contains("never ends") {
       expect model.visit(composed.lines).1 == :endless
     } else {
       expect problem.message.contains(expected.complaint)
+      if expected.last_line is some(at) {
+        expect text[problem.offset..].count("\n") == composed.lines.size - 1 - at
+      }
     }
 
     return expected.outcome
@@ -277,7 +280,24 @@ test "thousands of songs agree with the model, and end in every way" {
   set_time_limit(120s)
   var counts = Map<Outcome, Int>()
   for seed in 0..song_count { counts.increment(compare_with_model(seed)) }
-  expect Outcome.all.all(outcome => (counts.get(outcome) else 0) >= 100)
+  expect Outcome.all.all(outcome => outcome is :too_long or (counts.get(outcome) else 0) >= 100)
+}
+
+test "a random song is played with just the steps that the model counts, and not one fewer" {
+  set_time_limit(120s)
+  for seed in 0..song_count / 2 {
+    Performance { outcome: :finished, steps, .. } =
+      model.play(random_songs.compose(seed)) else continue
+    expect compare_with_model(seed, steps) == :finished
+    expect steps == 0 or compare_with_model(seed, steps - 1) == :too_long
+  }
+}
+
+test "under a low limit, a random song is refused for whatever the model meets first" {
+  set_time_limit(120s)
+  var counts = Map<Outcome, Int>()
+  for seed in 0..song_count { counts.increment(compare_with_model(seed, seed % 60)) }
+  expect Outcome.all.all(outcome => (counts.get(outcome) else 0) >= 50)
 }
 
 test "the random songs carry ties on every string into shifted bars that are played again" {

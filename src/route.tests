@@ -100,7 +100,8 @@ test "any endless song is refused within two laps" {
     song = reader.read_song(random_songs.write(composed))
     var bars = 0
     expect player.perform(song, _ => bars += 1) fails Problem { .. }
-    expect bars <= visited.sum(line => model.bars_of(composed.riffs, line).size)
+    expect bars
+      <= visited.sum(visit => model.bars_of(composed.riffs, composed.lines[visit.at]).size)
   }
 
   expect endless_songs >= 500
