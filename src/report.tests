@@ -152,6 +152,14 @@ test "marks in deeply nested repeats take little memory" {
   expect unroll_in_proportion(text + "| r/1 |" + "}".repeat(3000)) == output("| r/1 |").size
 }
 
+test "a riff's long name isn't kept again for each of its bars" {
+  name = "a".repeat(20_000)
+  text = "riff {name} \{ {"| r/1 |".repeat(2000)} } repeat 2000000 \{ play {name} }"
+  tasks.isolated(limits: tasks.Limits { memory: 100 * text.size }, () => {
+    expect unroll(text, _ => {}, limit: 100) fails TooLong { .. }
+  })
+}
+
 // Each `N` becomes a number, which makes its names unique.
 table Passage | text: Str {
   bar         | "| 1:0/1 |"
