@@ -1,6 +1,7 @@
 // Keeps the player's place in the song, and counts the passes of the repeats around it.
 import ./directions { shares_block }
-import ./song { Action, BlockId, Item, Pass, PassRange, Song }
+import ./passes { lists }
+import ./song { Action, BlockId, Item, Pass, Song }
 import ./steps
 
 // A block that the player is inside. `done` counts the items that were begun on this pass.
@@ -22,12 +23,8 @@ spec fn may_be_in(song: Song, frame: Frame) -> Bool {
   0 <= Int(frame.block) < song.blocks.size and match song.blocks[frame.block].kind {
     :whole_song => true
     :repeat(times) => frame.pass <= times
-    :ending(passes) => lists(passes, frame.pass)
+    :ending(passes) => lists(passes.ranges, frame.pass)
   }
-}
-
-spec fn lists(passes: [PassRange], pass: Int) -> Bool {
-  any range in passes { range.first <= pass <= range.last }
 }
 
 // No block is left out of the frames, and an ending's pass is that of the block around it.
@@ -207,7 +204,7 @@ fn Cursor.enter(edit self, block: BlockId) -> Bool {
 
   // An ending isn't skipped on a pass of its own, and nothing else is ever skipped.
   claim result == match @song.blocks[block].kind {
-    :ending(passes) => lists(passes, (old @frames)[(old @frames).size - 1].pass)
+    :ending(passes) => lists(passes.ranges, (old @frames)[(old @frames).size - 1].pass)
     :whole_song | :repeat(_) => true
   }
 
@@ -222,7 +219,7 @@ fn Cursor.enter(edit self, block: BlockId) -> Bool {
   pass = match @song.blocks[block].kind {
     :repeat(times) if @song.blocks[block].offset < @skip_repeats_before => times
     :whole_song | :repeat(_) => 1
-    :ending(passes) if passes.any(range => range.first <= around <= range.last) => around
+    :ending(passes) if passes.has(around) => around
     :ending(_) => return false
   }
 

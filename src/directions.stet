@@ -21,7 +21,7 @@ pub spec fn entry_pass(song: Song, id: BlockId, around: Pass, skip_repeats_befor
   match block.kind {
     :whole_song => 1
     :repeat(times) => if block.offset < skip_repeats_before { times } else { 1 }
-    :ending(passes) => if any range in passes { range.first <= around <= range.last } {
+    :ending(passes) => if any range in passes.ranges { range.first <= around <= range.last } {
       around
     } else {
       none

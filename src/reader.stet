@@ -2,6 +2,7 @@
 import ./marks { MarkTable }
 import ./music { Meter }
 import ./notation
+import ./passes { Passes }
 import ./problem { Problem }
 import ./song {
   Action, BarId, Block, BlockId, Call, Jump, JumpId, Kind, MarkId, Part, Pass, PassRange, Riff,
@@ -120,12 +121,12 @@ fn read_times(edit tokens: Tokens) -> Pass {
 }
 
 // Reads a list such as `1, 3-5`.
-fn read_passes(edit tokens: Tokens) -> List<PassRange> {
+fn read_passes(edit tokens: Tokens) -> Passes {
   var passes = List<PassRange>()
   loop {
     token = tokens.next()
     passes.push(parse_range(token.text) else fail token.unexpected("a pass such as 2 or 1-3"))
-    if not tokens.eat(",") { return passes }
+    if not tokens.eat(",") { return Passes.new(passes) }
   }
 }
 

@@ -1,6 +1,7 @@
 // A song as it's written.
 import ./directions
 import ./music { Bar, Tempo }
+import ./passes { Passes }
 import ./tuning { Tuning }
 
 pub type BarId = index of Song.bars
@@ -28,7 +29,7 @@ pub type Item = action(Action) | block(BlockId)
 
 pub type Pass = Int where it >= 1
 pub data PassRange { first: Pass, last: Pass }
-pub type Kind = whole_song | repeat(times: Pass) | ending(passes: List<PassRange>)
+pub type Kind = whole_song | repeat(times: Pass) | ending(passes: Passes)
 
 // A place in a block, where `done` of its items have begun.
 pub data Spot { block: BlockId, done: Size }
