@@ -6,13 +6,13 @@ import ./problem { Problem }
 import ./riffs { ShiftedBar }
 import ./route { Route }
 import ./score { are_played_as, entries, entries_for }
-import ./song { BarId, Part, Song, are_sound }
+import ./song { BarId, BarName, Part, Song, are_sound }
 import ./steps
 import ./stopwatch { Stopwatch }
 import ./ties { BrokenTie, Hand }
 import ./tuning { Tuning }
 
-pub data PlayedBar { id: BarId, name: Text, bar: Bar, tempo: Tempo, tuning: Tuning }
+pub data PlayedBar { id: BarId, name: BarName, bar: Bar, tempo: Tempo, tuning: Tuning }
 
 pub type Player {
   pub readonly tempo: Tempo = 120,
@@ -21,7 +21,7 @@ pub type Player {
   pub readonly stopwatch: Stopwatch = Stopwatch.new(),
   reached: Set<BarId> = Set(),
   hand: Hand = Hand.new(),
-  previous_name: Text? = none,
+  previous_name: BarName? = none,
   // Every bar that was played, in order.
   pub readonly heard: ProofOnly<List<PlayedBar>> = proof_only([]),
 }
@@ -104,7 +104,7 @@ pub fn perform<E>(
           decreases budget.left()
 
           written = song.bars[id]
-          name = shifted_name(written.name, shift)
+          name = BarName { ..written.name, shift }
           budget.spend(written.bar.beats.size, offset) catch too_long {
             proof score.next_bar_can_follow(song, route.moves.count, player.heard)
             player.check_opening(name, written.bar, budget.left(), shift, offset)
@@ -146,11 +146,7 @@ pub fn Player.never_reached(self, song: Song) -> List<BarId> {
   missed
 }
 
-fn shifted_name(name: Str, shift: Int) -> Text {
-  if shift > 0 { "{name}+{shift}" } else if shift < 0 { "{name}{shift}" } else { name }
-}
-
-fn Player.play(edit self, id: BarId, name: Str, bar: Bar) -> PlayedBar {
+fn Player.play(edit self, id: BarId, name: BarName, bar: Bar) -> PlayedBar {
   claim succeeds == ties.ties_hold(old @hand.held, old @hand.tuning, bar.beats, old @tuning)
   claim if succeeds {
     result.bar == bar and @hand.held == bar.beats[bar.beats.size - 1].strings
@@ -175,7 +171,7 @@ fn Player.play(edit self, id: BarId, name: Str, bar: Bar) -> PlayedBar {
   played
 }
 
-fn Player.hand_after(self, name: Str, beats: [Beat]) -> Hand {
+fn Player.hand_after(self, name: BarName, beats: [Beat]) -> Hand {
   claim succeeds == ties.ties_hold(@hand.held, @hand.tuning, beats, @tuning)
   claim if succeeds and beats.last() is some(last) {
     result.held == last.strings and result.tuning == @tuning
@@ -187,7 +183,7 @@ fn Player.hand_after(self, name: Str, beats: [Beat]) -> Hand {
 }
 
 // Looks for a mistake in a bar's first beats, when the limit falls before its end.
-fn Player.check_opening(self, name: Str, written: Bar, count: Size, shift: Int, offset: Size) {
+fn Player.check_opening(self, name: BarName, written: Bar, count: Size, shift: Int, offset: Size) {
   require count <= written.beats.size
   claim if fails {
     every played: PlayedBar {
@@ -210,11 +206,11 @@ fn Player.check_opening(self, name: Str, written: Bar, count: Size, shift: Int, 
   _ = @hand_after(name, beats)
 }
 
-fn explain_shift(off: OffNeck, name: Str, offset: Size) -> Problem {
+fn explain_shift(off: OffNeck, name: BarName, offset: Size) -> Problem {
   Problem { offset, message: "bar {name} would need fret {off.fret} on string {off.string + 1}" }
 }
 
-fn Player.explain(self, broken: BrokenTie, name: Str, beats: [Beat]) -> Problem {
+fn Player.explain(self, broken: BrokenTie, name: BarName, beats: [Beat]) -> Problem {
   fault = match broken.cause {
     :silent => "isn't sounding"
     :other_fret(fret) => "is at fret {fret}"

@@ -5,8 +5,8 @@ import ./notation
 import ./passes { Passes }
 import ./problem { Problem }
 import ./song {
-  Action, BarId, Block, BlockId, Call, Jump, JumpId, Kind, MarkId, Part, Pass, PassRange, Riff,
-  RiffId, Song, Spot, WrittenBar,
+  Action, BarId, BarName, Block, BlockId, Call, Jump, JumpId, Kind, MarkId, Part, Pass, PassRange,
+  Riff, RiffId, Song, Spot, WrittenBar,
 }
 import ./tokens { Token, Tokens, whole_number }
 
@@ -16,13 +16,13 @@ type Reader {
   open_blocks: List<BlockId> = [],  // Those whose `}` is still to come, with the innermost last.
   marks: MarkTable = MarkTable.new(),
   riff_ids: Map<Text, RiffId> = Map(),
-  scope: Scope = Scope { prefix: "", meter: music.common_time },
+  scope: Scope = Scope { prefix: Frozen.of(""), meter: music.common_time },
 }
   claim song.are_sound(@song.riffs)
   claim every _, id in @riff_ids { 0 <= Int(id) < @song.riffs.size }
 
 // A riff has its own bar numbers and time signature, and the song's go on after it.
-type Scope { prefix: Text, meter: Meter, bar_count: Int = 0 }
+type Scope { prefix: Frozen<Text>, meter: Meter, bar_count: Int = 0 }
 
 pub fn read_song(text: Str) -> Song {
   claim if succeeds { song.are_sound(result.riffs) }
@@ -145,7 +145,7 @@ fn Reader.read_riff(edit self) {
   }
 
   @tokens.demand("\{")
-  outside = replace(edit @scope, Scope { prefix: "{name.text}.", meter: @scope.meter })
+  outside = replace(edit @scope, Scope { prefix: Frozen.of("{name.text}."), meter: @scope.meter })
   var parts = List<Part>()
   while not @tokens.eat("}") {
     word = @tokens.next()
@@ -197,6 +197,7 @@ fn Reader.read_bar(edit self, meter: Meter) -> BarId {
   offset = @tokens.peek().offset
   bar = notation.read_bar(edit @tokens, meter)
   @scope.bar_count += 1
-  @song.bars.push(WrittenBar { name: "{@scope.prefix}{@scope.bar_count}", bar, offset })
+  name = BarName { prefix: @scope.prefix, number: @scope.bar_count }
+  @song.bars.push(WrittenBar { name, bar, offset })
   BarId.at(@song.bars, @song.bars.size - 1)
 }

@@ -4,7 +4,8 @@ fn refusal(text: Str) -> Text {
 }
 
 test "bars share a bar line or have their own, and are numbered as they're written" {
-  expect read_song("| r/1 | r/1 |\n| r/1 || r/1 |").bars.map(bar => bar.name).join(" ") == "1 2 3 4"
+  expect read_song("| r/1 | r/1 |\n| r/1 || r/1 |").bars.map(bar => bar.name.text()).join(" ")
+    == "1 2 3 4"
 }
 
 test "a time signature holds for the bars written after it" {

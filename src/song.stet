@@ -10,8 +10,19 @@ pub type MarkId = index of Song.marks
 pub type JumpId = index of Song.jumps
 pub type RiffId = index of Song.riffs
 
-// The name is what the output calls the bar: 3 for the song's third, or intro.3 for a riff's.
-pub data WrittenBar { name: Text, bar: Bar, offset: Size }
+// What the output calls a bar: 3 for the song's third, intro.3 for a riff's, or intro.3+5 if that's
+// shifted. A riff's name may be very long, so its bars share it, and it's only spelled out to
+// print.
+pub data BarName { prefix: Frozen<Text>, number: Int, shift: Int = 0 }
+
+pub BarName is Shown {
+  fn text(self) -> Text {
+    shift = if @shift > 0 { "+{@shift}" } else if @shift < 0 { "{@shift}" } else { "" }
+    "{@prefix}{@number}{shift}"
+  }
+}
+
+pub data WrittenBar { name: BarName, bar: Bar, offset: Size }
 
 // `last_bar` is the one that it ends on, however deep in other riffs that's written.
 pub data Riff { parts: List<Part>, last_bar: BarId }

@@ -75,9 +75,10 @@ fn draw_bar(played: PlayedBar) -> Drawing {
     lengths += length_text(beat).pad_end(width)
   }
 
-  width = max(lengths.size, played.name.size + 1)
+  name = played.name.text()
+  width = max(lengths.size, name.size + 1)
   Drawing {
-    names: " {played.name}".pad_end(width + 1),
+    names: " {name}".pad_end(width + 1),
     strings: strings.map(row => "{row.pad_end(width, '-')}|"),
     lengths: lengths.pad_end(width + 1),
   }
