@@ -140,13 +140,17 @@ that's inside a riff. A mistake or an endless loop that's met sooner is reported
 
 ## What's proved, and what's tested
 The proofs start from the song as it was read, and end at the bars that are handed over to be drawn.
-They hold for every song, but don't say that a run finishes. src/directions.stet and src/score.stet
-state what a song means, apart from the code that plays it.
+They hold for every song. src/directions.stet, src/score.stet and src/steps.stet state what a song
+means and how many steps it takes, apart from the code that plays it.
 
 Proved:
 - **The bars that are drawn are the whole song, in playing order,** by the rules above for repeats,
   endings, jumps and riffs. None is left out or added. A song that was read is refused only if it
-  can't be played by those rules.
+  can't be played by those rules, or is too long.
+- **Playing ends, and never goes past the limit,** even in a song that's refused. Steps are counted
+  just as above. No song of more than 2,000,000 is accepted, and none within that is called too long.
+  That it ends is proved of the silent rehearsal that comes before any output. The song is then played
+  again by the same code, under the same limit, to be drawn.
 - **The note lengths fill each bar exactly,** also when it's shifted. A bar is refused for its
   length only if they don't. Dots and triplets are never rounded.
 - **Nothing in an alternate ending is played except on its numbered passes,** even after a jump, and
@@ -155,8 +159,8 @@ Proved:
   stays on its pass.
 - **A jump marked `once` is never taken twice.** `after` waits until a jump to its mark has been
   taken, and no longer. A jump that's neither spent nor waiting goes to its mark, and is refused only
-  if it leads into an ending on another pass, or the song never ends. One that is spent or waiting
-  leaves the player in place.
+  if it leads into an ending on another pass, or the song never ends or is too long. One that is spent
+  or waiting leaves the player in place.
 - **Each tie continues the same string and fret, at the same pitch, from the beat drawn before it,**
   across bar lines, jumps and shifts.
 - **A shift moves each fret by that much,** and keeps its string, its tie and its length. It's
@@ -166,16 +170,20 @@ Proved:
   to the nearest millisecond. The count of bars is theirs too.
 - **Every written bar is either drawn or listed as never reached,** and never both.
 - **A song that ends is never taken for an endless one, and an endless one is never accepted.** That
-  it's refused within two laps of its loop, and isn't followed forever, is only tested.
+  it's called endless within two laps of its loop, unless the limit comes first, is only tested.
 
 Only tested:
-- Reading the text: its notes, which time a bar is in, how blocks nest, and where each mark is.
+- Reading the text: its notes, which time a bar is in (`last` bars too), how blocks nest, and where
+  each mark is.
 - Writing the text: drawing the bars and their names, and putting the duration and the list of bars
   never reached into words.
 - Which mistake a refusal names and where it points, that nothing else is printed, and the exit codes.
+- That a step is quick, however long the lists, names and riffs in a song are.
 
 Besides the examples, the output for thousands of random songs is read back and compared with that of
 a separate, plain player. They have chords, rests, dots, triplets, ties and retunings on every string,
-changes of time, and tempos that need rounding. test/large.sh plays very long, very deep and endless
-songs. Other tests check that the kind of line break changes nothing, and that memory keeps in
-proportion to the text.
+changes of time, and tempos that need rounding. That player counts steps too, and the two are also
+compared under low limits. test/large.sh plays very long, very deep and endless songs, and those at
+the limit and one step over. test/slow_steps.sh checks that songs which are too long are soon refused.
+Other tests check that the kind of line break changes nothing, and that memory keeps in proportion to
+the text.

@@ -55,7 +55,8 @@ pub spec fn all_ties_hold(bars: [PlayedBar]) -> Bool {
   every at, played in bars { may_follow(bars.get(at - 1), played) }
 }
 
-// Plays the whole song, passing each bar to `listen`, and returns the player as it ends.
+// Plays the whole song, passing each bar to `listen`, and returns the player as it ends. It takes
+// no more steps than `limit`.
 pub fn perform<E>(
   song: Song,
   listen: fn(PlayedBar) fails E,
@@ -64,7 +65,7 @@ pub fn perform<E>(
   proved require are_sound(song.riffs)
   claim if succeeds { score.is_performance(song, result.heard) }
 
-  // A song is refused only if there's no right way to play it.
+  // Unless it's too long, a song is refused only if there's no right way to play it.
   claim if fails Problem(_) { not score.can_be_played(song) }
 
   // No song that's over the limit gets through, and none that's within it is called too long.
