@@ -59,6 +59,8 @@ pub data Beat { strings: Strings, length: Length, offset: Size }
 pub type Bar { pub readonly meter: Meter, pub readonly beats: List<Beat> }
   // The lengths of its notes fill every bar exactly.
   claim @beats.sum(beat => beat.length.ticks()) == @meter.ticks()
+  // So every bar takes a step, which is why playing ends.
+  claim not @beats.is_empty()
 
 // How many ticks the beats are over a full bar, which is negative if they fall short.
 pub data Misfit { excess: Int }
