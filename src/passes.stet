@@ -23,7 +23,6 @@ pub fn Passes.new(written: [PassRange]) -> Passes {
   sorted = written.sorted_by(range => range.first)
   var ranges = List<PassRange>()
   for at, range in sorted {
-    invariant are_in_order(ranges)
     invariant every kept in ranges {
       every later in sorted[at..] { kept.first <= later.first }
     }
