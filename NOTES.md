@@ -14,6 +14,10 @@ None.
 8. Every song is played whole or refused. It's never cut short, and never followed past the limit of
    2,000,000 steps.
 9. A song within the limit is never called too long.
+10. Every hammer-on, pull-off, slide and release comes from the note really played before it on its
+    string, and goes the way that it's drawn, across bar lines, repeats, jumps and shifts.
+11. No open string is ever bent.
+12. No song that can be played by these rules is refused.
 
 ## Other rules that a user would notice
 - Only the first mistake is reported. Mistakes in the text come before those in the playing.
@@ -29,7 +33,16 @@ None.
 - Steps are counted before what takes them is done. So a beat or a jump that goes past the limit
   makes the song too long, even if it has another mistake or shows the song to be endless. A mistake
   in an earlier beat of that bar comes first.
-- A bar that's never reached still has to be full, but its ties and shifts aren't checked.
+- A bar that's never reached still has to be full and well written. But its ties, hammer-ons,
+  pull-offs, slides and shifts aren't checked, and nor is a bend of an open string, even outside a riff.
+- A note that can't be played is reported at its beat, even inside a riff, and with its fret as
+  shifted. On a bar's first beat the message names the bar before too, even for a bend.
+- Of the mistakes in one bar's playing, a shift off the neck comes first, then the earliest beat, then
+  its thinnest string. A note's tie, hammer-on, pull-off or slide comes before its bend.
+- A slide may start or end on an open string, a pull-off may end on one, and one may have vibrato.
+- Only a tied note is drawn as a release. Any other note after a bend has just its own sign, if any.
+- A note's letters are lower case. Anything after its `/` is read as the length, so `3:7/4v` is
+  reported there.
 - A riff's bar is never reached if the riff is never played, or if `last` always replaces that bar.
 - An ending for a pass that never comes isn't a mistake. Its bars are listed as never reached.
 - `after` has to name a mark that some jump goes to.
@@ -40,7 +53,7 @@ None.
 - A shift is at most 36 frets either way. One that takes a note off the neck is reported at the
   song's `play`.
 - A tuning has no octaves, and D# is the same pitch as Eb. A string that's retuned and then put back,
-  with no bar between, keeps its tie.
+  with no bar between, keeps its note for a tie, a hammer-on, a pull-off or a slide.
 - The duration is added up exactly, and rounded once to the millisecond. It's in minutes and seconds.
 - Lines of tablature wrap between bars at 80 columns, and a wider bar gets a line of its own. A change
   of tuning, tempo or time starts a new line.
