@@ -1,6 +1,7 @@
 // Plays a song bar by bar, and keeps all that carries over from one bar to the next.
 import ./budget { Budget, TooLong }
 import ./directions { actions_in }
+import ./hand { Hand, Unplayable, can_play }
 import ./music { Bar, Beat, OffNeck, Strings, Tempo }
 import ./problem { Problem }
 import ./riffs { ShiftedBar }
@@ -9,7 +10,6 @@ import ./score { are_played_as, entries, entries_for }
 import ./song { BarId, BarName, Part, Song, are_sound }
 import ./steps
 import ./stopwatch { Stopwatch }
-import ./ties { BrokenTie, Hand }
 import ./tuning { Tuning }
 
 pub data PlayedBar { id: BarId, name: BarName, bar: Bar, tempo: Tempo, tuning: Tuning }
@@ -32,7 +32,7 @@ pub type Player {
   claim every id: BarId {
     @reached.has(id) == any played in @heard { played.id == id }
   }
-  claim all_ties_hold(@heard)
+  claim are_playable(@heard)
   claim match @heard.last() {
     some(played) => @hand.held == last_notes(played.bar) and @hand.tuning == played.tuning
     none => @hand.held == music.silence
@@ -46,12 +46,12 @@ spec fn last_notes(bar: Bar) -> Strings { bar.beats.last()?.strings else music.s
 pub spec fn may_follow(previous: PlayedBar?, played: PlayedBar) -> Bool {
   PlayedBar { bar, tuning: now, .. } = played
   match previous {
-    some(earlier) => ties.ties_hold(last_notes(earlier.bar), earlier.tuning, bar.beats, now)
-    none => ties.ties_hold(music.silence, now, bar.beats, now)
+    some(earlier) => can_play(last_notes(earlier.bar), earlier.tuning, bar.beats, now)
+    none => can_play(music.silence, now, bar.beats, now)
   }
 }
 
-pub spec fn all_ties_hold(bars: [PlayedBar]) -> Bool {
+pub spec fn are_playable(bars: [PlayedBar]) -> Bool {
   every at, played in bars { may_follow(bars.get(at - 1), played) }
 }
 
@@ -116,7 +116,7 @@ pub fn perform<E>(
           proof score.shift_has_to_fit(song, route.moves.count, player.heard.size)
           bar = written.bar.shifted(shift) catch off { fail explain_shift(off, name, offset) }
           spec next = PlayedBar { id, name, bar, tempo: player.tempo, tuning: player.tuning }
-          proof score.ties_have_to_hold(song, route.moves.count, player.heard, next)
+          proof score.has_to_follow(song, route.moves.count, player.heard, next)
           listen(player.play(id, name, bar))
         }
       }
@@ -148,7 +148,7 @@ pub fn Player.never_reached(self, song: Song) -> List<BarId> {
 }
 
 fn Player.play(edit self, id: BarId, name: BarName, bar: Bar) -> PlayedBar {
-  claim succeeds == ties.ties_hold(old @hand.held, old @hand.tuning, bar.beats, old @tuning)
+  claim succeeds == can_play(old @hand.held, old @hand.tuning, bar.beats, old @tuning)
   claim if succeeds {
     result.bar == bar and @hand.held == bar.beats[bar.beats.size - 1].strings
   }
@@ -173,7 +173,7 @@ fn Player.play(edit self, id: BarId, name: BarName, bar: Bar) -> PlayedBar {
 }
 
 fn Player.hand_after(self, name: BarName, beats: [Beat]) -> Hand {
-  claim succeeds == ties.ties_hold(@hand.held, @hand.tuning, beats, @tuning)
+  claim succeeds == can_play(@hand.held, @hand.tuning, beats, @tuning)
   claim if succeeds and beats.last() is some(last) {
     result.held == last.strings and result.tuning == @tuning
   }
@@ -211,7 +211,7 @@ fn explain_shift(off: OffNeck, name: BarName, offset: Size) -> Problem {
   Problem { offset, message: "bar {name} would need fret {off.fret} on string {off.string + 1}" }
 }
 
-fn Player.explain(self, broken: BrokenTie, name: BarName, beats: [Beat]) -> Problem {
+fn Player.explain(self, broken: Unplayable, name: BarName, beats: [Beat]) -> Problem {
   fault = match broken.cause {
     :silent => "isn't sounding"
     :other_fret(fret) => "is at fret {fret}"

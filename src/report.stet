@@ -35,7 +35,7 @@ fn draw<E>(song: Song, limit: Size, edit staff: Staff, print: fn([u8]) fails E) 
   // The bars that are drawn are the very ones that were played, in the same order. So it's on those
   // that ties are judged, and those that the summary is about.
   claim if succeeds {
-    staff.drawn == result.heard and player.all_ties_hold(staff.drawn)
+    staff.drawn == result.heard and player.are_playable(staff.drawn)
   }
 
   claim if succeeds { score.is_performance(song, staff.drawn) }

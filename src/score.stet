@@ -49,7 +49,7 @@ pub spec fn are_played_as(song: Song, due: [Entry], bars: [PlayedBar]) -> Bool {
 
 // These bars are the whole song, from its start to its end, and all their ties hold.
 pub spec fn is_performance(song: Song, bars: [PlayedBar]) -> Bool {
-  player.all_ties_hold(bars) and any moves: Moves {
+  player.are_playable(bars) and any moves: Moves {
     is_over_after(song, moves.count)
       and are_played_as(song, entries(song, actions_in(song, moves.count)), bars)
   }

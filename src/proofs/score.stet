@@ -46,7 +46,7 @@ proof fn has_same_notes(song: Song, entry: Entry, one: PlayedBar, other: PlayedB
   claim every at, beat in one.bar.beats { beat.strings == other.bar.beats[at].strings }
 }
 
-pub proof fn ties_have_to_hold(song: Song, moves: Int, heard: [PlayedBar], next: PlayedBar) {
+pub proof fn has_to_follow(song: Song, moves: Int, heard: [PlayedBar], next: PlayedBar) {
   spec due = entries(song, actions_in(song, moves))
 
   require moves >= 0, heard.size < due.size
@@ -81,6 +81,6 @@ pub proof fn next_bar_can_follow(song: Song, moves: Int, heard: [PlayedBar]) {
     if is_performance(song, bars) { can_follow }
   } by {
     performance_starts_with(song, moves, bars)
-    ties_have_to_hold(song, moves, heard, bars[heard.size])
+    has_to_follow(song, moves, heard, bars[heard.size])
   }
 }

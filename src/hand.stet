@@ -14,10 +14,10 @@ pub fn Hand.new() -> Hand {
 pub type Cause = silent | other_fret(Int) | retuned
 
 // `beat` is a position in the bar, and `string` one in the beat.
-pub data BrokenTie { beat: Int, string: Int, fret: Int, cause: Cause }
+pub data Unplayable { beat: Int, string: Int, fret: Int, cause: Cause }
 
 // Each tied note continues a note at the same string and fret, and the string's pitch is the same.
-pub spec fn continues(before: Strings, was: Tuning, strings: Strings, now: Tuning) -> Bool {
+pub spec fn can_follow(before: Strings, was: Tuning, strings: Strings, now: Tuning) -> Bool {
   every i in 0..music.string_count {
     if strings[i] is some(note) and note.is_tied {
       before[i] is some(held)
@@ -27,18 +27,18 @@ pub spec fn continues(before: Strings, was: Tuning, strings: Strings, now: Tunin
   }
 }
 
-pub spec fn ties_hold(held: Strings, was: Tuning, beats: [Beat], now: Tuning) -> Bool {
+pub spec fn can_play(held: Strings, was: Tuning, beats: [Beat], now: Tuning) -> Bool {
   every at in 0..beats.size {
     if at == 0 {
-      continues(held, was, beats[0].strings, now)
+      can_follow(held, was, beats[0].strings, now)
     } else {
-      continues(beats[at - 1].strings, now, beats[at].strings, now)
+      can_follow(beats[at - 1].strings, now, beats[at].strings, now)
     }
   }
 }
 
 pub fn Hand.play(edit self, beats: [Beat], now: Tuning) {
-  claim succeeds == ties_hold(old @held, old @tuning, beats, now)
+  claim succeeds == can_play(old @held, old @tuning, beats, now)
   claim if succeeds and beats.last() is some(last) { @held == last.strings and @tuning == now }
 
   for at, beat in beats {
@@ -55,20 +55,20 @@ pub fn Hand.play(edit self, beats: [Beat], now: Tuning) {
 }
 
 fn Hand.check(self, beat: Int, strings: Strings, now: Tuning) {
-  claim succeeds == continues(@held, @tuning, strings, now)
+  claim succeeds == can_follow(@held, @tuning, strings, now)
 
   for string in 0..music.string_count {
     note = strings[string] else continue
     if not note.is_tied { continue }
 
     fret = note.fret
-    held = @held[string] else fail BrokenTie { beat, string, fret, cause: :silent }
+    held = @held[string] else fail Unplayable { beat, string, fret, cause: :silent }
     if held.fret != fret {
-      fail BrokenTie { beat, string, fret, cause: :other_fret(held.fret) }
+      fail Unplayable { beat, string, fret, cause: :other_fret(held.fret) }
     }
 
     if @tuning.pitches[string].semitone() != now.pitches[string].semitone() {
-      fail BrokenTie { beat, string, fret, cause: :retuned }
+      fail Unplayable { beat, string, fret, cause: :retuned }
     }
   }
 }
