@@ -79,6 +79,7 @@ A bar is a row of beats between two `|`, whose lengths have to fill it exactly.
 | `(6:0 5:2)` | A chord |
 | `r` | A rest |
 | `~3:5` | A tied note. The beat played just before it must have that string and fret. |
+| `6:x` | A muted note, drawn as `x`. It has no fret, so a shift leaves it alone. It isn't a rest. |
 | `3:5/8` | A length: 1, 2, 4, 8, 16, 32 or 64. `/4.` and `/4..` are dotted, and `/8t` is a triplet. |
 
 The first beat of a bar needs a length. A later beat without one is as long as the beat before it.

@@ -6,12 +6,12 @@ import ./tuning { Tuning }
 pub type Hand { pub readonly held: Strings, pub readonly tuning: Tuning }
 
 pub fn Hand.new() -> Hand {
-  claim every note in result.held { note is none }
+  claim every sound in result.held { sound is :silent }
 
   Hand { held: music.silence, tuning: tuning.standard }
 }
 
-pub type Cause = silent | other_fret(Int) | retuned
+pub type Cause = silent | muted | other_fret(Int) | retuned
 
 // `beat` is a position in the bar, and `string` one in the beat.
 pub data Unplayable { beat: Int, string: Int, fret: Int, cause: Cause }
@@ -19,8 +19,8 @@ pub data Unplayable { beat: Int, string: Int, fret: Int, cause: Cause }
 // Each tied note continues a note at the same string and fret, and the string's pitch is the same.
 pub spec fn can_follow(before: Strings, was: Tuning, strings: Strings, now: Tuning) -> Bool {
   every i in 0..music.string_count {
-    if strings[i] is some(note) and note.is_tied {
-      before[i] is some(held)
+    if strings[i] is :note(note) and note.is_tied {
+      before[i] is :note(held)
         and held.fret == note.fret
         and was.pitches[i].semitone() == now.pitches[i].semitone()
     }
@@ -58,11 +58,16 @@ fn Hand.check(self, beat: Int, strings: Strings, now: Tuning) {
   claim succeeds == can_follow(@held, @tuning, strings, now)
 
   for string in 0..music.string_count {
-    note = strings[string] else continue
+    :note(note) = strings[string] else continue
     if not note.is_tied { continue }
 
     fret = note.fret
-    held = @held[string] else fail Unplayable { beat, string, fret, cause: :silent }
+    held = match @held[string] {
+      :silent => fail Unplayable { beat, string, fret, cause: :silent }
+      :muted => fail Unplayable { beat, string, fret, cause: :muted }
+      :note(held) => held
+    }
+
     if held.fret != fret {
       fail Unplayable { beat, string, fret, cause: :other_fret(held.fret) }
     }

@@ -23,3 +23,7 @@ test "retuning a string ends its note, and only its note" {
 test "another spelling of a pitch isn't a retuning" {
   expect played("| (6:0 2:0)/1 | tuning Fb A D G Cb E | (~6:0 ~2:0)/1 |") == "1 2"
 }
+
+test "nothing is tied from a muted note" {
+  expect played("| 6:5/2 6:x/4 ~6:5 |") == "nothing to tie 6:5 to: string 6 is muted in bar 1"
+}

@@ -1,6 +1,6 @@
 // These tests run the real main on a simulated machine.
 import server/scenarios { CommandResult, run_command, write_file }
-import ./random_songs
+import ./random_songs { Style }
 
 fn with_tool(scene: fn()) { scenarios.run(main, autostart: false, scene) }
 
@@ -33,8 +33,9 @@ table LineBreak       | text: Str {
 }
 
 // Every bar of a random song has a comment. Its mistakes and unreached bars have line numbers.
-test "how lines end changes nothing" (seed: Int, breaks: [LineBreak; 3]) with scenarios {
-  song = random_songs.write(random_songs.compose(seed))
+test "how lines end changes nothing" (seed: Int, style: Style, breaks: [LineBreak; 3])
+    with scenarios {
+  song = random_songs.write(random_songs.compose(seed, style))
   var mixed = ""
   for at, line in song.lines() { mixed += line + breaks[at % breaks.size].text }
 

@@ -3,7 +3,7 @@
 
 pub data ModelTime { count: Int, unit: Int }
 pub data ModelNote { string: Int, fret: Int, is_tied: Bool }
-pub data ModelBeat { notes: List<ModelNote>, length: Text }
+pub data ModelBeat { notes: List<ModelNote>, muted_strings: List<Int>, length: Text }
 pub data ModelBar { name: Text, time: ModelTime, beats: List<ModelBeat> }
 pub data ModelJump { target: Int?, is_once: Bool, after: Int?, skips_repeats: Bool }
 pub data ModelPlay { riff: Int, shift: Int, last: ModelBar?, gives_time: Bool = false }
@@ -160,7 +160,10 @@ fn hear(beat: ModelBeat, shift: Int) -> HeardBeat {
     strings[note.string - 1] = if note.is_tied { "({fret})" } else { "{fret}" }
   }
 
-  HeardBeat { strings, length: if beat.notes.is_empty() { "r{beat.length}" } else { beat.length } }
+  for string in beat.muted_strings { strings[string - 1] = "x" }
+
+  is_rest = beat.notes.is_empty() and beat.muted_strings.is_empty()
+  HeardBeat { strings, length: if is_rest { "r{beat.length}" } else { beat.length } }
 }
 
 // If the song is refused, `complaint` is a part of the message. If it's too long, `last_line` is

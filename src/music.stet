@@ -48,10 +48,13 @@ pub type Tempo = Int where 1 <= it <= fastest_tempo
 // A tied note isn't struck. It goes on from the beat that was played before it.
 pub data Note { fret: Fret, is_tied: Bool = false }
 
-// What each string plays. The first is string 1, the thinnest.
-pub type Strings = [Note?; string_count]
+// A muted string is struck, but has no fret.
+pub type Sound = silent | muted | note(Note)
 
-pub const silence: Strings = [none; string_count]
+// What each string plays. The first is string 1, the thinnest.
+pub type Strings = [Sound; string_count]
+
+pub const silence: Strings = [:silent; string_count]
 
 // A note, a chord or a rest. An `offset`, here and elsewhere, is a position in the song's text.
 pub data Beat { strings: Strings, length: Length, offset: Size }
@@ -82,17 +85,17 @@ pub data OffNeck { string: Int, fret: Int }
 spec fn are_shifted(written: Strings, shift: Int, played: Strings) -> Bool {
   every i in 0..string_count {
     match written[i] {
-      some(note) => played[i] is some(moved)
+      :note(note) => played[i] is :note(moved)
         and moved.fret == note.fret + shift
         and moved.is_tied == note.is_tied
-      none => played[i] is none
+      :silent | :muted => played[i] == written[i]
     }
   }
 }
 
 spec fn stay_on_neck(strings: Strings, shift: Int) -> Bool {
   every i in 0..string_count {
-    if strings[i] is some(note) { 0 <= note.fret + shift <= 36 }
+    if strings[i] is :note(note) { 0 <= note.fret + shift <= 36 }
   }
 }
 
@@ -129,11 +132,11 @@ fn shift_strings(strings: Strings, shift: Int) -> Strings {
   claim succeeds == stay_on_neck(strings, shift)
   claim if succeeds { are_shifted(strings, shift, result) }
 
-  var shifted = silence
-  for string, played in strings {
-    note = played else continue
+  var shifted = strings
+  for string, sound in strings {
+    :note(note) = sound else continue
     fret = note.fret + shift
-    shifted[string] = Note { ..note, fret: Fret.of(fret) else fail OffNeck { string, fret } }
+    shifted[string] = :note(Note { ..note, fret: Fret.of(fret) else fail OffNeck { string, fret } })
   }
 
   shifted

@@ -25,8 +25,11 @@ expect as_fraction(192) == "1/4" and as_fraction(288) == "3/8" and as_fraction(6
 
 test "a shift moves every note, even an open string's, and leaves the rest alone" {
   var beats = rests([half, half])
-  beats[1].strings = [Note { fret: 0 }, none, none, none, none, Note { fret: 3, is_tied: true }]
+  beats[1].strings[0] = :note(Note { fret: 0 })
+  beats[1].strings[2] = :muted
+  beats[1].strings[5] = :note(Note { fret: 3, is_tied: true })
   shifted = Bar.new(common_time, beats).shifted(2)
-  beats[1].strings = [Note { fret: 2 }, none, none, none, none, Note { fret: 5, is_tied: true }]
+  beats[1].strings[0] = :note(Note { fret: 2 })
+  beats[1].strings[5] = :note(Note { fret: 5, is_tied: true })
   expect shifted.beats == beats
 }

@@ -1,5 +1,5 @@
 // Reads the notes of one bar, and the other values that music is written with.
-import ./music { Bar, Beat, Dots, Fret, Length, Meter, Note, NoteValue, Strings }
+import ./music { Bar, Beat, Dots, Fret, Length, Meter, Note, NoteValue, Sound, Strings }
 import ./problem { Problem }
 import ./tokens { Token, Tokens, whole_number }
 import ./tuning { Pitch, Tuning }
@@ -86,22 +86,51 @@ fn read_beat(edit tokens: Tokens, previous: Length?) -> Beat {
   Beat { strings, length, offset: start.offset }
 }
 
-// Adds a note such as `3:5`, which is fret 5 of string 3, or `~3:5` if it's tied.
+// A note's parts, before its numbers are checked. A muted note has no fret.
+data WrittenNote { string: Int, fret: Int? = none, is_tied: Bool = false }
+
+// Reads a note such as `3:5`, which is fret 5 of string 3, `~3:5` if it's tied, or a muted `3:x`.
+fn parse_note(text: Str) -> WrittenNote? {
+  if text.strip_suffix(":x") is some(string) {
+    return WrittenNote { string: try whole_number(string) }
+  }
+
+  (string, fret) = text.trim_prefix("~").cut(':')
+  WrittenNote {
+    string: try whole_number(string),
+    fret: try whole_number(try fret),
+    is_tied: text.starts_with("~"),
+  }
+}
+
+fn malformed_note(token: Token) -> Problem {
+  if token.text.contains(":x") {
+    return token.unexpected("a muted note by itself, such as 6:x")
+  }
+
+  token.unexpected("a string and a fret, such as 3:5")
+}
+
 fn add_note(edit strings: Strings, token: Token) {
-  (string_text, fret_text) = token.text.trim_prefix("~").cut(':')
-  (some(string), some(number)) = (whole_number(string_text), whole_number(fret_text else ""))
-    else fail token.unexpected("a string and a fret, such as 3:5")
+  written = parse_note(token.text) else fail malformed_note(token)
+  string = written.string
   if not 1 <= string <= music.string_count {
     fail token.problem("there's no string {string}: they go from 1 to {music.string_count}")
   }
 
-  fret = Fret.of(number)
-    else fail token.problem("there's no fret {number}: they go from 0 to {music.highest_fret}")
-  if strings[string - 1] is not none {
+  sound = written.sound(token)
+  if strings[string - 1] is not :silent {
     fail token.problem("string {string} already has a note in this chord")
   }
 
-  strings[string - 1] = Note { fret, is_tied: token.text.starts_with("~") }
+  strings[string - 1] = sound
+}
+
+fn WrittenNote.sound(self, token: Token) -> Sound {
+  number = @fret else return :muted
+  fret = Fret.of(number)
+    else fail token.problem("there's no fret {number}: they go from 0 to {music.highest_fret}")
+  :note(Note { fret, is_tied: @is_tied })
 }
 
 fn parse_length(text: Str) -> Length? {

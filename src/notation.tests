@@ -16,9 +16,10 @@ fn meter_of(text: Str) -> Meter {
 test "a bar has notes, chords, ties and rests" {
   beats = bar_of("6:0/2 (~6:0 1:36)/4 r |").beats
   expect beats.size == 3
-  expect beats[0].strings == [none, none, none, none, none, Note { fret: 0 }]
+  expect beats[0].strings == [:silent, :silent, :silent, :silent, :silent, :note(Note { fret: 0 })]
+  tied = Note { fret: 0, is_tied: true }
   expect beats[1].strings
-    == [Note { fret: 36 }, none, none, none, none, Note { fret: 0, is_tied: true }]
+    == [:note(Note { fret: 36 }), :silent, :silent, :silent, :silent, :note(tied)]
   expect beats[2].strings == music.silence
 }
 
@@ -44,6 +45,14 @@ test "each mistake in a note is named" {
   expect refusal("1:0/3 |") == "4: expected a length such as 4, 8. or 16t, but found `3`"
   expect refusal("1:0/2... |") == "4: expected a length such as 4, 8. or 16t, but found `2...`"
   expect refusal("1:0/1") == "5: expected a note or `|`, but found the end of the song"
+}
+
+test "a muted note has its string to itself, and takes nothing else" {
+  expect bar_of("(6:x 1:x)/1 |").beats[0].strings
+    == [:muted, :silent, :silent, :silent, :silent, :muted]
+  expect refusal("(2:x 2:3)/1 |") == "5: string 2 already has a note in this chord"
+  expect refusal("7:x/1 |") == "0: there's no string 7: they go from 1 to 6"
+  expect refusal("~6:x/1 |") == "0: expected a muted note by itself, such as 6:x, but found `~6:x`"
 }
 
 test "a time signature is a count over a note value" {

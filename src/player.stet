@@ -214,6 +214,7 @@ fn explain_shift(off: OffNeck, name: BarName, offset: Size) -> Problem {
 fn Player.explain(self, broken: Unplayable, name: BarName, beats: [Beat]) -> Problem {
   fault = match broken.cause {
     :silent => "isn't sounding"
+    :muted => "is muted"
     :other_fret(fret) => "is at fret {fret}"
     :retuned => "has been retuned"
   }

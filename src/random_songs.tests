@@ -9,8 +9,12 @@ const drone_fret = 3
 // Most of these make bars last for a fraction of a millisecond, and 128 often for exactly a half.
 pub const tempos: List<Int> = [1, 60, 90, 97, 128, 999]
 
+// A plain song has only struck notes and ties. An ornate one has every kind of note.
+pub type Style = plain | ornate
+
 type Composer {
   rng: random.Rng,
+  style: Style,
   drone_string: Int,
   time: ModelTime = ModelTime { count: 4, unit: 4 },
   riffs: List<List<Line>> = [],
@@ -19,6 +23,8 @@ type Composer {
 }
 
 fn Composer.one_in(edit self, n: Int) -> Bool { @rng.below(n) == 0 }
+
+fn Composer.ornament_in(edit self, n: Int) -> Bool { @style is :ornate and @one_in(n) }
 
 // Returns lengths that add up to one note of this value.
 fn Composer.divide(edit self, value: Int) -> List<Text> {
@@ -71,6 +77,15 @@ fn Composer.notes(
   notes
 }
 
+fn Composer.mute_some(edit self, notes: [ModelNote]) -> List<Int> {
+  var muted = List<Int>()
+  for string in 1..=6 {
+    if not notes.any(note => note.string == string) and @ornament_in(10) { muted.push(string) }
+  }
+
+  muted
+}
+
 fn Composer.bar(edit self, time: ModelTime) -> ModelBar {
   @bar_count += 1
   lengths = @rhythm(time)
@@ -84,7 +99,7 @@ fn Composer.bar(edit self, time: ModelTime) -> ModelBar {
     // Inside a riff, a tie over the bar line is likely to hold, however the riff is shifted.
     is_inside_riff = at == 0 and not @prefix.is_empty() and @bar_count > 1
     notes = @notes(notes, if is_inside_riff { 2 } else { 8 }, has_drone)
-    beats.push(ModelBeat { notes, length })
+    beats.push(ModelBeat { notes, muted_strings: @mute_some(notes), length })
   }
 
   ModelBar { name: "{@prefix}{@bar_count}", time, beats }
@@ -189,10 +204,10 @@ fn Composer.add_riff(edit self) {
   @bar_count = 0
 }
 
-pub fn compose(seed: Int) -> ModelSong {
+pub fn compose(seed: Int, style: Style) -> ModelSong {
   var rng = random.new(seed)
   drone_string = 1 + rng.below(6)
-  var composer = Composer { rng, drone_string }
+  var composer = Composer { rng, style, drone_string }
   if composer.one_in(2) { _ = composer.change_time() }
   time = composer.time
   for _ in 0..composer.rng.below(4) { composer.add_riff() }
@@ -201,9 +216,13 @@ pub fn compose(seed: Int) -> ModelSong {
   ModelSong { time, riffs: composer.riffs, lines }
 }
 
-fn write_notes(notes: [ModelNote]) -> Text {
-  text =
-    notes.map(note => "{if note.is_tied { "~" } else { "" }}{note.string}:{note.fret}").join(" ")
+fn write_note(note: ModelNote) -> Text {
+  "{if note.is_tied { "~" } else { "" }}{note.string}:{note.fret}"
+}
+
+fn write_notes(beat: ModelBeat) -> Text {
+  notes = beat.notes.map(write_note) + beat.muted_strings.map(string => "{string}:x")
+  text = notes.join(" ")
   if notes.is_empty() { "r" } else if notes.size == 1 { text } else { "({text})" }
 }
 
@@ -211,7 +230,7 @@ fn write_notes(notes: [ModelNote]) -> Text {
 fn write_bar(bar: ModelBar) -> Text {
   var text = "|"
   for at, beat in bar.beats {
-    text += " {write_notes(beat.notes)}"
+    text += " {write_notes(beat)}"
     if at == 0 or beat.length != bar.beats[at - 1].length { text += "/{beat.length}" }
   }
 

@@ -1,7 +1,7 @@
 import tasks
 import ./budget { TooLong }
 import ./model { Heard, HeardBeat, ModelTime, Outcome, Performance }
-import ./random_songs
+import ./random_songs { Style }
 
 fn output(text: Str, limit: Size = budget.most_steps) -> Text {
   var printed = List<u8>()
@@ -256,8 +256,8 @@ fn expected_summary(text: Str, performance: Performance) -> Text {
     + "Never reached:{if missed.is_empty() { " none" } else { missed }}\n"
 }
 
-fn compare_with_model(seed: Int, limit: Size = budget.most_steps) -> Outcome {
-  composed = random_songs.compose(seed)
+fn compare_with_model(seed: Int, style: Style, limit: Size = budget.most_steps) -> Outcome {
+  composed = random_songs.compose(seed, style)
   text = random_songs.write(composed)
   expected = model.play(composed, limit)
   page = output(text, limit) catch problem {
@@ -280,31 +280,36 @@ fn compare_with_model(seed: Int, limit: Size = budget.most_steps) -> Outcome {
   :finished
 }
 
-test "a random song is played as the model plays it" (seed: Int) { _ = compare_with_model(seed) }
+test "a random song is played as the model plays it" (seed: Int, style: Style) {
+  _ = compare_with_model(seed, style)
+}
 
 const song_count = 5000
 
 test "thousands of songs agree with the model, and end in every way" {
   set_time_limit(120s)
+  style = each(Style.all)
   var counts = Map<Outcome, Int>()
-  for seed in 0..song_count { counts.increment(compare_with_model(seed)) }
+  for seed in 0..song_count { counts.increment(compare_with_model(seed, style)) }
   expect Outcome.all.all(outcome => outcome is :too_long or (counts.get(outcome) else 0) >= 100)
 }
 
 test "a random song is played with just the steps that the model counts, and not one fewer" {
   set_time_limit(120s)
+  style = each(Style.all)
   for seed in 0..song_count / 2 {
     Performance { outcome: :finished, steps, .. } =
-      model.play(random_songs.compose(seed)) else continue
-    expect compare_with_model(seed, steps) == :finished
-    expect steps == 0 or compare_with_model(seed, steps - 1) == :too_long
+      model.play(random_songs.compose(seed, style)) else continue
+    expect compare_with_model(seed, style, steps) == :finished
+    expect steps == 0 or compare_with_model(seed, style, steps - 1) == :too_long
   }
 }
 
 test "under a low limit, a random song is refused for whatever the model meets first" {
   set_time_limit(120s)
+  style = each(Style.all)
   var counts = Map<Outcome, Int>()
-  for seed in 0..song_count { counts.increment(compare_with_model(seed, seed % 60)) }
+  for seed in 0..song_count { counts.increment(compare_with_model(seed, style, seed % 60)) }
   expect Outcome.all.all(outcome => (counts.get(outcome) else 0) >= 50)
 }
 
@@ -312,7 +317,7 @@ test "the random songs carry ties on every string into shifted bars that are pla
   set_time_limit(120s)
   var strings = Set<Int>()
   for seed in 0..song_count {
-    performance = model.play(random_songs.compose(seed))
+    performance = model.play(random_songs.compose(seed, :plain))
     if performance.outcome != :finished { continue }
 
     var labels = Set<Text>()
@@ -331,7 +336,7 @@ test "the random songs carry ties on every string into shifted bars that are pla
 }
 
 test "a damaged song is played or refused, and never crashes" (seed: Int, at: u16, piece: Piece) {
-  text = random_songs.write(random_songs.compose(seed))
+  text = random_songs.write(random_songs.compose(seed, each(Style.all)))
   cut = Int(at) % text.size
   damaged = text[..cut] + piece.text + if piece is :truncation { "" } else { text[cut + 1..] }
   _ = output(damaged) catch problem {

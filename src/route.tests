@@ -93,7 +93,7 @@ test "any endless song is refused within two laps" {
   set_time_limit(120s)
   var endless_songs = 0
   for seed in 0..5000 {
-    composed = random_songs.compose(seed)
+    composed = random_songs.compose(seed, :plain)
     (visited, :endless) = model.visit(composed.lines, laps: 2) else continue
     endless_songs += 1
 

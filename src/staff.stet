@@ -1,5 +1,5 @@
 // Draws played bars as tablature, a line of bars at a time.
-import ./music { Beat, Length, Note }
+import ./music { Beat, Length, Note, Sound }
 import ./player { PlayedBar }
 
 const page_width = 80
@@ -71,7 +71,7 @@ fn draw_bar(played: PlayedBar) -> Drawing {
   var strings = List<Text>.filled(music.string_count, "-"), lengths = " "
   for beat in played.bar.beats {
     width = beat_width(beat)
-    for i, note in beat.strings { strings[i] += note_text(note).pad_end(width, '-') }
+    for i, sound in beat.strings { strings[i] += sound_text(sound).pad_end(width, '-') }
     lengths += length_text(beat).pad_end(width)
   }
 
@@ -87,13 +87,20 @@ fn draw_bar(played: PlayedBar) -> Drawing {
 // Longer notes get more room, and there's always a gap before the next one.
 fn beat_width(beat: Beat) -> Int {
   var width = max(2 + beat.length.ticks() / ticks_per_column, length_text(beat).size + 1)
-  for note in beat.strings { width = max(width, note_text(note).size + 1) }
+  for sound in beat.strings { width = max(width, sound_text(sound).size + 1) }
   width
 }
 
-fn note_text(note: Note?) -> Text {
-  Note { fret, is_tied } = note else return ""
-  if is_tied { "({fret})" } else { "{fret}" }
+fn sound_text(sound: Sound) -> Text {
+  match sound {
+    :silent => ""
+    :muted => "x"
+    :note(note) => note_text(note)
+  }
+}
+
+fn note_text(note: Note) -> Text {
+  if note.is_tied { "({note.fret})" } else { "{note.fret}" }
 }
 
 fn length_text(beat: Beat) -> Text {

@@ -23,6 +23,22 @@ test "frets, ties and lengths line up" {
     """
 }
 
+test "a muted note isn't a rest, and a shift leaves it alone" {
+  expect drawn(`riff chug { | 6:x/2 (6:x 5:7)/4 r | } play chug -6`) == """
+    [tuning E A D G B E, tempo 120, time 4/4]
+        chug.1-6
+    E |---------------|
+    B |---------------|
+    G |---------------|
+    D |---------------|
+    A |-------1-------|
+    E |-x-----x-------|
+        2     4   r4
+
+
+    """
+}
+
 test "a change starts a new line, which says just what changed" {
   page = drawn("| r/1 | tempo 120 | r/1 | tuning D A D F# A D | r/1 | tempo 60 time 2/2 | r/1 |")
   expect page.lines().filter(line => line.starts_with("[")).join("")
