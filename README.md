@@ -79,10 +79,18 @@ A bar is a row of beats between two `|`, whose lengths have to fill it exactly.
 | `(6:0 5:2)` | A chord |
 | `r` | A rest |
 | `~3:5` | A tied note. The beat played just before it must have that string and fret. |
+| `h3:7` | A hammer-on to fret 7 from a lower one, drawn as `h7` |
+| `p3:5` | A pull-off to fret 5 from a higher one, drawn as `p5` |
+| `s3:9` | A slide to fret 9 from any other, drawn as `/9` going up and `\9` going down |
 | `6:x` | A muted note, drawn as `x`. It has no fret, so a shift leaves it alone. It isn't a rest. |
 | `3:5/8` | A length: 1, 2, 4, 8, 16, 32 or 64. `/4.` and `/4..` are dotted, and `/8t` is a triplet. |
 
 The first beat of a bar needs a length. A later beat without one is as long as the beat before it.
+
+A hammer-on, pull-off or slide comes from its string's note in the beat played just before, as a tie
+does, so it's judged and drawn afresh each time round. Frets are compared after shifts, and an open
+string is fret 0. None of the four can open the song, come from a muted note or cross its string's
+retuning.
 
 ### Settings
 These go between bars.

@@ -1,5 +1,5 @@
-// Holds notes from one beat to the next, and refuses a tie that has nothing to continue.
-import ./music { Beat, Strings }
+// Holds notes from one beat to the next, and refuses a note that can't be played from them.
+import ./music { Beat, Fret, Link, Strings }
 import ./tuning { Tuning }
 
 // The last beat that was played, and how the guitar was tuned for it.
@@ -11,18 +11,23 @@ pub fn Hand.new() -> Hand {
   Hand { held: music.silence, tuning: tuning.standard }
 }
 
-pub type Cause = silent | muted | other_fret(Int) | retuned
+pub type Cause = silent | muted | wrong_fret(Int) | retuned
 
 // `beat` is a position in the bar, and `string` one in the beat.
-pub data Unplayable { beat: Int, string: Int, fret: Int, cause: Cause }
+pub data Unplayable { beat: Int, string: Int, fret: Int, link: Link, cause: Cause }
 
-// Each tied note continues a note at the same string and fret, and the string's pitch is the same.
+// Each linked note comes from a fret that suits it on the same string, which hasn't been retuned.
 pub spec fn can_follow(before: Strings, was: Tuning, strings: Strings, now: Tuning) -> Bool {
   every i in 0..music.string_count {
-    if strings[i] is :note(note) and note.is_tied {
+    if strings[i] is :note(note) and note.link is some(link) {
       before[i] is :note(held)
-        and held.fret == note.fret
         and was.pitches[i].semitone() == now.pitches[i].semitone()
+        and match link {
+          :tie => held.fret == note.fret
+          :hammer_on => held.fret < note.fret
+          :pull_off => held.fret > note.fret
+          :slide => held.fret != note.fret
+        }
     }
   }
 }
@@ -59,21 +64,28 @@ fn Hand.check(self, beat: Int, strings: Strings, now: Tuning) {
 
   for string in 0..music.string_count {
     :note(note) = strings[string] else continue
-    if not note.is_tied { continue }
-
     fret = note.fret
-    held = match @held[string] {
-      :silent => fail Unplayable { beat, string, fret, cause: :silent }
-      :muted => fail Unplayable { beat, string, fret, cause: :muted }
-      :note(held) => held
-    }
-
-    if held.fret != fret {
-      fail Unplayable { beat, string, fret, cause: :other_fret(held.fret) }
-    }
-
-    if @tuning.pitches[string].semitone() != now.pitches[string].semitone() {
-      fail Unplayable { beat, string, fret, cause: :retuned }
+    if note.link is some(link) and @obstacle(string, link, fret, now) is some(cause) {
+      fail Unplayable { beat, string, fret, link, cause }
     }
   }
+}
+
+// Returns why a link can't lead from what a string holds to this fret, or none if it can.
+fn Hand.obstacle(self, string: Int, link: Link, fret: Fret, now: Tuning) -> Cause? {
+  match @held[string] {
+    :silent => :silent
+    :muted => :muted
+    :note(held) if not can_move(link, (fret - held.fret).sign()) => :wrong_fret(held.fret)
+    :note(_) if @tuning.pitches[string].semitone() != now.pitches[string].semitone() => :retuned
+    :note(_) => none
+  }
+}
+
+// The direction is 1 for up the neck, -1 for down, and 0 for the same fret.
+table can_move(link: Link, direction: Int) -> Bool {
+  :tie                 | 0  => true
+  :hammer_on or :slide | 1  => true
+  :pull_off or :slide  | -1 => true
+  _                    | _  => false
 }

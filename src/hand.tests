@@ -27,3 +27,44 @@ test "another spelling of a pitch isn't a retuning" {
 test "nothing is tied from a muted note" {
   expect played("| 6:5/2 6:x/4 ~6:5 |") == "nothing to tie 6:5 to: string 6 is muted in bar 1"
 }
+
+test "a hammer-on goes up, a pull-off down, and a slide either way, with open strings at fret 0" {
+  expect played("| 3:0/4 h3:1 p3:0 s3:36 | s3:0/1 | h3:36/1 | p3:35/1 |") == "1 2 3 4"
+
+  low = each(4, 5)
+  expect played("| 3:5/2 h3:{low} |")
+    == "can't play the hammer-on to 3:{low}: string 3 is at fret 5 and not a lower one in bar 1"
+  expect played("| 3:{low}/2 p3:5 |")
+    == "can't play the pull-off to 3:5: string 3 is at fret {low} and not a higher one in bar 1"
+  expect played("| 3:5/2 s3:5 |")
+    == "can't play the slide to 3:5: string 3 is at fret 5 already in bar 1"
+}
+
+test "each needs a note on its own string just before it, in the same tuning" {
+  (note, name) =
+    each(("h6:7", "hammer-on to 6:7"), ("p6:3", "pull-off to 6:3"), ("s6:7", "slide to 6:7"))
+  refusal = "can't play the {name}: string 6"
+  expect played("| {note}/1 |") == "{refusal} isn't sounding when bar 1 opens the song"
+  expect played("| 6:5/2 {each("r", "5:5")}/4 {note} |") == "{refusal} isn't sounding in bar 1"
+  expect played("| 6:5/2 6:x | {note}/1 |") == "{refusal} is muted when bar 2 follows bar 1"
+  expect played("| 6:5/1 | tuning D A D G B E | {note}/1 |")
+    == "{refusal} has been retuned when bar 2 follows bar 1"
+  expect played("| 6:5/1 | tuning Fb A D G B D | {note}/1 |") == "1 2"
+}
+
+test "a link is judged each time that it's played, and only then" {
+  expect played(`| 3:5/1 | repeat 2 { | h3:7/2 3:9 | }`)
+    == "can't play the hammer-on to 3:7: string 3 is at fret 9 and not a lower one"
+      + " when bar 2 follows bar 2"
+  expect played("| 3:5/1 | mark a | s3:7/1 | jump a once")
+    == "can't play the slide to 3:7: string 3 is at fret 7 already when bar 2 follows bar 2"
+  expect played("| 3:5/1 | jump a | p3:9/1 | mark a | h3:7/1 | stop | s1:1/1 |") == "1 3"
+}
+
+test "frets are compared after shifts" {
+  song = `riff a { | h3:2/1 | } | 3:5/1 | play a`
+  expect played("{song} +4") == "1 a.1+4"
+  expect played("{song} +3")
+    == "can't play the hammer-on to 3:5: string 3 is at fret 5 and not a lower one"
+      + " when bar a.1+3 follows bar 1"
+}

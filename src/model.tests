@@ -2,7 +2,10 @@
 // a song as a flat list of lines.
 
 pub data ModelTime { count: Int, unit: Int }
-pub data ModelNote { string: Int, fret: Int, is_tied: Bool }
+
+// `lead` is what's written in front: nothing, ~, h, p or s.
+pub data ModelNote { string: Int, fret: Int, lead: Text = "" }
+
 pub data ModelBeat { notes: List<ModelNote>, muted_strings: List<Int>, length: Text }
 pub data ModelBar { name: Text, time: ModelTime, beats: List<ModelBeat> }
 pub data ModelJump { target: Int?, is_once: Bool, after: Int?, skips_repeats: Bool }
@@ -23,7 +26,7 @@ pub type Line =
 // `time` is the one that the text opens with, above the riffs.
 pub data ModelSong { time: ModelTime, riffs: List<List<Line>>, lines: List<Line> }
 
-pub type Outcome = finished | endless | wrong_pass | off_neck | broken_tie | too_long
+pub type Outcome = finished | endless | wrong_pass | off_neck | broken_tie | broken_move | too_long
 
 // Returns the lines that open the blocks around a line, from the outermost.
 fn blocks_around(lines: [Line], at: Int) -> List<Int> {
@@ -142,7 +145,8 @@ table usual_name(pitch: Str) -> Str {
   else => pitch
 }
 
-// What a reader of the output can tell about a bar. A beat has what's drawn on each string.
+// What a reader of the output can tell about a bar. A beat has what's drawn on each string, with
+// any sign.
 pub data HeardBeat { strings: List<Text>, length: Text }
 
 pub data Heard {
@@ -153,11 +157,16 @@ pub data Heard {
   time: ModelTime,
 }
 
-fn hear(beat: ModelBeat, shift: Int) -> HeardBeat {
+fn hear(beat: ModelBeat, shift: Int, held: [Sound]) -> HeardBeat {
   var strings = List<Text>.filled(6, "")
   for note in beat.notes {
     fret = note.fret + shift
-    strings[note.string - 1] = if note.is_tied { "({fret})" } else { "{fret}" }
+    is_from_below = held.any(sound => sound.string == note.string and sound.fret < fret)
+    strings[note.string - 1] = match note.lead {
+      "~" => "({fret})"
+      "s" => if is_from_below { "/{fret}" } else { "\\{fret}" }
+      else => "{note.lead}{fret}"
+    }
   }
 
   for string in beat.muted_strings { strings[string - 1] = "x" }
@@ -182,6 +191,26 @@ fn too_long(at: Int) -> Performance {
 }
 
 data Sound { string: Int, fret: Int, pitch: Text }
+
+// Returns the refusal of a note that can't come from any of those held.
+fn refuse_lead(lead: Str, sound: Sound, held: [Sound]) -> Performance? {
+  frets = held
+    .filter(before => before.string == sound.string and before.pitch == sound.pitch)
+    .map(before => before.fret)
+  note = "{sound.string}:{sound.fret}"
+  if lead == "~" and not frets.has(sound.fret) {
+    return Performance { outcome: :broken_tie, complaint: "nothing to tie {note} to" }
+  }
+
+  name = match lead {
+    "h" if not frets.any(fret => fret < sound.fret) => "hammer-on"
+    "p" if not frets.any(fret => fret > sound.fret) => "pull-off"
+    "s" if not frets.any(fret => fret != sound.fret) => "slide"
+    else => return none
+  }
+
+  Performance { outcome: :broken_move, complaint: "{name} to {note}: string {sound.string}" }
+}
 
 pub fn play(song: ModelSong, limit: Int = 2_000_000) -> Performance {
   (visited, outcome) = visit(song.lines)
@@ -210,27 +239,22 @@ pub fn play(song: ModelSong, limit: Int = 2_000_000) -> Performance {
         }
       }
 
+      var beats = List<HeardBeat>()
       for beat in within_limit {
         var sounds = List<Sound>()
-        for ModelNote { string, fret, is_tied } in beat.notes {
+        for ModelNote { string, fret, lead } in beat.notes {
           sound = Sound { string, fret: fret + shift, pitch: usual_name(tuning[string - 1]) }
-          if is_tied and not held.has(sound) {
-            return Performance {
-              outcome: :broken_tie,
-              complaint: "nothing to tie {string}:{sound.fret} to",
-            }
-          }
-
+          if refuse_lead(lead, sound, held) is some(refusal) { return refusal }
           sounds.push(sound)
         }
 
+        beats.push(hear(beat, shift, held))
         held = sounds
       }
 
       performance.steps += bar.beats.size
       if performance.steps > limit { return too_long(at) }
 
-      beats = bar.beats.map(beat => hear(beat, shift))
       performance.heard.push(Heard { label, beats, tuning, tempo, time: bar.time })
       performance.reached.add(bar.name)
     }

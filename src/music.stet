@@ -45,8 +45,10 @@ pub fn Meter.text(self) -> Text { "{@count}/{@unit}" }
 pub const fastest_tempo = 999
 pub type Tempo = Int where 1 <= it <= fastest_tempo
 
-// A tied note isn't struck. It goes on from the beat that was played before it.
-pub data Note { fret: Fret, is_tied: Bool = false }
+// A note with a link isn't struck. It comes from its string's note in the beat played before it.
+pub type Link = tie | hammer_on | pull_off | slide
+
+pub data Note { fret: Fret, link: Link? = none }
 
 // A muted string is struck, but has no fret.
 pub type Sound = silent | muted | note(Note)
@@ -81,13 +83,12 @@ pub fn Bar.new(meter: Meter, take beats: List<Beat>) -> Bar {
 // `string` is a position in a beat.
 pub data OffNeck { string: Int, fret: Int }
 
-// Each note is on the same string as before, with its tie kept and its fret moved by the shift.
+// Each note is on the same string as before, with its link kept and its fret moved by the shift.
 spec fn are_shifted(written: Strings, shift: Int, played: Strings) -> Bool {
   every i in 0..string_count {
     match written[i] {
-      :note(note) => played[i] is :note(moved)
-        and moved.fret == note.fret + shift
-        and moved.is_tied == note.is_tied
+      :note(note) =>
+        played[i] is :note(moved) and moved.fret == note.fret + shift and moved.link == note.link
       :silent | :muted => played[i] == written[i]
     }
   }

@@ -27,9 +27,9 @@ test "a shift moves every note, even an open string's, and leaves the rest alone
   var beats = rests([half, half])
   beats[1].strings[0] = :note(Note { fret: 0 })
   beats[1].strings[2] = :muted
-  beats[1].strings[5] = :note(Note { fret: 3, is_tied: true })
+  beats[1].strings[5] = :note(Note { fret: 3, link: :tie })
   shifted = Bar.new(common_time, beats).shifted(2)
   beats[1].strings[0] = :note(Note { fret: 2 })
-  beats[1].strings[5] = :note(Note { fret: 5, is_tied: true })
+  beats[1].strings[5] = :note(Note { fret: 5, link: :tie })
   expect shifted.beats == beats
 }

@@ -1,5 +1,5 @@
 // Reads the notes of one bar, and the other values that music is written with.
-import ./music { Bar, Beat, Dots, Fret, Length, Meter, Note, NoteValue, Sound, Strings }
+import ./music { Bar, Beat, Dots, Fret, Length, Link, Meter, Note, NoteValue, Sound, Strings }
 import ./problem { Problem }
 import ./tokens { Token, Tokens, whole_number }
 import ./tuning { Pitch, Tuning }
@@ -60,7 +60,9 @@ pub fn read_bar(edit tokens: Tokens, meter: Meter) -> Bar {
 }
 
 pub fn starts_beat(token: Token) -> Bool {
-  token.text is "(" | "r" or token.text.get(0) is some('~' | '0'..='9')
+  // A link's letter may also begin a word, such as `play` or `stop`.
+  (_, rest) = cut_link(token.text)
+  token.text is "(" | "r" or token.text.starts_with("~") or rest.get(0) is some('0'..='9')
 }
 
 // A beat that gives no length is as long as the one before it in the bar.
@@ -87,20 +89,28 @@ fn read_beat(edit tokens: Tokens, previous: Length?) -> Beat {
 }
 
 // A note's parts, before its numbers are checked. A muted note has no fret.
-data WrittenNote { string: Int, fret: Int? = none, is_tied: Bool = false }
+data WrittenNote { string: Int, fret: Int? = none, link: Link? = none }
 
-// Reads a note such as `3:5`, which is fret 5 of string 3, `~3:5` if it's tied, or a muted `3:x`.
+// Returns the link that a note begins with, if any, and the rest of it.
+fn cut_link(text: Str) -> (Link?, Str) {
+  match text.get(0) {
+    some('~') => (:tie, text[1..])
+    some('h') => (:hammer_on, text[1..])
+    some('p') => (:pull_off, text[1..])
+    some('s') => (:slide, text[1..])
+    else => (none, text)
+  }
+}
+
+// Reads a note such as `3:5`, which is fret 5 of string 3, a linked `h3:5`, or a muted `3:x`.
 fn parse_note(text: Str) -> WrittenNote? {
   if text.strip_suffix(":x") is some(string) {
     return WrittenNote { string: try whole_number(string) }
   }
 
-  (string, fret) = text.trim_prefix("~").cut(':')
-  WrittenNote {
-    string: try whole_number(string),
-    fret: try whole_number(try fret),
-    is_tied: text.starts_with("~"),
-  }
+  (link, rest) = cut_link(text)
+  (string, fret) = rest.cut(':')
+  WrittenNote { string: try whole_number(string), fret: try whole_number(try fret), link }
 }
 
 fn malformed_note(token: Token) -> Problem {
@@ -130,7 +140,7 @@ fn WrittenNote.sound(self, token: Token) -> Sound {
   number = @fret else return :muted
   fret = Fret.of(number)
     else fail token.problem("there's no fret {number}: they go from 0 to {music.highest_fret}")
-  :note(Note { fret, is_tied: @is_tied })
+  :note(Note { fret, link: @link })
 }
 
 fn parse_length(text: Str) -> Length? {

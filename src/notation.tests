@@ -17,7 +17,7 @@ test "a bar has notes, chords, ties and rests" {
   beats = bar_of("6:0/2 (~6:0 1:36)/4 r |").beats
   expect beats.size == 3
   expect beats[0].strings == [:silent, :silent, :silent, :silent, :silent, :note(Note { fret: 0 })]
-  tied = Note { fret: 0, is_tied: true }
+  tied = Note { fret: 0, link: :tie }
   expect beats[1].strings
     == [:note(Note { fret: 36 }), :silent, :silent, :silent, :silent, :note(tied)]
   expect beats[2].strings == music.silence
@@ -47,12 +47,30 @@ test "each mistake in a note is named" {
   expect refusal("1:0/1") == "5: expected a note or `|`, but found the end of the song"
 }
 
+test "a note has at most one link" {
+  sounds = bar_of("3:5/8 ~3:5 h3:7 p3:5 s3:9/2 |").beats.map(beat => beat.strings[2])
+  expect sounds == [
+    :note(Note { fret: 5 }),
+    :note(Note { fret: 5, link: :tie }),
+    :note(Note { fret: 7, link: :hammer_on }),
+    :note(Note { fret: 5, link: :pull_off }),
+    :note(Note { fret: 9, link: :slide }),
+  ]
+
+  note = each("~h3:5", "h~3:5", "hp3:5", "ss3:5", "h", "h3", "H3:5", "3:h5", "3:5h7")
+  expect refusal("(1:0 {note})/1 |")
+    == "5: expected a string and a fret, such as 3:5, but found `{note}`"
+}
+
 test "a muted note has its string to itself, and takes nothing else" {
   expect bar_of("(6:x 1:x)/1 |").beats[0].strings
     == [:muted, :silent, :silent, :silent, :silent, :muted]
   expect refusal("(2:x 2:3)/1 |") == "5: string 2 already has a note in this chord"
   expect refusal("7:x/1 |") == "0: there's no string 7: they go from 1 to 6"
-  expect refusal("~6:x/1 |") == "0: expected a muted note by itself, such as 6:x, but found `~6:x`"
+
+  note = each("~6:x", "h6:x", "p6:x", "s6:x")
+  expect refusal("{note}/1 |")
+    == "0: expected a muted note by itself, such as 6:x, but found `{note}`"
 }
 
 test "a time signature is a count over a note value" {

@@ -1,8 +1,8 @@
 // Plays a song bar by bar, and keeps all that carries over from one bar to the next.
 import ./budget { Budget, TooLong }
 import ./directions { actions_in }
-import ./hand { Hand, Unplayable, can_play }
-import ./music { Bar, Beat, OffNeck, Strings, Tempo }
+import ./hand { Cause, Hand, Unplayable, can_play }
+import ./music { Bar, Beat, Link, OffNeck, Strings, Tempo }
 import ./problem { Problem }
 import ./riffs { ShiftedBar }
 import ./route { Route }
@@ -42,7 +42,7 @@ spec fn Player.beats_heard(self) -> Int { @heard.sum(played => played.bar.beats.
 
 spec fn last_notes(bar: Bar) -> Strings { bar.beats.last()?.strings else music.silence }
 
-// Each tie continues the beat before it, which may be in the bar before. None opens the song.
+// Each beat can follow the one before it, which may be in the bar before. A song opens on silence.
 pub spec fn may_follow(previous: PlayedBar?, played: PlayedBar) -> Bool {
   PlayedBar { bar, tuning: now, .. } = played
   match previous {
@@ -212,13 +212,6 @@ fn explain_shift(off: OffNeck, name: BarName, offset: Size) -> Problem {
 }
 
 fn Player.explain(self, broken: Unplayable, name: BarName, beats: [Beat]) -> Problem {
-  fault = match broken.cause {
-    :silent => "isn't sounding"
-    :muted => "is muted"
-    :other_fret(fret) => "is at fret {fret}"
-    :retuned => "has been retuned"
-  }
-
   moment = if broken.beat > 0 {
     "in bar {name}"
   } else if @previous_name is some(previous) {
@@ -227,9 +220,24 @@ fn Player.explain(self, broken: Unplayable, name: BarName, beats: [Beat]) -> Pro
     "when bar {name} opens the song"
   }
 
-  string = broken.string + 1
-  Problem {
-    offset: beats[broken.beat].offset,
-    message: "nothing to tie {string}:{broken.fret} to: string {string} {fault} {moment}",
+  fault = explain_link(broken.link, broken.cause, broken.string + 1, broken.fret)
+  Problem { offset: beats[broken.beat].offset, message: "{fault} {moment}" }
+}
+
+fn explain_link(link: Link, cause: Cause, string: Int, fret: Int) -> Text {
+  (attempt, wanted) = match link {
+    :tie => ("nothing to tie {string}:{fret} to", "")
+    :hammer_on => ("can't play the hammer-on to {string}:{fret}", " and not a lower one")
+    :pull_off => ("can't play the pull-off to {string}:{fret}", " and not a higher one")
+    :slide => ("can't play the slide to {string}:{fret}", " already")
   }
+
+  fault = match cause {
+    :silent => "isn't sounding"
+    :muted => "is muted"
+    :wrong_fret(held) => "is at fret {held}{wanted}"
+    :retuned => "has been retuned"
+  }
+
+  "{attempt}: string {string} {fault}"
 }

@@ -55,7 +55,25 @@ fn Composer.rhythm(edit self, time: ModelTime) -> List<Text> {
   lengths
 }
 
-// Returns a rest, a note or a chord. Its ties mostly continue the notes that it expects to follow.
+// Returns a hammer-on, a pull-off or a slide, which now and then stays put or goes the wrong way.
+fn Composer.move_from(edit self, held: ModelNote) -> ModelNote {
+  fret = @rng.below(13)
+  lead = if @one_in(40) {
+    ["h", "p", "s"][@rng.below(3)]
+  } else if fret == held.fret {
+    ""
+  } else if @one_in(2) {
+    "s"
+  } else if fret > held.fret {
+    "h"
+  } else {
+    "p"
+  }
+
+  ModelNote { string: held.string, fret, lead }
+}
+
+// Returns a rest, a note or a chord. Its links mostly suit the notes that it expects to follow.
 fn Composer.notes(
   edit self,
   before: [ModelNote],
@@ -64,13 +82,16 @@ fn Composer.notes(
 ) -> List<ModelNote> {
   var notes = List<ModelNote>()
   for string in 1..=6 {
-    if before.first_where(note => note.string == string) is some(held) and @one_in(tie_odds) {
-      notes.push(ModelNote { ..held, is_tied: true })
+    earlier = before.first_where(note => note.string == string)
+    if earlier is some(held) and @one_in(tie_odds) {
+      notes.push(ModelNote { ..held, lead: "~" })
     } else if has_drone and string == @drone_string {
-      notes.push(ModelNote { string, fret: drone_fret, is_tied: false })
+      notes.push(ModelNote { string, fret: drone_fret })
+    } else if earlier is some(held) and @ornament_in(4) {
+      notes.push(@move_from(held))
     } else if @one_in(5) {
       fret = if @one_in(12) { @rng.below(37) } else { 2 + @rng.below(11) }
-      notes.push(ModelNote { string, fret, is_tied: @one_in(200) })
+      notes.push(ModelNote { string, fret, lead: if @one_in(200) { "~" } else { "" } })
     }
   }
 
@@ -90,9 +111,7 @@ fn Composer.bar(edit self, time: ModelTime) -> ModelBar {
   @bar_count += 1
   lengths = @rhythm(time)
   var beats = List<ModelBeat>()
-  var notes: List<ModelNote> = [
-    ModelNote { string: @drone_string, fret: drone_fret, is_tied: false },
-  ]
+  var notes: List<ModelNote> = [ModelNote { string: @drone_string, fret: drone_fret }]
   for at, length in lengths {
     has_drone = at == lengths.size - 1 and not @one_in(6)
 
@@ -216,9 +235,7 @@ pub fn compose(seed: Int, style: Style) -> ModelSong {
   ModelSong { time, riffs: composer.riffs, lines }
 }
 
-fn write_note(note: ModelNote) -> Text {
-  "{if note.is_tied { "~" } else { "" }}{note.string}:{note.fret}"
-}
+fn write_note(note: ModelNote) -> Text { "{note.lead}{note.string}:{note.fret}" }
 
 fn write_notes(beat: ModelBeat) -> Text {
   notes = beat.notes.map(write_note) + beat.muted_strings.map(string => "{string}:x")

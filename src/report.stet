@@ -33,7 +33,7 @@ fn draw<E>(song: Song, limit: Size, edit staff: Staff, print: fn([u8]) fails E) 
   proved require are_sound(song.riffs) and staff.drawn.is_empty()
 
   // The bars that are drawn are the very ones that were played, in the same order. So it's on those
-  // that ties are judged, and those that the summary is about.
+  // that notes are judged, and those that the summary is about.
   claim if succeeds {
     staff.drawn == result.heard and player.are_playable(staff.drawn)
   }

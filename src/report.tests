@@ -189,14 +189,17 @@ fn setting(heading: Str, word: Str) -> Str? {
 fn number(text: Str?) -> Int { text?.to_int() else panic("a heading's values are numbers") }
 
 // Reads one bar's beats from the six strings and the row of lengths, between two columns. A note
-// has to be drawn exactly above its length.
+// has to be drawn exactly above its length, and any sign in the column before.
 fn read_beats(rows: [Str], from: Int, to: Int) -> List<HeardBeat> {
   lengths = rows[6].pad_end(to)
   var beats = List<HeardBeat>(), start = from
   for end in from + 1..=to {
     if end < to and (lengths[end] == ' ' or lengths[end - 1] != ' ') { continue }
 
-    strings = rows[..6].map(row => Text(row[start..end].trim_end_chars("-")))
+    // A bar's last column has no note after it, so it has to be a dash.
+    expect end < to or rows[..6].all(row => row[end - 1] == '-')
+    strings =
+      rows[..6].map(row => Text(row[start - 1..end - 1].trim_prefix("-").trim_end_chars("-")))
     beats.push(HeardBeat { strings, length: lengths[start..end].trim_end() })
     start = end
   }
@@ -286,12 +289,17 @@ test "a random song is played as the model plays it" (seed: Int, style: Style) {
 
 const song_count = 5000
 
+fn can_end_in(style: Style, outcome: Outcome) -> Bool {
+  style is :ornate or outcome is not :broken_move
+}
+
 test "thousands of songs agree with the model, and end in every way" {
   set_time_limit(120s)
   style = each(Style.all)
   var counts = Map<Outcome, Int>()
   for seed in 0..song_count { counts.increment(compare_with_model(seed, style)) }
-  expect Outcome.all.all(outcome => outcome is :too_long or (counts.get(outcome) else 0) >= 100)
+  outcomes = Outcome.all.filter(outcome => can_end_in(style, outcome))
+  expect outcomes.all(outcome => outcome is :too_long or (counts.get(outcome) else 0) >= 100)
 }
 
 test "a random song is played with just the steps that the model counts, and not one fewer" {
@@ -310,7 +318,8 @@ test "under a low limit, a random song is refused for whatever the model meets f
   style = each(Style.all)
   var counts = Map<Outcome, Int>()
   for seed in 0..song_count { counts.increment(compare_with_model(seed, style, seed % 60)) }
-  expect Outcome.all.all(outcome => (counts.get(outcome) else 0) >= 50)
+  outcomes = Outcome.all.filter(outcome => can_end_in(style, outcome))
+  expect outcomes.all(outcome => (counts.get(outcome) else 0) >= 50)
 }
 
 test "the random songs carry ties on every string into shifted bars that are played again" {
@@ -355,6 +364,8 @@ table Piece  | text: Str {
   chord      | "("
   slash      | "/"
   tie        | "~"
+  slide      | "s"
+  mute       | "x"
   minus      | "-"
   zero       | "0"
   accent     | "é"

@@ -47,7 +47,7 @@ pub spec fn are_played_as(song: Song, due: [Entry], bars: [PlayedBar]) -> Bool {
   bars.size == due.size and every at in 0..bars.size { is_played_as(song, due[at], bars[at]) }
 }
 
-// These bars are the whole song, from its start to its end, and all their ties hold.
+// These bars are the whole song, from its start to its end, and every note can be played.
 pub spec fn is_performance(song: Song, bars: [PlayedBar]) -> Bool {
   player.are_playable(bars) and any moves: Moves {
     is_over_after(song, moves.count)

@@ -34,7 +34,7 @@ pub fn Staff.add(edit self, played: PlayedBar) -> Text {
   claim @drawn == old @drawn + [played]
 
   @drawn = proof_only(@drawn + [played])
-  drawing = draw_bar(played)
+  drawing = draw_bar(@previous, played)
   heading = describe_changes(@previous, played)
   @previous = played
   if heading.is_empty()
@@ -67,11 +67,20 @@ fn draw_margin(played: PlayedBar) -> Drawing {
   Drawing { names: "   ", strings, lengths: "   " }
 }
 
-fn draw_bar(played: PlayedBar) -> Drawing {
+fn draw_bar(previous: PlayedBar?, played: PlayedBar) -> Drawing {
   var strings = List<Text>.filled(music.string_count, "-"), lengths = " "
-  for beat in played.bar.beats {
+  for at, beat in played.bar.beats {
     width = beat_width(beat)
-    for i, sound in beat.strings { strings[i] += sound_text(sound).pad_end(width, '-') }
+    for i, sound in beat.strings {
+      // A sign takes the place of the dash that every beat has before it.
+      if sign_for(previous, played, at, i) is some(sign) {
+        _ = strings[i].pop()
+        strings[i] += sign.text
+      }
+
+      strings[i] += sound_text(sound).pad_end(width, '-')
+    }
+
     lengths += length_text(beat).pad_end(width)
   }
 
@@ -81,6 +90,27 @@ fn draw_bar(played: PlayedBar) -> Drawing {
     names: " {name}".pad_end(width + 1),
     strings: strings.map(row => "{row.pad_end(width, '-')}|"),
     lengths: lengths.pad_end(width + 1),
+  }
+}
+
+table Sign   | text: Str {
+  hammer_on  | "h"
+  pull_off   | "p"
+  slide_up   | "/"
+  slide_down | `\`
+}
+
+// Returns the sign that goes before what a string plays in one of a bar's beats.
+fn sign_for(previous: PlayedBar?, played: PlayedBar, at: Size, string: Size) -> Sign? {
+  :note(note) = played.bar.beats[at].strings[string] else return none
+  link = try note.link
+  before = if at > 0 { played.bar.beats.get(at - 1) } else { previous?.bar.beats.last() }
+  some(:note(held)) = before?.strings[string] else panic("the player refuses a link from no note")
+  match link {
+    :tie => none
+    :hammer_on => :hammer_on
+    :pull_off => :pull_off
+    :slide => if held.fret < note.fret { :slide_up } else { :slide_down }
   }
 }
 
@@ -100,7 +130,7 @@ fn sound_text(sound: Sound) -> Text {
 }
 
 fn note_text(note: Note) -> Text {
-  if note.is_tied { "({note.fret})" } else { "{note.fret}" }
+  if note.link == :tie { "({note.fret})" } else { "{note.fret}" }
 }
 
 fn length_text(beat: Beat) -> Text {

@@ -39,6 +39,26 @@ test "a muted note isn't a rest, and a shift leaves it alone" {
     """
 }
 
+test "a sign takes the place of a dash, and a slide is drawn as it goes each time" {
+  expect drawn(`| (3:5 2:5)/1 | repeat 2 { | (s3:7 2:8)/2. (h3:12 ~2:8)/8 (p3:9 s2:10) | }`) == """
+    [tuning E A D G B E, tempo 120, time 4/4]
+        1           2                2
+    E |-----------|----------------|----------------|
+    B |-5---------|-8-------(8)/10-|-8-------(8)/10-|
+    G |-5---------|/7------h12-p9--|\\7------h12-p9--|
+    D |-----------|----------------|----------------|
+    A |-----------|----------------|----------------|
+    E |-----------|----------------|----------------|
+        1           2.      8   8    2.      8   8
+
+
+    """
+}
+
+test "a slide keeps its direction at the start of a line" {
+  expect drawn("| 3:9/1 | tempo 60 | s3:7/1 |").contains("\nG |\\7---------|\n")
+}
+
 test "a change starts a new line, which says just what changed" {
   page = drawn("| r/1 | tempo 120 | r/1 | tuning D A D F# A D | r/1 | tempo 60 time 2/2 | r/1 |")
   expect page.lines().filter(line => line.starts_with("[")).join("")

@@ -54,7 +54,7 @@ spec fn Pitch.fifths(self) -> Int {
 
 // Counts semitones up from C, so that D# and Eb come out the same.
 pub fn Pitch.semitone(self) -> Int {
-  // The claims on ties compare pitches by this, so it's checked another way: a fifth is 7
+  // The claims on links compare pitches by this, so it's checked another way: a fifth is 7
   // semitones.
   claim result == (7 * @fifths()).floor_mod(12)
 
