@@ -82,15 +82,24 @@ A bar is a row of beats between two `|`, whose lengths have to fill it exactly.
 | `h3:7` | A hammer-on to fret 7 from a lower one, drawn as `h7` |
 | `p3:5` | A pull-off to fret 5 from a higher one, drawn as `p5` |
 | `s3:9` | A slide to fret 9 from any other, drawn as `/9` going up and `\9` going down |
+| `3:7b9` | Fret 7, bent up by 1 to 6 frets to sound as fret 9, and drawn as `7b9`. It may sound above fret 36. |
+| `3:7v` | Vibrato, drawn as `7~` |
 | `6:x` | A muted note, drawn as `x`. It has no fret, so a shift leaves it alone. It isn't a rest. |
 | `3:5/8` | A length: 1, 2, 4, 8, 16, 32 or 64. `/4.` and `/4..` are dotted, and `/8t` is a triplet. |
 
 The first beat of a bar needs a length. A later beat without one is as long as the beat before it.
 
+A note may have one of `~`, `h`, `p` and `s` in front, then a bend, then `v`, with no spaces, as in
+`s3:7b9v/4`. A muted note takes none of these. Each note of a chord has its own.
+
 A hammer-on, pull-off or slide comes from its string's note in the beat played just before, as a tie
-does, so it's judged and drawn afresh each time round. Frets are compared after shifts, and an open
-string is fret 0. None of the four can open the song, come from a muted note or cross its string's
-retuning.
+does, so it's judged and drawn afresh each time round. Frets are compared after shifts, bends are
+ignored, and an open string is fret 0. None of the four can open the song, come from a muted note or
+cross its string's retuning.
+
+A shift moves both numbers of a bend, and a string that's open after the shift can't be bent. A tied
+note has only the bend and vibrato that are written on it. So `3:7 ~3:7b9` bends a held note,
+`3:7b9 ~3:7b9` holds a bend, and `3:7b9 ~3:7` releases it, which is drawn as `r(7)`.
 
 ### Settings
 These go between bars.

@@ -63,6 +63,8 @@ test "a mistake in a bar is reported only if its beat is within the limit" {
     == "r 1:0 ~1:1 nothing to tie 1:1 to: string 1 is at fret 0 in bar 1"
   expect counted(`riff a { | r/2 1:0/4 r | } play a -1`)
     == "play play play bar a.1-1 would need fret -1 on string 1"
+  expect counted("| 1:x/4 1:5v p1:0b2 r |")
+    == "1:x 1:5v p1:0b2 can't play the bend on 1:0: string 1 is open in bar 1"
 
   both = `riff a { | ~1:5/2 1:0 | } play a -1`
   expect refusal(both, 2)

@@ -12,9 +12,10 @@ pub fn Hand.new() -> Hand {
 }
 
 pub type Cause = silent | muted | wrong_fret(Int) | retuned
+pub type Fault = broken(Link, Cause) | open_bend
 
 // `beat` is a position in the bar, and `string` one in the beat.
-pub data Unplayable { beat: Int, string: Int, fret: Int, link: Link, cause: Cause }
+pub data Unplayable { beat: Int, string: Int, fret: Int, fault: Fault }
 
 // Each linked note comes from a fret that suits it on the same string, which hasn't been retuned.
 pub spec fn can_follow(before: Strings, was: Tuning, strings: Strings, now: Tuning) -> Bool {
@@ -32,13 +33,20 @@ pub spec fn can_follow(before: Strings, was: Tuning, strings: Strings, now: Tuni
   }
 }
 
+pub spec fn bends_no_open_string(strings: Strings) -> Bool {
+  every i in 0..music.string_count {
+    if strings[i] is :note(note) and note.fret == 0 { note.bend == 0 }
+  }
+}
+
 pub spec fn can_play(held: Strings, was: Tuning, beats: [Beat], now: Tuning) -> Bool {
   every at in 0..beats.size {
-    if at == 0 {
-      can_follow(held, was, beats[0].strings, now)
-    } else {
-      can_follow(beats[at - 1].strings, now, beats[at].strings, now)
-    }
+    bends_no_open_string(beats[at].strings)
+      and if at == 0 {
+        can_follow(held, was, beats[0].strings, now)
+      } else {
+        can_follow(beats[at - 1].strings, now, beats[at].strings, now)
+      }
   }
 }
 
@@ -60,14 +68,16 @@ pub fn Hand.play(edit self, beats: [Beat], now: Tuning) {
 }
 
 fn Hand.check(self, beat: Int, strings: Strings, now: Tuning) {
-  claim succeeds == can_follow(@held, @tuning, strings, now)
+  claim succeeds == (can_follow(@held, @tuning, strings, now) and bends_no_open_string(strings))
 
   for string in 0..music.string_count {
     :note(note) = strings[string] else continue
     fret = note.fret
     if note.link is some(link) and @obstacle(string, link, fret, now) is some(cause) {
-      fail Unplayable { beat, string, fret, link, cause }
+      fail Unplayable { beat, string, fret, fault: :broken(link, cause) }
     }
+
+    if note.bend > 0 and fret == 0 { fail Unplayable { beat, string, fret, fault: :open_bend } }
   }
 }
 

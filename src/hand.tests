@@ -68,3 +68,30 @@ test "frets are compared after shifts" {
     == "can't play the hammer-on to 3:5: string 3 is at fret 5 and not a lower one"
       + " when bar a.1+3 follows bar 1"
 }
+
+test "a link goes by the frets, whatever their bends" {
+  expect played("| 3:7b13/4 h3:8 p3:7b9 s3:9 | ~3:9b11/2 ~3:9 |") == "1 2"
+  expect played("| 3:7b9/2 ~3:9 |") == "nothing to tie 3:9 to: string 3 is at fret 7 in bar 1"
+  expect played("| 3:7b9/2 p3:8 |")
+    == "can't play the pull-off to 3:8: string 3 is at fret 7 and not a higher one in bar 1"
+}
+
+test "an open string can't be bent, however it's come to" {
+  expect played("| {each("r/2 3:0b2", "3:0/2 ~3:0b1", "3:2/2 p3:0b2", "3:2/2 s3:0b6v")} |")
+    == "can't play the bend on 3:0: string 3 is open in bar 1"
+  expect played("| 3:0v/1 | stop | 3:0b2/1 |") == "1"
+}
+
+test "whether a bent string is open is judged after the shift" {
+  expect played(`riff a { | 3:0b2/1 | } play a +5`) == "a.1+5"
+  expect played(`riff cry { | 3:2b4/1 | } play cry play cry -2`)
+    == "can't play the bend on 3:0: string 3 is open when bar cry.1-2 follows bar cry.1"
+  expect played(`riff a { | r/1 | } play a +5 last | 3:0b2/1 |`)
+    == "can't play the bend on 3:0: string 3 is open when bar 1 opens the song"
+}
+
+test "of two mistakes in a beat, the thinner string's comes first, and a link before its bend" {
+  expect played("| r/2 (h3:5 2:0b2) |") == "can't play the bend on 2:0: string 2 is open in bar 1"
+  expect played("| r/2 p3:0b2 |")
+    == "can't play the pull-off to 3:0: string 3 isn't sounding in bar 1"
+}

@@ -4,7 +4,13 @@
 pub data ModelTime { count: Int, unit: Int }
 
 // `lead` is what's written in front: nothing, ~, h, p or s.
-pub data ModelNote { string: Int, fret: Int, lead: Text = "" }
+pub data ModelNote {
+  string: Int,
+  fret: Int,
+  lead: Text = "",
+  bent_to: Int? = none,
+  has_vibrato: Bool = false,
+}
 
 pub data ModelBeat { notes: List<ModelNote>, muted_strings: List<Int>, length: Text }
 pub data ModelBar { name: Text, time: ModelTime, beats: List<ModelBeat> }
@@ -26,7 +32,15 @@ pub type Line =
 // `time` is the one that the text opens with, above the riffs.
 pub data ModelSong { time: ModelTime, riffs: List<List<Line>>, lines: List<Line> }
 
-pub type Outcome = finished | endless | wrong_pass | off_neck | broken_tie | broken_move | too_long
+pub type Outcome =
+  | finished
+  | endless
+  | wrong_pass
+  | off_neck
+  | broken_tie
+  | broken_move
+  | open_bend
+  | too_long
 
 // Returns the lines that open the blocks around a line, from the outermost.
 fn blocks_around(lines: [Line], at: Int) -> List<Int> {
@@ -162,11 +176,16 @@ fn hear(beat: ModelBeat, shift: Int, held: [Sound]) -> HeardBeat {
   for note in beat.notes {
     fret = note.fret + shift
     is_from_below = held.any(sound => sound.string == note.string and sound.fret < fret)
+    sounds_as = (note.bent_to else note.fret) + shift
+    is_released = held.any(sound => sound.string == note.string and sound.sounds_as > sounds_as)
+    frets = if note.bent_to is none { "{fret}" } else { "{fret}b{sounds_as}" }
     strings[note.string - 1] = match note.lead {
-      "~" => "({fret})"
-      "s" => if is_from_below { "/{fret}" } else { "\\{fret}" }
-      else => "{note.lead}{fret}"
+      "~" => if is_released { "r({frets})" } else { "({frets})" }
+      "s" => if is_from_below { "/{frets}" } else { "\\{frets}" }
+      else => "{note.lead}{frets}"
     }
+
+    if note.has_vibrato { strings[note.string - 1] += "~" }
   }
 
   for string in beat.muted_strings { strings[string - 1] = "x" }
@@ -190,7 +209,7 @@ fn too_long(at: Int) -> Performance {
   Performance { outcome: :too_long, complaint: "the song is too long", last_line: at }
 }
 
-data Sound { string: Int, fret: Int, pitch: Text }
+data Sound { string: Int, fret: Int, sounds_as: Int, pitch: Text }
 
 // Returns the refusal of a note that can't come from any of those held.
 fn refuse_lead(lead: Str, sound: Sound, held: [Sound]) -> Performance? {
@@ -242,9 +261,19 @@ pub fn play(song: ModelSong, limit: Int = 2_000_000) -> Performance {
       var beats = List<HeardBeat>()
       for beat in within_limit {
         var sounds = List<Sound>()
-        for ModelNote { string, fret, lead } in beat.notes {
-          sound = Sound { string, fret: fret + shift, pitch: usual_name(tuning[string - 1]) }
+        for ModelNote { string, fret, lead, bent_to, .. } in beat.notes {
+          sound = Sound {
+            string,
+            fret: fret + shift,
+            sounds_as: (bent_to else fret) + shift,
+            pitch: usual_name(tuning[string - 1]),
+          }
+
           if refuse_lead(lead, sound, held) is some(refusal) { return refusal }
+          if bent_to is not none and sound.fret == 0 {
+            return Performance { outcome: :open_bend, complaint: "bend on {string}:0" }
+          }
+
           sounds.push(sound)
         }
 

@@ -48,7 +48,11 @@ pub type Tempo = Int where 1 <= it <= fastest_tempo
 // A note with a link isn't struck. It comes from its string's note in the beat played before it.
 pub type Link = tie | hammer_on | pull_off | slide
 
-pub data Note { fret: Fret, link: Link? = none }
+// How many frets higher a note sounds for being bent, so a shift has no need to change it.
+pub const widest_bend = 6
+pub type Bend = Int where 0 <= it <= widest_bend
+
+pub data Note { fret: Fret, link: Link? = none, bend: Bend = 0, has_vibrato: Bool = false }
 
 // A muted string is struck, but has no fret.
 pub type Sound = silent | muted | note(Note)
@@ -83,12 +87,16 @@ pub fn Bar.new(meter: Meter, take beats: List<Beat>) -> Bar {
 // `string` is a position in a beat.
 pub data OffNeck { string: Int, fret: Int }
 
-// Each note is on the same string as before, with its link kept and its fret moved by the shift.
+// Each note is on the same string as before, and played the same way, with its fret moved by the
+// shift.
 spec fn are_shifted(written: Strings, shift: Int, played: Strings) -> Bool {
   every i in 0..string_count {
     match written[i] {
-      :note(note) =>
-        played[i] is :note(moved) and moved.fret == note.fret + shift and moved.link == note.link
+      :note(note) => played[i] is :note(moved)
+        and moved.fret == note.fret + shift
+        and moved.link == note.link
+        and moved.bend == note.bend
+        and moved.has_vibrato == note.has_vibrato
       :silent | :muted => played[i] == written[i]
     }
   }

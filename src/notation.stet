@@ -1,5 +1,5 @@
 // Reads the notes of one bar, and the other values that music is written with.
-import ./music { Bar, Beat, Dots, Fret, Length, Link, Meter, Note, NoteValue, Sound, Strings }
+import ./music { Bar, Beat, Bend, Dots, Fret, Length, Link, Meter, Note, NoteValue, Sound, Strings }
 import ./problem { Problem }
 import ./tokens { Token, Tokens, whole_number }
 import ./tuning { Pitch, Tuning }
@@ -89,7 +89,13 @@ fn read_beat(edit tokens: Tokens, previous: Length?) -> Beat {
 }
 
 // A note's parts, before its numbers are checked. A muted note has no fret.
-data WrittenNote { string: Int, fret: Int? = none, link: Link? = none }
+data WrittenNote {
+  string: Int,
+  fret: Int? = none,
+  link: Link? = none,
+  bent_to: Int? = none,
+  has_vibrato: Bool = false,
+}
 
 // Returns the link that a note begins with, if any, and the rest of it.
 fn cut_link(text: Str) -> (Link?, Str) {
@@ -102,23 +108,33 @@ fn cut_link(text: Str) -> (Link?, Str) {
   }
 }
 
-// Reads a note such as `3:5`, which is fret 5 of string 3, a linked `h3:5`, or a muted `3:x`.
+// Reads a note such as `3:5`, which is fret 5 of string 3, `s3:7b9v` with a link, a bend and
+// vibrato, or a muted `3:x`.
 fn parse_note(text: Str) -> WrittenNote? {
   if text.strip_suffix(":x") is some(string) {
     return WrittenNote { string: try whole_number(string) }
   }
 
   (link, rest) = cut_link(text)
-  (string, fret) = rest.cut(':')
-  WrittenNote { string: try whole_number(string), fret: try whole_number(try fret), link }
+  (string, frets) = rest.trim_suffix("v").cut(':')
+  (fret, bend) = (try frets).cut('b')
+  WrittenNote {
+    string: try whole_number(string),
+    fret: try whole_number(fret),
+    link,
+    bent_to: if bend is some(digits) { try whole_number(digits) } else { none },
+    has_vibrato: rest.ends_with("v"),
+  }
 }
 
 fn malformed_note(token: Token) -> Problem {
-  if token.text.contains(":x") {
-    return token.unexpected("a muted note by itself, such as 6:x")
+  wanted = match token.text.cut(':').1 {
+    some(frets) if frets.has('x') => "a muted note by itself, such as 6:x"
+    some(frets) if frets.has('b') or frets.has('v') => "a bend or vibrato, such as 3:7b9 or 3:7b9v"
+    else => "a string and a fret, such as 3:5"
   }
 
-  token.unexpected("a string and a fret, such as 3:5")
+  token.unexpected(wanted)
 }
 
 fn add_note(edit strings: Strings, token: Token) {
@@ -140,7 +156,18 @@ fn WrittenNote.sound(self, token: Token) -> Sound {
   number = @fret else return :muted
   fret = Fret.of(number)
     else fail token.problem("there's no fret {number}: they go from 0 to {music.highest_fret}")
-  :note(Note { fret, link: @link })
+  var note = Note { fret, link: @link, has_vibrato: @has_vibrato }
+  if @bent_to is some(target) {
+    if not 1 <= target - fret <= music.widest_bend {
+      fail token.problem(
+        "a bend goes up by 1 to {music.widest_bend} frets, not from {fret} to {target}"
+      )
+    }
+
+    note.bend = Bend(target - fret)
+  }
+
+  :note(note)
 }
 
 fn parse_length(text: Str) -> Length? {

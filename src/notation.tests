@@ -62,13 +62,34 @@ test "a note has at most one link" {
     == "5: expected a string and a fret, such as 3:5, but found `{note}`"
 }
 
+test "a bend and then vibrato may follow any note, and a bend may sound above the neck" {
+  sounds = bar_of("3:0b1/4 3:0v s3:7b9v ~3:36b42 |").beats.map(beat => beat.strings[2])
+  expect sounds == [
+    :note(Note { fret: 0, bend: 1 }),
+    :note(Note { fret: 0, has_vibrato: true }),
+    :note(Note { fret: 7, link: :slide, bend: 2, has_vibrato: true }),
+    :note(Note { fret: 36, link: :tie, bend: 6 }),
+  ]
+}
+
+test "any other bend or vibrato is refused at its note" {
+  target = each(0, 6, 7, 14, Int.max_value())
+  expect refusal("(1:0 3:7b{target})/1 |")
+    == "5: a bend goes up by 1 to 6 frets, not from 7 to {target}"
+  expect refusal("3:37b38/1 |") == "0: there's no fret 37: they go from 0 to 36"
+
+  note = each("3:7b", "3:b9", "3:7bv", "3:7vb9", "3:7vv", "3:7b9b10", "3:7b+9", "3:7b9r7", "3:v")
+  expect refusal("(1:0 {note})/1 |")
+    == "5: expected a bend or vibrato, such as 3:7b9 or 3:7b9v, but found `{note}`"
+}
+
 test "a muted note has its string to itself, and takes nothing else" {
   expect bar_of("(6:x 1:x)/1 |").beats[0].strings
     == [:muted, :silent, :silent, :silent, :silent, :muted]
   expect refusal("(2:x 2:3)/1 |") == "5: string 2 already has a note in this chord"
   expect refusal("7:x/1 |") == "0: there's no string 7: they go from 1 to 6"
 
-  note = each("~6:x", "h6:x", "p6:x", "s6:x")
+  note = each("~6:x", "h6:x", "p6:x", "s6:x", "6:xv", "6:xb2", "6:2bx")
   expect refusal("{note}/1 |")
     == "0: expected a muted note by itself, such as 6:x, but found `{note}`"
 }

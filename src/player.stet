@@ -220,7 +220,12 @@ fn Player.explain(self, broken: Unplayable, name: BarName, beats: [Beat]) -> Pro
     "when bar {name} opens the song"
   }
 
-  fault = explain_link(broken.link, broken.cause, broken.string + 1, broken.fret)
+  string = broken.string + 1
+  fault = match broken.fault {
+    :broken(link, cause) => explain_link(link, cause, string, broken.fret)
+    :open_bend => "can't play the bend on {string}:{broken.fret}: string {string} is open"
+  }
+
   Problem { offset: beats[broken.beat].offset, message: "{fault} {moment}" }
 }
 

@@ -86,13 +86,21 @@ fn Composer.notes(
     if earlier is some(held) and @one_in(tie_odds) {
       notes.push(ModelNote { ..held, lead: "~" })
     } else if has_drone and string == @drone_string {
-      notes.push(ModelNote { string, fret: drone_fret })
+      // Some bars end elsewhere, so that a slide after them may go either way.
+      fret = if @ornament_in(4) { 2 * @rng.below(7) } else { drone_fret }
+      notes.push(ModelNote { string, fret })
     } else if earlier is some(held) and @ornament_in(4) {
       notes.push(@move_from(held))
     } else if @one_in(5) {
       fret = if @one_in(12) { @rng.below(37) } else { 2 + @rng.below(11) }
       notes.push(ModelNote { string, fret, lead: if @one_in(200) { "~" } else { "" } })
     }
+  }
+
+  for edit note in notes {
+    is_bent = @ornament_in(if note.fret == 0 { 6 } else { 3 })
+    note.bent_to = if is_bent { note.fret + 1 + @rng.below(6) } else { none }
+    note.has_vibrato = @ornament_in(6)
   }
 
   notes
@@ -235,7 +243,10 @@ pub fn compose(seed: Int, style: Style) -> ModelSong {
   ModelSong { time, riffs: composer.riffs, lines }
 }
 
-fn write_note(note: ModelNote) -> Text { "{note.lead}{note.string}:{note.fret}" }
+fn write_note(note: ModelNote) -> Text {
+  bend = if note.bent_to is some(fret) { "b{fret}" } else { "" }
+  "{note.lead}{note.string}:{note.fret}{bend}{if note.has_vibrato { "v" } else { "" }}"
+}
 
 fn write_notes(beat: ModelBeat) -> Text {
   notes = beat.notes.map(write_note) + beat.muted_strings.map(string => "{string}:x")

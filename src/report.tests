@@ -290,7 +290,7 @@ test "a random song is played as the model plays it" (seed: Int, style: Style) {
 const song_count = 5000
 
 fn can_end_in(style: Style, outcome: Outcome) -> Bool {
-  style is :ornate or outcome is not :broken_move
+  style is :ornate or outcome is not :broken_move | :open_bend
 }
 
 test "thousands of songs agree with the model, and end in every way" {
@@ -344,6 +344,27 @@ test "the random songs carry ties on every string into shifted bars that are pla
   expect strings.size == 6
 }
 
+test "the random songs have every sign over a bar line, and some that differ when played again" {
+  set_time_limit(120s)
+  var signs = Set<Text>(), changes = Set<Text>()
+  for seed in 0..song_count {
+    performance = model.play(random_songs.compose(seed, :ornate))
+    if performance.outcome != :finished { continue }
+
+    var first_heard = Map<Text, HeardBeat>()
+    for bar in performance.heard {
+      first = first_heard.get_or_insert(bar.label, bar.beats[0])
+      for string, note in bar.beats[0].strings {
+        signs.add(note.first_bytes(1))
+        changes.add(first.strings[string].first_bytes(1) + note.first_bytes(1))
+      }
+    }
+  }
+
+  expect ["h", "p", "/", "\\", "r"].all(sign => signs.has(sign))
+  expect ["/\\", "\\/", "r(", "(r"].all(change => changes.has(change))
+}
+
 test "a damaged song is played or refused, and never crashes" (seed: Int, at: u16, piece: Piece) {
   text = random_songs.write(random_songs.compose(seed, each(Style.all)))
   cut = Int(at) % text.size
@@ -365,6 +386,8 @@ table Piece  | text: Str {
   slash      | "/"
   tie        | "~"
   slide      | "s"
+  bend       | "b"
+  vibrato    | "v"
   mute       | "x"
   minus      | "-"
   zero       | "0"

@@ -98,6 +98,7 @@ table Sign   | text: Str {
   pull_off   | "p"
   slide_up   | "/"
   slide_down | `\`
+  release    | "r"
 }
 
 // Returns the sign that goes before what a string plays in one of a bar's beats.
@@ -107,7 +108,7 @@ fn sign_for(previous: PlayedBar?, played: PlayedBar, at: Size, string: Size) -> 
   before = if at > 0 { played.bar.beats.get(at - 1) } else { previous?.bar.beats.last() }
   some(:note(held)) = before?.strings[string] else panic("the player refuses a link from no note")
   match link {
-    :tie => none
+    :tie => if note.bend < held.bend { :release } else { none }
     :hammer_on => :hammer_on
     :pull_off => :pull_off
     :slide => if held.fret < note.fret { :slide_up } else { :slide_down }
@@ -130,7 +131,11 @@ fn sound_text(sound: Sound) -> Text {
 }
 
 fn note_text(note: Note) -> Text {
-  if note.link == :tie { "({note.fret})" } else { "{note.fret}" }
+  var text = "{note.fret}"
+  if note.bend > 0 { text += "b{note.fret + note.bend}" }
+  if note.link == :tie { text = "({text})" }
+  if note.has_vibrato { text += "~" }
+  text
 }
 
 fn length_text(beat: Beat) -> Text {

@@ -59,6 +59,11 @@ test "a slide keeps its direction at the start of a line" {
   expect drawn("| 3:9/1 | tempo 60 | s3:7/1 |").contains("\nG |\\7---------|\n")
 }
 
+test "only a tied note that's bent less is a release" {
+  expect drawn("| 3:7b9/8 ~3:7b10v ~3:7b10 ~3:7b8v 3:7 ~3:7b9 h3:8b9 ~3:8 |")
+    .contains("\nG |-7b9-(7b10)~-(7b10)r(7b8)~-7--(7b9)h8b9r(8)-|\n")
+}
+
 test "a change starts a new line, which says just what changed" {
   page = drawn("| r/1 | tempo 120 | r/1 | tuning D A D F# A D | r/1 | tempo 60 time 2/2 | r/1 |")
   expect page.lines().filter(line => line.starts_with("[")).join("")
