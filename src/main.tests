@@ -54,6 +54,34 @@ test "a mistake is reported with its line and column" with scenarios {
   })
 }
 
+test "a note that can't be played is reported at its beat, and a bad bend at its note"
+    with scenarios {
+  (song, message) = each(
+    (
+      "| 3:5/1 |\nrepeat 2 \{\n  | h3:7/2 3:9 |\n}\n",
+      "3:5: can't play the hammer-on to 3:7: string 3 is at fret 9 and not a lower one"
+        + " when bar 2 follows bar 2",
+    ),
+    (
+      "riff cry \{ | 3:2b4/1 | }\nplay cry\nplay cry -2\n",
+      "1:14: can't play the bend on 3:0: string 3 is open when bar cry.1-2 follows bar cry.1",
+    ),
+    (
+      "| 6:5/2 6:x | p6:3/1 |\n",
+      "1:15: can't play the pull-off to 6:3: string 6 is muted when bar 2 follows bar 1",
+    ),
+    (
+      "| 3:5/2 (1:0 s3:5) |\n",
+      "1:9: can't play the slide to 3:5: string 3 is at fret 5 already in bar 1",
+    ),
+    ("| 3:7/1 |\nstop\n| 3:7b14/1 |\n", "3:3: a bend goes up by 1 to 6 frets, not from 7 to 14"),
+  )
+
+  with_tool(() => {
+    expect run_command("", input: song) == CommandResult { exit_code: 1, stderr: "-:{message}\n" }
+  })
+}
+
 test "input that can't be read exits with 2" with scenarios {
   with_tool(() => {
     expect run_command("x")

@@ -136,6 +136,121 @@ test "`last time` is for that one bar, and for any that replaces it" {
     """
 }
 
+test "every kind of note is drawn, alone and in chords" {
+  song = """
+    tempo 80
+    | 3:5/8 h3:7 p3:5 s3:9 s3:7 (4:x 3:x) 3:7b9v/4 |
+    | (3:12 2:12)/16 (h3:14 ~2:12) (p3:12 1:12) 6:x (3:7 2:8)/4 (s3:9 s2:10v)/2 |
+    """
+
+  expect output(song) == """
+    [tuning E A D G B E, tempo 80, time 4/4]
+        1                        2
+    E |------------------------|---------12--------------|
+    B |------------------------|-12-(12)-------8--/10~---|
+    G |-5-h7-p5-/9-\\7--x--7b9~-|-12h14--p12----7--/9-----|
+    D |----------------x-------|-------------------------|
+    A |------------------------|-------------------------|
+    E |------------------------|------------x------------|
+        8  8  8  8  8  8  4      16 16   16 16 4   2
+
+    Duration: 0:06.000 (2 bars)
+    Never reached: none
+
+    """
+}
+
+test "a bend is made, held and released, and a repeat may release it only once" {
+  song = """
+    | 2:8b10/2 ~2:8b10/4 ~2:8b9/8 ~2:8 |
+    | p2:5/4 ~2:5b7 h2:8 ~2:8b10 |
+    repeat 2 \{ | ~2:8v/2 2:8 | }
+    """
+
+  expect output(song) == """
+    [tuning E A D G B E, tempo 120, time 4/4]
+        1                        2                      3             3
+    E |------------------------|----------------------|-------------|-------------|
+    B |-8b10--(8b10)r(8b9)r(8)-|p5---(5b7)h8---(8b10)-|r(8)~--8-----|-(8)~--8-----|
+    G |------------------------|----------------------|-------------|-------------|
+    D |------------------------|----------------------|-------------|-------------|
+    A |------------------------|----------------------|-------------|-------------|
+    E |------------------------|----------------------|-------------|-------------|
+        2     4      8     8     4   4     4   4        2     2       2     2
+
+    Duration: 0:08.000 (4 bars)
+    Never reached: none
+
+    """
+}
+
+test "one slide goes up, and after a jump goes down" {
+  song = """
+    | 4:5/1 |
+    mark segno
+    | s4:7/2 ~4:7v |
+    jump coda after segno
+    | h4:9/1 |
+    jump segno
+    | h1:0b2/1 |
+    mark coda
+    | p4:0/1 |
+    """
+
+  expect output(song) == """
+    [tuning E A D G B E, tempo 120, time 4/4]
+        1           2             3           2             5
+    E |-----------|-------------|-----------|-------------|-----------|
+    B |-----------|-------------|-----------|-------------|-----------|
+    G |-----------|-------------|-----------|-------------|-----------|
+    D |-5---------|/7-----(7)~--|h9---------|\\7-----(7)~--|p0---------|
+    A |-----------|-------------|-----------|-------------|-----------|
+    E |-----------|-------------|-----------|-------------|-----------|
+        1           2     2       1           2     2       1
+
+    Duration: 0:10.000 (5 bars)
+    Never reached:
+      bar 4 (line 7)
+
+    """
+}
+
+test "links, bends and muted notes are played in shifted riffs and last bars" {
+  song = """
+    riff lick \{ | s3:2/4 6:x 3:0b2 ~3:0 | 3:4/1 | }
+    | 3:0/1 |
+    play lick +5
+    play lick +1 last | h3:3/2 1:36b38 |
+    riff chug \{ | 6:x/2 5:7b8 | }
+    play chug -6
+    """
+
+  expect output(song) == """
+    [tuning E A D G B E, tempo 120, time 4/4]
+        1           lick.1+5          lick.2+5    lick.1+1          2
+    E |-----------|-----------------|-----------|-----------------|-------36b38-|
+    B |-----------|-----------------|-----------|-----------------|-------------|
+    G |-0---------|/7-------5b7r(5)-|-9---------|\\3-------1b3r(1)-|h3-----------|
+    D |-----------|-----------------|-----------|-----------------|-------------|
+    A |-----------|-----------------|-----------|-----------------|-------------|
+    E |-----------|-----x-----------|-----------|-----x-----------|-------------|
+        1           4   4   4   4     1           4   4   4   4     2     2
+
+        chug.1-6
+    E |-------------|
+    B |-------------|
+    G |-------------|
+    D |-------------|
+    A |-------1b2---|
+    E |-x-----------|
+        2     2
+
+    Duration: 0:12.000 (6 bars)
+    Never reached: none
+
+    """
+}
+
 // Returns how many bytes are printed, and fails if that takes too much memory for the text's size.
 // A jump at every depth takes more steps than a song may, so the limit is raised.
 fn unroll_in_proportion(text: Str) -> Int {
