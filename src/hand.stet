@@ -86,7 +86,7 @@ fn Hand.obstacle(self, string: Int, link: Link, fret: Fret, now: Tuning) -> Caus
   match @held[string] {
     :silent => :silent
     :muted => :muted
-    :note(held) if not can_move(link, (fret - held.fret).sign()) => :wrong_fret(held.fret)
+    :note(held) if not can_move(link, (Int(fret) - held.fret).sign()) => :wrong_fret(held.fret)
     :note(_) if @tuning.pitches[string].semitone() != now.pitches[string].semitone() => :retuned
     :note(_) => none
   }

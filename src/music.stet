@@ -7,7 +7,8 @@ pub const highest_fret = 36
 // double-dotted 64th in a triplet.
 pub const ticks_per_whole = 768
 
-pub type Fret = Int where 0 <= it <= highest_fret
+// A fret and a bend are bytes, since every beat has room for six of each.
+pub type Fret = u8 where it <= highest_fret
 
 // The fraction of a whole note, so 4 is a quarter note.
 pub type NoteValue = Int where it is 1 | 2 | 4 | 8 | 16 | 32 | 64
@@ -50,7 +51,7 @@ pub type Link = tie | hammer_on | pull_off | slide
 
 // How many frets higher a note sounds for being bent, so a shift has no need to change it.
 pub const widest_bend = 6
-pub type Bend = Int where 0 <= it <= widest_bend
+pub type Bend = u8 where it <= widest_bend
 
 pub data Note { fret: Fret, link: Link? = none, bend: Bend = 0, has_vibrato: Bool = false }
 

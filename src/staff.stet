@@ -78,7 +78,9 @@ fn draw_bar(previous: PlayedBar?, played: PlayedBar) -> Drawing {
         strings[i] += sign.text
       }
 
-      strings[i] += sound_text(sound).pad_end(width, '-')
+      text = sound_text(sound)
+      strings[i] += text
+      for _ in text.size..width { strings[i].push('-') }
     }
 
     lengths += length_text(beat).pad_end(width)
