@@ -40,7 +40,7 @@ pub type Player {
 
 spec fn Player.beats_heard(self) -> Int { @heard.sum(played => played.bar.beats.size) }
 
-spec fn last_notes(bar: Bar) -> Strings { bar.beats.last()?.strings else music.silence }
+pub spec fn last_notes(bar: Bar) -> Strings { bar.beats.last()?.strings else music.silence }
 
 // Each beat can follow the one before it, which may be in the bar before. A song opens on silence.
 pub spec fn may_follow(previous: PlayedBar?, played: PlayedBar) -> Bool {

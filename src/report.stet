@@ -40,6 +40,15 @@ fn draw<E>(song: Song, limit: Size, edit staff: Staff, print: fn([u8]) fails E) 
 
   claim if succeeds { score.is_performance(song, staff.drawn) }
 
+  // No bend is ever drawn on an open string.
+  claim every played in staff.drawn {
+    every beat in played.bar.beats {
+      every sound in beat.strings {
+        if sound is :note(note) and note.bend > 0 { note.fret > 0 }
+      }
+    }
+  }
+
   player.perform(song, played => print(staff.add(played)), limit)
 }
 

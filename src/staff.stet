@@ -1,6 +1,6 @@
 // Draws played bars as tablature, a line of bars at a time.
-import ./music { Beat, Length, Note, Sound }
-import ./player { PlayedBar }
+import ./music { Beat, Length, Note, Sound, Strings }
+import ./player { PlayedBar, may_follow }
 
 const page_width = 80
 const ticks_per_column = music.ticks_per_whole / 8
@@ -26,12 +26,16 @@ pub type Staff {
   // Every bar that it was given, in order.
   pub readonly drawn: ProofOnly<List<PlayedBar>> = proof_only([]),
 }
+  claim @previous == @drawn.last()
 
 pub fn Staff.new() -> Staff { Staff {} }
 
 // Adds a bar, and returns any text that's now ready to print.
 pub fn Staff.add(edit self, played: PlayedBar) -> Text {
   claim @drawn == old @drawn + [played]
+
+  // Every sign is chosen from this bar and the one that was drawn just before it.
+  claim before sign_for(previous, bar, _, _) { previous == (old @drawn).last() and bar == played }
 
   @drawn = proof_only(@drawn + [played])
   drawing = draw_bar(@previous, played)
@@ -103,8 +107,36 @@ table Sign   | text: Str {
   release    | "r"
 }
 
+// What each sign, or the lack of one, tells a reader about a note and the one played before it.
+spec fn is_true_sign(sign: Sign?, before: Sound, sound: Sound) -> Bool {
+  :note(note) = sound else return sign is none
+  link = note.link else return sign is none
+  :note(held) = before else return false
+  match sign {
+    some(:hammer_on) => link is :hammer_on and held.fret < note.fret
+    some(:pull_off) => link is :pull_off and held.fret > note.fret
+    some(:slide_up) => link is :slide and held.fret < note.fret
+    some(:slide_down) => link is :slide and held.fret > note.fret
+    some(:release) => link is :tie and held.fret == note.fret and held.bend > note.bend
+    none => link is :tie and held.fret == note.fret and held.bend <= note.bend
+  }
+}
+
+spec fn notes_before(previous: PlayedBar?, played: PlayedBar, at: Int) -> Strings {
+  if played.bar.beats.get(at - 1) is some(beat) { return beat.strings }
+  if previous is some(earlier) { player.last_notes(earlier.bar) } else { music.silence }
+}
+
 // Returns the sign that goes before what a string plays in one of a bar's beats.
 fn sign_for(previous: PlayedBar?, played: PlayedBar, at: Size, string: Size) -> Sign? {
+  require at < played.bar.beats.size and string < music.string_count
+
+  // `report.draw` claims that each bar that's drawn may follow the one before it.
+  claim if may_follow(previous, played) {
+    before = notes_before(previous, played, at)
+    is_true_sign(result, before[string], played.bar.beats[at].strings[string])
+  }
+
   :note(note) = played.bar.beats[at].strings[string] else return none
   link = try note.link
   before = if at > 0 { played.bar.beats.get(at - 1) } else { previous?.bar.beats.last() }
