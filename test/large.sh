@@ -68,6 +68,12 @@ expect_duration '0:02.000 (1 bar)'
 printf 'repeat 666666 { jump a mark a }\n| 1:0/2 r |\n' > song.tab
 expect_duration '0:02.000 (1 bar)'
 
+# So does this, with every kind of note. Each pass slides down from the one before.
+lick='(s3:5 2:5v)/8 (h3:7 s2:8) (~3:7b9 p2:5) (~3:7 6:x) 6:x 3:0 h3:36b42v s3:9'
+echo "| 3:9/2 3:9 | repeat 222222 { | $lick | }" > song.tab
+expect_duration '7407:26.000 (222,223 bars)'
+[ "$(grep '^G |' out | grep -oF '|\5-' | wc -l)" -eq 222222 ]
+
 # Plays song.tab, and checks that it's soon refused as too long, at the line and column given.
 expect_too_long() {
   code=0
