@@ -101,6 +101,23 @@ A shift moves both numbers of a bend, and a string that's open after the shift c
 note has only the bend and vibrato that are written on it. So `3:7 ~3:7b9` bends a held note,
 `3:7b9 ~3:7b9` holds a bend, and `3:7b9 ~3:7` releases it, which is drawn as `r(7)`.
 
+The signs `h`, `p`, `/`, `\` and `r` take the place of the dash before their note. So this song:
+
+    | 3:5/8 h3:7 p3:5 s3:9 s3:7 (4:x 3:x) 3:7b9v/4 | ~3:7b9/2 ~3:7 |
+
+is drawn like this:
+
+        1                        2
+    E |------------------------|-------------|
+    B |------------------------|-------------|
+    G |-5-h7-p5-/9-\7--x--7b9~-|-(7b9)r(7)---|
+    D |----------------x-------|-------------|
+    A |------------------------|-------------|
+    E |------------------------|-------------|
+        8  8  8  8  8  8  4      2     2
+
+A note that can't be played is refused at its beat, and only if it's reached.
+
 ### Settings
 These go between bars.
 
@@ -164,7 +181,7 @@ means and how many steps it takes, apart from the code that plays it.
 Proved:
 - **The bars that are drawn are the whole song, in playing order,** by the rules above for repeats,
   endings, jumps and riffs. None is left out or added. A song that was read is refused only if it
-  can't be played by those rules, or is too long.
+  can't be played by those rules and the ones for notes, or is too long.
 - **Playing ends, and never goes past the limit,** even in a song that's refused. Steps are counted
   just as above. No song of more than 2,000,000 is accepted, and none within that is called too long.
   That it ends is proved of the silent rehearsal that comes before any output. The song is then played
@@ -181,8 +198,15 @@ Proved:
   or waiting leaves the player in place.
 - **Each tie continues the same string and fret, at the same pitch, from the beat drawn before it,**
   across bar lines, jumps and shifts.
-- **A shift moves each fret by that much,** and keeps its string, its tie and its length. It's
-  refused only if a note would leave the neck.
+- **Each hammer-on, pull-off and slide comes from the note drawn before it on its string,** in the
+  same way. That's at a lower fret, a higher one or any other, as each needs, and isn't muted or retuned.
+- **The sign that's chosen for a note is true.** A slide's says which way it went that time, and a
+  tied note gets `r` just when it's bent less than the note before it. Writing the sign in its place on
+  the page is only tested.
+- **No open string is ever bent,** even after a shift.
+- **A shift moves each fret by that much,** and keeps its string, its length and how it's played,
+  with the width of any bend. It leaves muted notes alone, and is refused only if a fret would leave
+  the neck.
 - **Each bar has the tempo and tuning that the player last came to,** whatever jumps came between.
 - **The duration is the exact sum of the bars that are drawn,** each at its own tempo, rounded once
   to the nearest millisecond. The count of bars is theirs too.
@@ -191,8 +215,8 @@ Proved:
   it's called endless within two laps of its loop, unless the limit comes first, is only tested.
 
 Only tested:
-- Reading the text: its notes, which time a bar is in (`last` bars too), how blocks nest, and where
-  each mark is.
+- Reading the text: its notes and bends, which time a bar is in (`last` bars too), how blocks nest,
+  and where each mark is.
 - Writing the text: drawing the bars and their names, and putting the duration and the list of bars
   never reached into words.
 - Which mistake a refusal names and where it points, that nothing else is printed, and the exit codes.
@@ -200,8 +224,9 @@ Only tested:
 
 Besides the examples, the output for thousands of random songs is read back and compared with that of
 a separate, plain player. They have chords, rests, dots, triplets, ties and retunings on every string,
-changes of time, and tempos that need rounding. That player counts steps too, and the two are also
-compared under low limits. test/large.sh plays very long, very deep and endless songs, and those at
-the limit and one step over. test/slow_steps.sh checks that songs which are too long are soon refused.
+changes of time, and tempos that need rounding. Half also have hammer-ons, pull-offs, slides, bends,
+vibrato and muted notes. That player counts steps too, and the two are also compared under low limits.
+test/large.sh plays very long, very deep and endless songs, and those at the limit and one step over.
+test/slow_steps.sh checks that songs which are too long are soon refused.
 Other tests check that the kind of line break changes nothing, and that memory keeps in proportion to
 the text.
