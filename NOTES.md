@@ -1,13 +1,17 @@
 # Notes
 
 ## Open questions about the spec
-None.
+- May a tie, hammer-on, pull-off or slide cross a move of the capo? The capo's ticket doesn't say.
+  By rules 4, 10 and 12 it may, and it's judged by the frets of the neck. So `| 3:5/1 | capo 2` may go
+  on with `~3:3` but not `~3:5`, and `s3:4` there is drawn as going up. Nothing asks whether a hand
+  could move the capo meanwhile, so even `| 3:1/1 | capo 2 | h3:0/1 |` is played. The other choice is
+  to refuse them all, as across a retuning.
 
 ## Rules that must always hold
 1. An alternate ending plays only on its numbered passes.
 2. A jump marked `once` is taken once.
 3. The note lengths in a bar fill its time exactly, `last` bars too.
-4. A tied note continues the same string and fret, in the order actually played.
+4. A tied note continues the same string and fret of the neck, in the order actually played.
 5. Tuning and tempo carry across every jump, and the duration is that of what was played.
 6. Every written bar is either played or listed as never reached, and never both.
 7. A song that would go on forever is refused, and a song that ends is never taken for one.
@@ -15,9 +19,13 @@ None.
    2,000,000 steps.
 9. A song within the limit is never called too long.
 10. Every hammer-on, pull-off, slide and release comes from the note really played before it on its
-    string, and goes the way that it's drawn, across bar lines, repeats, jumps and shifts.
-11. No open string is ever bent.
+    string, and goes the way that it's drawn, across bar lines, repeats, jumps, shifts and moves of
+    the capo.
+11. No open string is ever bent, even one that's open at the capo.
 12. No song that can be played by these rules is refused.
+13. Every bar is shown under the capo that the player last came to, whatever repeats and jumps came
+    between.
+14. A song with no `capo` prints just as it did before there was one.
 
 ## Other rules that a user would notice
 - Only the first mistake is reported. Mistakes in the text come before those in the playing.
@@ -36,7 +44,8 @@ None.
 - A bar that's never reached still has to be full and well written. But its ties, hammer-ons,
   pull-offs, slides and shifts aren't checked, and nor is a bend of an open string, even outside a riff.
 - A note that can't be played is reported at its beat, even inside a riff, and with its fret as
-  shifted. On a bar's first beat the message names the bar before too, even for a bend.
+  shifted. On a bar's first beat the message names the bar before too, even for a bend. If a fret
+  is wrong and the capo has just moved, it also says where both notes are on the neck.
 - Of the mistakes in one bar's playing, a shift off the neck comes first, then the earliest beat, then
   its thinnest string. A note's tie, hammer-on, pull-off or slide comes before its bend.
 - A slide may start or end on an open string, a pull-off may end on one, and one may have vibrato.
@@ -51,12 +60,13 @@ None.
   have separate names, and each is known outside the block that it's written in.
 - A bar after `last` is numbered with the song or the riff that it's written in.
 - A shift is at most 36 frets either way. One that takes a note off the neck is reported at the
-  song's `play`.
+  song's `play`. A shifted fret goes from 0 to 36 above the capo, so it can't go behind the capo.
 - A tuning has no octaves, and D# is the same pitch as Eb. A string that's retuned and then put back,
-  with no bar between, keeps its note for a tie, a hammer-on, a pull-off or a slide.
+  with no bar between, keeps its note for a tie, a hammer-on, a pull-off or a slide. A capo doesn't
+  make up for a retuning, even if the pitch comes out the same.
 - The duration is added up exactly, and rounded once to the millisecond. It's in minutes and seconds.
 - Lines of tablature wrap between bars at 80 columns, and a wider bar gets a line of its own. A change
-  of tuning, tempo or time starts a new line.
+  of tuning, capo, tempo or time starts a new line.
 - A song with no bars is played, and takes no time.
 - The text has to be UTF-8, and may have a byte-order mark. A line ends with LF, CR LF, a lone CR, or
   Unicode's next-line, line or paragraph separator.
