@@ -125,11 +125,17 @@ These go between bars.
 |-|-|-|
 | `tempo 96` | Quarter notes to the minute, from 1 to 999 | 120 |
 | `tuning D A D F# A D` | The open strings, from the thickest. A tie can't cross its string's retuning. | E A D G B E |
+| `capo 2` | The capo's fret, from 0 to 12 | 0, which is no capo |
 | `time 6/8` | The time of the bars that are written after it, with up to 99 beats | 4/4 |
 
-Tempo and tuning change when the player comes to them, and carry across jumps. So to get the first
-tempo back after a jump, write it after the mark. A bar keeps its written time across jumps. A pickup
-bar needs its own time, such as `time 1/4`.
+Tempo, tuning and capo change when the player comes to them, and carry across jumps. So to get the
+first tempo back after a jump, write it after the mark. A bar keeps its written time across jumps. A
+pickup bar needs its own time, such as `time 1/4`.
+
+Frets count from the capo, and are written and drawn as they would be without it. With `capo 2`, `3:5`
+is played at the neck's seventh fret, and `3:0` is an open string. The capo shows in the heading, as in
+`[tuning E A D G B E, capo 2, tempo 96, time 4/4]`, unless the song opens without one. A bar with
+another capo than the bar before it starts a new line, under a heading such as `[capo 0]`.
 
 ### Riffs
 | Write | To |
@@ -166,8 +172,8 @@ refused, and so is a song that would never end.
 A song may take at most 2,000,000 steps, counted in playing order:
 - one for each beat played, whether a note, a chord or a rest;
 - one for each pass of a repeat that starts at its `{`;
-- one for each `play` (inside riffs too), `ending`, `jump`, `stop`, `tempo` and `tuning`, each time
-  the player comes to it, whether or not it does anything;
+- one for each `play` (inside riffs too), `ending`, `jump`, `stop`, `tempo`, `tuning` and `capo`,
+  each time the player comes to it, whether or not it does anything;
 - for a jump that's taken, one more for each repeat and ending around its mark.
 
 A longer song is refused as too long, at what took the step too many, or at the song's `play` if

@@ -30,6 +30,10 @@ test "each note, chord and rest takes a step, and so does each tempo and tuning"
     == "1:0 ~1:0 ( r tempo tuning"
 }
 
+test "a capo takes a step each time, even if it changes nothing" {
+  expect counted(`capo 0 repeat 2 { capo 2 } stop capo 3`) == "capo repeat capo repeat capo stop"
+}
+
 test "marks, times and what's never reached take no steps" {
   expect counted(`mark a time 2/4 riff b { | r/2 | } stop | r/2 | tempo 60`) == "stop"
 }

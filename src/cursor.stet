@@ -79,7 +79,7 @@ pub fn Cursor.step_ahead(self) -> Size? {
   block = @song.blocks[frame.block]
   match block.items.get(frame.done) {
     some(:block(inner)) => @song.blocks[inner].offset
-    some(:action(:tempo(_, offset) | :tuning(_, offset))) => offset
+    some(:action(:tempo(_, offset) | :tuning(_, offset) | :capo(_, offset))) => offset
     some(:action(:jump(id))) => @song.jumps[id].offset
     some(:action(:play(_, _))) => none
     none => if block.kind is :repeat(times) and frame.pass < times { block.offset } else { none }

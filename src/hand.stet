@@ -1,14 +1,14 @@
 // Holds notes from one beat to the next, and refuses a note that can't be played from them.
 import ./music { Beat, Fret, Link, Strings }
-import ./tuning { Tuning }
+import ./tuning { Setup }
 
-// The last beat that was played, and how the guitar was tuned for it.
-pub type Hand { pub readonly held: Strings, pub readonly tuning: Tuning }
+// The last beat that was played, and how the guitar was set up for it.
+pub type Hand { pub readonly held: Strings, pub readonly setup: Setup }
 
 pub fn Hand.new() -> Hand {
   claim every sound in result.held { sound is :silent }
 
-  Hand { held: music.silence, tuning: tuning.standard }
+  Hand { held: music.silence, setup: Setup {} }
 }
 
 pub type Cause = silent | muted | wrong_fret(Int) | retuned
@@ -18,11 +18,11 @@ pub type Fault = broken(Link, Cause) | open_bend
 pub data Unplayable { beat: Int, string: Int, fret: Int, fault: Fault }
 
 // Each linked note comes from a fret that suits it on the same string, which hasn't been retuned.
-pub spec fn can_follow(before: Strings, was: Tuning, strings: Strings, now: Tuning) -> Bool {
+pub spec fn can_follow(before: Strings, was: Setup, strings: Strings, now: Setup) -> Bool {
   every i in 0..music.string_count {
     if strings[i] is :note(note) and note.link is some(link) {
       before[i] is :note(held)
-        and was.pitches[i].semitone() == now.pitches[i].semitone()
+        and was.tuning.pitches[i].semitone() == now.tuning.pitches[i].semitone()
         and match link {
           :tie => held.fret == note.fret
           :hammer_on => held.fret < note.fret
@@ -39,7 +39,7 @@ pub spec fn bends_no_open_string(strings: Strings) -> Bool {
   }
 }
 
-pub spec fn can_play(held: Strings, was: Tuning, beats: [Beat], now: Tuning) -> Bool {
+pub spec fn can_play(held: Strings, was: Setup, beats: [Beat], now: Setup) -> Bool {
   every at in 0..beats.size {
     bends_no_open_string(beats[at].strings)
       and if at == 0 {
@@ -50,25 +50,25 @@ pub spec fn can_play(held: Strings, was: Tuning, beats: [Beat], now: Tuning) -> 
   }
 }
 
-pub fn Hand.play(edit self, beats: [Beat], now: Tuning) {
-  claim succeeds == can_play(old @held, old @tuning, beats, now)
-  claim if succeeds and beats.last() is some(last) { @held == last.strings and @tuning == now }
+pub fn Hand.play(edit self, beats: [Beat], now: Setup) {
+  claim succeeds == can_play(old @held, old @setup, beats, now)
+  claim if succeeds and beats.last() is some(last) { @held == last.strings and @setup == now }
 
   for at, beat in beats {
     invariant if at == 0 {
       self == old self
     } else {
-      @held == beats[at - 1].strings and @tuning == now
+      @held == beats[at - 1].strings and @setup == now
     }
 
     @check(at, beat.strings, now)
     @held = beat.strings
-    @tuning = now
+    @setup = now
   }
 }
 
-fn Hand.check(self, beat: Int, strings: Strings, now: Tuning) {
-  claim succeeds == (can_follow(@held, @tuning, strings, now) and bends_no_open_string(strings))
+fn Hand.check(self, beat: Int, strings: Strings, now: Setup) {
+  claim succeeds == (can_follow(@held, @setup, strings, now) and bends_no_open_string(strings))
 
   for string in 0..music.string_count {
     :note(note) = strings[string] else continue
@@ -82,12 +82,13 @@ fn Hand.check(self, beat: Int, strings: Strings, now: Tuning) {
 }
 
 // Returns why a link can't lead from what a string holds to this fret, or none if it can.
-fn Hand.obstacle(self, string: Int, link: Link, fret: Fret, now: Tuning) -> Cause? {
+fn Hand.obstacle(self, string: Int, link: Link, fret: Fret, now: Setup) -> Cause? {
   match @held[string] {
     :silent => :silent
     :muted => :muted
     :note(held) if not can_move(link, (Int(fret) - held.fret).sign()) => :wrong_fret(held.fret)
-    :note(_) if @tuning.pitches[string].semitone() != now.pitches[string].semitone() => :retuned
+    :note(_) if @setup.tuning.pitches[string].semitone() != now.tuning.pitches[string].semitone() =>
+      :retuned
     :note(_) => none
   }
 }

@@ -2,11 +2,11 @@
 import ./music { Bar, Beat, Bend, Dots, Fret, Length, Link, Meter, Note, NoteValue, Sound, Strings }
 import ./problem { Problem }
 import ./tokens { Token, Tokens, whole_number }
-import ./tuning { Pitch, Tuning }
+import ./tuning { Capo, Pitch, Tuning }
 
 // Reads a time signature, such as `6/8`.
 pub fn read_meter(edit tokens: Tokens) -> Meter {
-  count = tokens.number("a number of beats", music.most_beats)
+  count = tokens.number("a number of beats", 1, music.most_beats)
   tokens.demand("/")
   below = tokens.next()
   unit = note_value(below.text) else fail below.unexpected("1, 2, 4, 8, 16, 32 or 64")
@@ -23,6 +23,10 @@ pub fn read_tuning(edit tokens: Tokens) -> Tuning {
   }
 
   Tuning { pitches }
+}
+
+pub fn read_capo(edit tokens: Tokens) -> Capo {
+  Capo(tokens.number("a fret for the capo", 0, tuning.highest_capo))
 }
 
 // Reads a fret shift, such as `+5`. It's 0 if there's none.

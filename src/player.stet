@@ -10,13 +10,13 @@ import ./score { are_played_as, entries, entries_for }
 import ./song { BarId, BarName, Part, Song, are_sound }
 import ./steps
 import ./stopwatch { Stopwatch }
-import ./tuning { Tuning }
+import ./tuning { Setup }
 
-pub data PlayedBar { id: BarId, name: BarName, bar: Bar, tempo: Tempo, tuning: Tuning }
+pub data PlayedBar { id: BarId, name: BarName, bar: Bar, tempo: Tempo, setup: Setup }
 
 pub type Player {
   pub readonly tempo: Tempo = 120,
-  pub readonly tuning: Tuning = tuning.standard,
+  pub readonly setup: Setup = Setup {},
   pub readonly bars_played: Int = 0,
   pub readonly stopwatch: Stopwatch = Stopwatch.new(),
   reached: Set<BarId> = Set(),
@@ -34,7 +34,7 @@ pub type Player {
   }
   claim are_playable(@heard)
   claim match @heard.last() {
-    some(played) => @hand.held == last_notes(played.bar) and @hand.tuning == played.tuning
+    some(played) => @hand.held == last_notes(played.bar) and @hand.setup == played.setup
     none => @hand.held == music.silence
   }
 
@@ -44,9 +44,9 @@ pub spec fn last_notes(bar: Bar) -> Strings { bar.beats.last()?.strings else mus
 
 // Each beat can follow the one before it, which may be in the bar before. A song opens on silence.
 pub spec fn may_follow(previous: PlayedBar?, played: PlayedBar) -> Bool {
-  PlayedBar { bar, tuning: now, .. } = played
+  PlayedBar { bar, setup: now, .. } = played
   match previous {
-    some(earlier) => can_play(last_notes(earlier.bar), earlier.tuning, bar.beats, now)
+    some(earlier) => can_play(last_notes(earlier.bar), earlier.setup, bar.beats, now)
     none => can_play(music.silence, now, bar.beats, now)
   }
 }
@@ -80,14 +80,15 @@ pub fn perform<E>(
     spec done = actions_in(song, route.moves.count)
 
     invariant route.follows(song) and are_played_as(song, entries(song, done), player.heard)
-    invariant player.tempo == score.tempo_after(done) and player.tuning == score.tuning_after(done)
+    invariant player.tempo == score.tempo_after(done) and player.setup == score.setup_after(done)
     invariant budget.limit == limit and budget.spent == steps.taken_by(song, route.moves.count)
     invariant player.beats_heard() <= budget.spent
     decreases budget.left()
 
     match action {
       :tempo(tempo, _) => player.tempo = tempo
-      :tuning(retuned, _) => player.tuning = retuned
+      :tuning(retuned, _) => player.setup.tuning = retuned
+      :capo(capo, _) => player.setup.capo = capo
       :jump(_) => {}
       :play(part, offset) => {
         var unfolding = riffs.unfold(song, part)
@@ -97,7 +98,7 @@ pub fn perform<E>(
           invariant player.heard.size <= due.size
             and are_played_as(song, due[..player.heard.size], player.heard)
           invariant due[player.heard.size..]
-            == entries_for(unfolding.to_come(), player.tempo, player.tuning)
+            == entries_for(unfolding.to_come(), player.tempo, player.setup)
           invariant budget.limit == limit
             and budget.spent + unfolding.plays_to_come() + steps.beats_in(song, unfolding.to_come())
               == steps.taken_by(song, route.moves.count)
@@ -115,7 +116,7 @@ pub fn perform<E>(
 
           proof score.shift_has_to_fit(song, route.moves.count, player.heard.size)
           bar = written.bar.shifted(shift) catch off { fail explain_shift(off, name, offset) }
-          spec next = PlayedBar { id, name, bar, tempo: player.tempo, tuning: player.tuning }
+          spec next = PlayedBar { id, name, bar, tempo: player.tempo, setup: player.setup }
           proof score.has_to_follow(song, route.moves.count, player.heard, next)
           listen(player.play(id, name, bar))
         }
@@ -148,7 +149,7 @@ pub fn Player.never_reached(self, song: Song) -> List<BarId> {
 }
 
 fn Player.play(edit self, id: BarId, name: BarName, bar: Bar) -> PlayedBar {
-  claim succeeds == can_play(old @hand.held, old @hand.tuning, bar.beats, old @tuning)
+  claim succeeds == can_play(old @hand.held, old @hand.setup, bar.beats, old @setup)
   claim if succeeds {
     result.bar == bar and @hand.held == bar.beats[bar.beats.size - 1].strings
   }
@@ -156,8 +157,8 @@ fn Player.play(edit self, id: BarId, name: BarName, bar: Bar) -> PlayedBar {
   claim if succeeds {
     result.id == id
       and result.tempo == old @tempo
-      and result.tuning == old @tuning
-      and @hand.tuning == result.tuning
+      and result.setup == old @setup
+      and @hand.setup == result.setup
   }
 
   claim if succeeds { @heard == old @heard + [result] }
@@ -167,19 +168,19 @@ fn Player.play(edit self, id: BarId, name: BarName, bar: Bar) -> PlayedBar {
   @bars_played += 1
   @reached.add(id)
   @previous_name = name
-  played = PlayedBar { id, name, bar, tempo: @tempo, tuning: @tuning }
+  played = PlayedBar { id, name, bar, tempo: @tempo, setup: @setup }
   @heard = proof_only(@heard + [played])
   played
 }
 
 fn Player.hand_after(self, name: BarName, beats: [Beat]) -> Hand {
-  claim succeeds == can_play(@hand.held, @hand.tuning, beats, @tuning)
+  claim succeeds == can_play(@hand.held, @hand.setup, beats, @setup)
   claim if succeeds and beats.last() is some(last) {
-    result.held == last.strings and result.tuning == @tuning
+    result.held == last.strings and result.setup == @setup
   }
 
   var hand = @hand
-  hand.play(beats, @tuning) catch broken { fail @explain(broken, name, beats) }
+  hand.play(beats, @setup) catch broken { fail @explain(broken, name, beats) }
   hand
 }
 
@@ -188,7 +189,7 @@ fn Player.check_opening(self, name: BarName, written: Bar, count: Size, shift: I
   require count <= written.beats.size
   claim if fails {
     every played: PlayedBar {
-      if played.bar.is_shift_of(written, shift) and played.tuning == @tuning {
+      if played.bar.is_shift_of(written, shift) and played.setup == @setup {
         not may_follow(@heard.last(), played)
       }
     }

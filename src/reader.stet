@@ -45,8 +45,9 @@ fn Reader.read_statement(edit self) {
     "play" => @add(:play(:riff(@read_call()), word.offset))
     "riff" => @read_riff()
     "time" => @scope.meter = notation.read_meter(edit @tokens)
-    "tempo" => @add(:tempo(@tokens.number("a tempo", music.fastest_tempo), word.offset))
+    "tempo" => @add(:tempo(@tokens.number("a tempo", 1, music.fastest_tempo), word.offset))
     "tuning" => @add(:tuning(notation.read_tuning(edit @tokens), word.offset))
+    "capo" => @add(:capo(notation.read_capo(edit @tokens), word.offset))
     "repeat" => @open_block(word, :repeat(read_times(edit @tokens)))
     "ending" => {
       if @open_blocks.is_empty() { fail word.problem("an ending has to be inside a repeat") }

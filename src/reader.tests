@@ -20,6 +20,17 @@ test "an unknown instruction or an impossible tempo is refused" {
   expect refusal("tempo 1000") == "6: expected a tempo from 1 to 999, but found `1000`"
 }
 
+test "a capo is at a fret from 0 to 12, and isn't moved inside a riff" {
+  expect refusal("capo {each(0..=12)}") == "accepted"
+
+  wanted = "5: expected a fret for the capo from 0 to 12, but found"
+  wrong = each("13", "256", "99999999999999999999", "-1", "+2", "2.5", "II", "|")
+  expect refusal("capo {wrong}") == "{wanted} `{wrong}`"
+  expect refusal("capo ") == "{wanted} the end of the song"
+  expect refusal(`riff a { capo 2 }`)
+    == "9: expected `|`, `play`, `time` or `}` in a riff, but found `capo`"
+}
+
 test "a tuning names all six strings" {
   expect refusal("tuning D A D G A | r/1 |")
     == "17: expected a pitch for string 1, such as E, F# or Bb, but found `|`"

@@ -7,7 +7,7 @@ import ./music { Tempo }
 import ./player { PlayedBar }
 import ./riffs { Cue }
 import ./song { Action, Song }
-import ./tuning { Tuning }
+import ./tuning { Capo, Setup, Tuning }
 
 // The tempo is the last one that the player came to, whatever jumps there have been since.
 pub spec fn tempo_after(actions: [Action]) -> Tempo {
@@ -15,16 +15,25 @@ pub spec fn tempo_after(actions: [Action]) -> Tempo {
   if last is :tempo(tempo, _) { tempo } else { tempo_after(actions[..actions.size - 1]) }
 }
 
-pub spec fn tuning_after(actions: [Action]) -> Tuning {
+spec fn tuning_after(actions: [Action]) -> Tuning {
   last = actions.last() else return tuning.standard
   if last is :tuning(retuned, _) { retuned } else { tuning_after(actions[..actions.size - 1]) }
 }
 
-// A bar that's to be played, and how.
-pub spec data Entry { cue: Cue, tempo: Tempo, tuning: Tuning }
+spec fn capo_after(actions: [Action]) -> Capo {
+  last = actions.last() else return 0
+  if last is :capo(capo, _) { capo } else { capo_after(actions[..actions.size - 1]) }
+}
 
-pub spec fn entries_for(cues: [Cue], tempo: Tempo, tuning: Tuning) -> [Entry] {
-  cues.map(cue => Entry { cue, tempo, tuning })
+pub spec fn setup_after(actions: [Action]) -> Setup {
+  Setup { tuning: tuning_after(actions), capo: capo_after(actions) }
+}
+
+// A bar that's to be played, and how.
+pub spec data Entry { cue: Cue, tempo: Tempo, setup: Setup }
+
+pub spec fn entries_for(cues: [Cue], tempo: Tempo, setup: Setup) -> [Entry] {
+  cues.map(cue => Entry { cue, tempo, setup })
 }
 
 pub spec fn entries(song: Song, actions: [Action]) -> [Entry] {
@@ -32,7 +41,7 @@ pub spec fn entries(song: Song, actions: [Action]) -> [Entry] {
   earlier = actions[..actions.size - 1]
   :play(part, _) = last else return entries(song, earlier)
   entries(song, earlier)
-    + entries_for(riffs.bars_of(song, part, 0), tempo_after(earlier), tuning_after(earlier))
+    + entries_for(riffs.bars_of(song, part, 0), tempo_after(earlier), setup_after(earlier))
 }
 
 pub spec fn is_played_as(song: Song, entry: Entry, played: PlayedBar) -> Bool {
@@ -40,7 +49,7 @@ pub spec fn is_played_as(song: Song, entry: Entry, played: PlayedBar) -> Bool {
     and song.bars.get(Int(played.id)) is some(written)
     and played.bar.is_shift_of(written.bar, entry.cue.shift)
     and played.tempo == entry.tempo
-    and played.tuning == entry.tuning
+    and played.setup == entry.setup
 }
 
 pub spec fn are_played_as(song: Song, due: [Entry], bars: [PlayedBar]) -> Bool {

@@ -2,7 +2,7 @@
 import ./directions
 import ./music { Bar, Tempo }
 import ./passes { Passes }
-import ./tuning { Tuning }
+import ./tuning { Capo, Tuning }
 
 pub type BarId = index of Song.bars
 pub type BlockId = index of Song.blocks
@@ -34,6 +34,7 @@ pub type Action =
   | play(Part, offset: Size)
   | tempo(Tempo, offset: Size)
   | tuning(Tuning, offset: Size)
+  | capo(Capo, offset: Size)
   | jump(JumpId)
 
 pub type Item = action(Action) | block(BlockId)

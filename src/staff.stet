@@ -1,6 +1,7 @@
 // Draws played bars as tablature, a line of bars at a time.
 import ./music { Beat, Length, Note, Sound, Strings }
 import ./player { PlayedBar, may_follow }
+import ./tuning { Setup }
 
 const page_width = 80
 const ticks_per_column = music.ticks_per_whole / 8
@@ -60,14 +61,16 @@ pub fn Staff.flush(edit self) -> Text { @line.take()?.text() else "" }
 
 fn describe_changes(previous: PlayedBar?, played: PlayedBar) -> Text {
   var changes = List<Text>()
-  if previous?.tuning != played.tuning { changes.push("tuning {played.tuning.text()}") }
+  Setup { tuning, capo } = played.setup
+  if previous?.setup.tuning != tuning { changes.push("tuning {tuning.text()}") }
+  if (previous?.setup.capo else 0) != capo { changes.push("capo {capo}") }
   if previous?.tempo != played.tempo { changes.push("tempo {played.tempo}") }
   if previous?.bar.meter != played.bar.meter { changes.push("time {played.bar.meter.text()}") }
   if changes.is_empty() { "" } else { "[{changes.join(", ")}]\n" }
 }
 
 fn draw_margin(played: PlayedBar) -> Drawing {
-  strings = played.tuning.pitches.map(pitch => "{pitch.text().pad_end(2)}|")
+  strings = played.setup.tuning.pitches.map(pitch => "{pitch.text().pad_end(2)}|")
   Drawing { names: "   ", strings, lengths: "   " }
 }
 

@@ -71,6 +71,12 @@ test "a change starts a new line, which says just what changed" {
   expect page.contains("\nD |-----------|\nA |-----------|\nF#|-----------|\n")
 }
 
+test "a heading has the capo after the tuning, but not if the song opens without one" {
+  page = drawn("capo 0 | r/1 | tempo 60 capo 2 tuning D A D G B E | r/1 | capo 0 | r/1 |")
+  expect page.lines().filter(line => line.starts_with("[")).join("")
+    == "[tuning E A D G B E, tempo 120, time 4/4][tuning D A D G B E, capo 2, tempo 60][capo 0]"
+}
+
 test "lines wrap between bars, and a bar wider than the page gets its own" {
   wide = "| 1:0/32 {"1:0 ".repeat(31)}|"
   page = drawn("| r/1 |".repeat(7) + wide + "| r/1 |")

@@ -7,7 +7,7 @@ import ./directions { Moves, Place, action_ahead, item_ahead, place_after }
 import ./riffs { Cue }
 import ./song { Action, JumpId, Song }
 
-// One for each pass that starts at its `{`, and each ending, jump, stop, tempo or tuning.
+// One for each pass that starts at its `{`, and each ending, jump, stop, tempo, tuning or capo.
 pub spec fn to_walk(song: Song, frames: [Frame]) -> Int {
   frame = frames.last() else return 0
   match item_ahead(song, frame) {

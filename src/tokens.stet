@@ -60,13 +60,13 @@ pub fn Tokens.name(edit self) -> Token {
   token
 }
 
-// Consumes a number from 1 to `highest`.
-pub fn Tokens.number(edit self, wanted: Str, highest: Int) -> Int {
-  claim if succeeds { 1 <= result <= highest }
+// Consumes a number from `lowest` to `highest`.
+pub fn Tokens.number(edit self, wanted: Str, lowest: Int, highest: Int) -> Int {
+  claim if succeeds { lowest <= result <= highest }
 
   token = @next()
-  if whole_number(token.text) is some(number) and 1 <= number <= highest { return number }
-  fail token.unexpected("{wanted} from 1 to {highest}")
+  if whole_number(token.text) is some(number) and lowest <= number <= highest { return number }
+  fail token.unexpected("{wanted} from {lowest} to {highest}")
 }
 
 // Reads a number that's only digits, with no sign.

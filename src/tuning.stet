@@ -1,4 +1,4 @@
-// The notes of the open strings.
+// The notes of the open strings, and the capo.
 import ./music
 
 table Letter | semitones: Int {
@@ -79,6 +79,13 @@ pub const standard = Tuning {
 pub fn Tuning.text(self) -> Text { @pitches.reversed().map(pitch => pitch.text()).join(" ") }
 
 expect standard.text() == "E A D G B E"
+
+// The fret of the neck that the capo is at, which is 0 if there's none.
+pub const highest_capo = 12
+pub type Capo = u8 where it <= highest_capo
+
+// How the guitar is set up for a bar.
+pub data Setup { tuning: Tuning = standard, capo: Capo = 0 }
 
 test "a pitch is a capital letter, perhaps sharp or flat" {
   name = each("A", "F#", "Bb")

@@ -42,7 +42,7 @@ pub proof fn shift_has_to_fit(song: Song, moves: Int, at: Int) {
 
 proof fn has_same_notes(song: Song, entry: Entry, one: PlayedBar, other: PlayedBar) {
   require is_played_as(song, entry, one), is_played_as(song, entry, other)
-  claim one.tuning == other.tuning and one.bar.beats.size == other.bar.beats.size
+  claim one.setup == other.setup and one.bar.beats.size == other.bar.beats.size
   claim every at, beat in one.bar.beats { beat.strings == other.bar.beats[at].strings }
 }
 
