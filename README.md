@@ -78,7 +78,7 @@ A bar is a row of beats between two `|`, whose lengths have to fill it exactly.
 | `3:5` | String 3, fret 5. String 1 is the thinnest, and frets go from 0 to 36. |
 | `(6:0 5:2)` | A chord |
 | `r` | A rest |
-| `~3:5` | A tied note. The beat played just before it must have that string and fret. |
+| `~3:5` | A tied note. The beat played just before it must have that string and fret of the neck. |
 | `h3:7` | A hammer-on to fret 7 from a lower one, drawn as `h7` |
 | `p3:5` | A pull-off to fret 5 from a higher one, drawn as `p5` |
 | `s3:9` | A slide to fret 9 from any other, drawn as `/9` going up and `\9` going down |
@@ -93,9 +93,9 @@ A note may have one of `~`, `h`, `p` and `s` in front, then a bend, then `v`, wi
 `s3:7b9v/4`. A muted note takes none of these. Each note of a chord has its own.
 
 A hammer-on, pull-off or slide comes from its string's note in the beat played just before, as a tie
-does, so it's judged and drawn afresh each time round. Frets are compared after shifts, bends are
-ignored, and an open string is fret 0. None of the four can open the song, come from a muted note or
-cross its string's retuning.
+does, so it's judged and drawn afresh each time round. Frets are compared after shifts and with any
+capo added, bends are ignored, and an open string is fret 0. None of the four can open the song, come
+from a muted note or cross its string's retuning.
 
 A shift moves both numbers of a bend, and a string that's open after the shift can't be bent. A tied
 note has only the bend and vibrato that are written on it. So `3:7 ~3:7b9` bends a held note,
@@ -136,6 +136,9 @@ Frets count from the capo, and are written and drawn as they would be without it
 is played at the neck's seventh fret, and `3:0` is an open string. The capo shows in the heading, as in
 `[tuning E A D G B E, capo 2, tempo 96, time 4/4]`, unless the song opens without one. A bar with
 another capo than the bar before it starts a new line, under a heading such as `[capo 0]`.
+
+When the capo moves, a tie, hammer-on, pull-off or slide goes by the frets of the neck. So after
+`| 3:5/1 | capo 2`, the same note is `~3:3`, `~3:5` is refused, and `s3:4` is drawn as `/4`, going up.
 
 ### Riffs
 | Write | To |

@@ -11,23 +11,26 @@ pub fn Hand.new() -> Hand {
   Hand { held: music.silence, setup: Setup {} }
 }
 
-pub type Cause = silent | muted | wrong_fret(Int) | retuned
+// A wrong fret is told in frets of the neck if the capo has moved, since the written ones may look
+// right.
+pub type Cause = silent | muted | wrong_fret(Int) | wrong_neck_fret(from: Int, to: Int) | retuned
 pub type Fault = broken(Link, Cause) | open_bend
 
 // `beat` is a position in the bar, and `string` one in the beat.
 pub data Unplayable { beat: Int, string: Int, fret: Int, fault: Fault }
 
 // Each linked note comes from a fret that suits it on the same string, which hasn't been retuned.
+// The frets are those of the neck, wherever the capo is.
 pub spec fn can_follow(before: Strings, was: Setup, strings: Strings, now: Setup) -> Bool {
   every i in 0..music.string_count {
     if strings[i] is :note(note) and note.link is some(link) {
       before[i] is :note(held)
         and was.tuning.pitches[i].semitone() == now.tuning.pitches[i].semitone()
         and match link {
-          :tie => held.fret == note.fret
-          :hammer_on => held.fret < note.fret
-          :pull_off => held.fret > note.fret
-          :slide => held.fret != note.fret
+          :tie => was.capo + held.fret == now.capo + note.fret
+          :hammer_on => was.capo + held.fret < now.capo + note.fret
+          :pull_off => was.capo + held.fret > now.capo + note.fret
+          :slide => was.capo + held.fret != now.capo + note.fret
         }
     }
   }
@@ -83,14 +86,20 @@ fn Hand.check(self, beat: Int, strings: Strings, now: Setup) {
 
 // Returns why a link can't lead from what a string holds to this fret, or none if it can.
 fn Hand.obstacle(self, string: Int, link: Link, fret: Fret, now: Setup) -> Cause? {
-  match @held[string] {
-    :silent => :silent
-    :muted => :muted
-    :note(held) if not can_move(link, (Int(fret) - held.fret).sign()) => :wrong_fret(held.fret)
-    :note(_) if @setup.tuning.pitches[string].semitone() != now.tuning.pitches[string].semitone() =>
-      :retuned
-    :note(_) => none
+  held = match @held[string] {
+    :silent => return :silent
+    :muted => return :muted
+    :note(note) => note.fret
   }
+
+  from = @setup.neck_fret(held)
+  to = now.neck_fret(fret)
+  if not can_move(link, (to - from).sign()) {
+    return if @setup.capo == now.capo { :wrong_fret(held) } else { :wrong_neck_fret(from, to) }
+  }
+
+  is_retuned = @setup.tuning.pitches[string].semitone() != now.tuning.pitches[string].semitone()
+  if is_retuned { :retuned } else { none }
 }
 
 // The direction is 1 for up the neck, -1 for down, and 0 for the same fret.

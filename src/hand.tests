@@ -95,3 +95,55 @@ test "of two mistakes in a beat, the thinner string's comes first, and a link be
   expect played("| r/2 p3:0b2 |")
     == "can't play the pull-off to 3:0: string 3 isn't sounding in bar 1"
 }
+
+test "a tie over a move of the capo stays at its fret of the neck" {
+  expect played("| 3:5/1 | capo 2 | ~3:3/2 ~3:3 | ~3:3/1 | capo 0 | ~3:5/1 |") == "1 2 3 4"
+  expect played("capo 2 | 3:0/1 | capo 0 | ~3:2/1 | capo 5 capo 0 | ~3:2/1 |") == "1 2 3"
+
+  fret = each(0, 5)
+  expect played("| 3:{fret}/1 | capo 2 | ~3:{fret}/1 |")
+    == "nothing to tie 3:{fret} to: string 3 is at neck fret {fret}, and moving the capo puts this"
+      + " note at neck fret {fret + 2} when bar 2 follows bar 1"
+}
+
+test "a hammer-on, a pull-off and a slide go by the neck too" {
+  expect played("| 3:5/1 | capo 2 | h3:4/1 | capo 0 | p3:5/1 | capo 1 | s3:5/1 |") == "1 2 3 4"
+
+  (note, name) = each(
+    ("capo 2 | h3:6", "hammer-on to 3:6"),
+    ("capo 4 | p3:4", "pull-off to 3:4"),
+    ("capo 2 | s3:6", "slide to 3:6"),
+  )
+
+  expect played("capo 3 | 3:5/1 | {note}/1 |")
+    == "can't play the {name}: string 3 is at neck fret 8, and moving the capo puts this note at"
+      + " neck fret 8 when bar 2 follows bar 1"
+}
+
+test "a link is judged under the capo that a repeat or a jump brings back" {
+  song = each(`repeat 2 { | ~3:5/1 | capo 1 }`, "mark a | ~3:5/1 | capo 1 jump a once")
+  expect played("| 3:5/1 | {song}")
+    == "nothing to tie 3:5 to: string 3 is at neck fret 5, and moving the capo puts this note at"
+      + " neck fret 6 when bar 2 follows bar 2"
+}
+
+test "under one capo, a refusal counts frets from it" {
+  expect played("capo 2 | 3:5/1 | ~3:7/1 |")
+    == "nothing to tie 3:7 to: string 3 is at fret 5 when bar 2 follows bar 1"
+  expect played("| 3:5/1 | capo 2 | 3:5/2 ~3:3 |")
+    == "nothing to tie 3:3 to: string 3 is at fret 5 in bar 2"
+}
+
+test "a capo doesn't make up for a retuning" {
+  expect played("| 6:0/1 | tuning D A D G B E capo 2 | ~6:0/1 |").starts_with("nothing to tie 6:0")
+  expect played("| 6:2/1 | tuning D A D G B E capo 2 | ~6:0/1 |")
+    == "nothing to tie 6:0 to: string 6 has been retuned when bar 2 follows bar 1"
+}
+
+test "a string that's open at the capo can't be bent, and a shift can't go behind the capo" {
+  expect played("| 3:2/1 | capo 2 | {each("", "~")}3:0b2/1 |")
+    == "can't play the bend on 3:0: string 3 is open when bar 2 follows bar 1"
+  expect played(`riff a { | 3:0/1 | } capo 2 play a -1`)
+    == "bar a.1-1 would need fret -1 on string 3"
+  expect played(`riff a { | 3:0b6/1 | } capo 12 play a +36`) == "a.1+36"
+}

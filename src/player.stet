@@ -242,6 +242,8 @@ fn explain_link(link: Link, cause: Cause, string: Int, fret: Int) -> Text {
     :silent => "isn't sounding"
     :muted => "is muted"
     :wrong_fret(held) => "is at fret {held}{wanted}"
+    :wrong_neck_fret(from, to) =>
+      "is at neck fret {from}, and moving the capo puts this note at neck fret {to}"
     :retuned => "has been retuned"
   }
 

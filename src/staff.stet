@@ -111,17 +111,19 @@ table Sign   | text: Str {
 }
 
 // What each sign, or the lack of one, tells a reader about a note and the one played before it.
-spec fn is_true_sign(sign: Sign?, before: Sound, sound: Sound) -> Bool {
+// The capo went up the neck by `capo_move` frets between them.
+spec fn is_true_sign(sign: Sign?, before: Sound, sound: Sound, capo_move: Int) -> Bool {
   :note(note) = sound else return sign is none
   link = note.link else return sign is none
   :note(held) = before else return false
+  rise = capo_move + note.fret - held.fret
   match sign {
-    some(:hammer_on) => link is :hammer_on and held.fret < note.fret
-    some(:pull_off) => link is :pull_off and held.fret > note.fret
-    some(:slide_up) => link is :slide and held.fret < note.fret
-    some(:slide_down) => link is :slide and held.fret > note.fret
-    some(:release) => link is :tie and held.fret == note.fret and held.bend > note.bend
-    none => link is :tie and held.fret == note.fret and held.bend <= note.bend
+    some(:hammer_on) => link is :hammer_on and rise > 0
+    some(:pull_off) => link is :pull_off and rise < 0
+    some(:slide_up) => link is :slide and rise > 0
+    some(:slide_down) => link is :slide and rise < 0
+    some(:release) => link is :tie and rise == 0 and held.bend > note.bend
+    none => link is :tie and rise == 0 and held.bend <= note.bend
   }
 }
 
@@ -137,7 +139,13 @@ fn sign_for(previous: PlayedBar?, played: PlayedBar, at: Size, string: Size) -> 
   // `report.draw` claims that each bar that's drawn may follow the one before it.
   claim if may_follow(previous, played) {
     before = notes_before(previous, played, at)
-    is_true_sign(result, before[string], played.bar.beats[at].strings[string])
+    capo_move = if at == 0 and previous is some(earlier) {
+      played.setup.capo - earlier.setup.capo
+    } else {
+      0
+    }
+
+    is_true_sign(result, before[string], played.bar.beats[at].strings[string], capo_move)
   }
 
   :note(note) = played.bar.beats[at].strings[string] else return none
@@ -148,7 +156,11 @@ fn sign_for(previous: PlayedBar?, played: PlayedBar, at: Size, string: Size) -> 
     :tie => if note.bend < held.bend { :release } else { none }
     :hammer_on => :hammer_on
     :pull_off => :pull_off
-    :slide => if held.fret < note.fret { :slide_up } else { :slide_down }
+    :slide => {
+      was = if at == 0 and previous is some(earlier) { earlier.setup } else { played.setup }
+      is_up = was.neck_fret(held.fret) < played.setup.neck_fret(note.fret)
+      if is_up { :slide_up } else { :slide_down }
+    }
   }
 }
 

@@ -59,6 +59,13 @@ test "a slide keeps its direction at the start of a line" {
   expect drawn("| 3:9/1 | tempo 60 | s3:7/1 |").contains("\nG |\\7---------|\n")
 }
 
+test "over a move of the capo, a sign says what happens on the neck" {
+  expect drawn("| 3:5/1 | capo 4 | s3:3/2 s3:2 |").contains("\nG |/3----\\2-----|\n")
+  expect drawn("capo 4 | 3:3/1 | capo 0 | s3:5/2 s3:6 |").contains("\nG |\\5----/6-----|\n")
+  expect drawn("| 3:7b9/1 | capo 2 | ~3:5b7/1 |").contains("\nG |-(5b7)-----|\n")
+  expect drawn("| 3:7b9/1 | capo 2 | ~3:5/1 |").contains("\nG |r(5)-------|\n")
+}
+
 test "only a tied note that's bent less is a release" {
   expect drawn("| 3:7b9/8 ~3:7b10v ~3:7b10 ~3:7b8v 3:7 ~3:7b9 h3:8b9 ~3:8 |")
     .contains("\nG |-7b9-(7b10)~-(7b10)r(7b8)~-7--(7b9)h8b9r(8)-|\n")

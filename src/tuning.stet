@@ -1,5 +1,5 @@
 // The notes of the open strings, and the capo.
-import ./music
+import ./music { Fret }
 
 table Letter | semitones: Int {
   c          | 0
@@ -86,6 +86,9 @@ pub type Capo = u8 where it <= highest_capo
 
 // How the guitar is set up for a bar.
 pub data Setup { tuning: Tuning = standard, capo: Capo = 0 }
+
+// Frets are written as counted from the capo. This counts one from the nut.
+pub fn Setup.neck_fret(self, fret: Fret) -> Int { Int(@capo) + fret }
 
 test "a pitch is a capital letter, perhaps sharp or flat" {
   name = each("A", "F#", "Bb")
