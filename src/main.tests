@@ -82,6 +82,23 @@ test "a note that can't be played is reported at its beat, and a bad bend at its
   })
 }
 
+test "a bad capo is reported at its number, and one in a riff at the word" with scenarios {
+  (song, message) = each(
+    (
+      "| 1:0/1 |\nstop\ncapo 13\n",
+      "3:6: expected a fret for the capo from 0 to 12, but found `13`",
+    ),
+    (
+      "riff intro \{\n  capo 2\n  | 1:0/1 |\n}\nplay intro\n",
+      "2:3: expected `|`, `play`, `time` or `}` in a riff, but found `capo`",
+    ),
+  )
+
+  with_tool(() => {
+    expect run_command("", input: song) == CommandResult { exit_code: 1, stderr: "-:{message}\n" }
+  })
+}
+
 test "input that can't be read exits with 2" with scenarios {
   with_tool(() => {
     expect run_command("x")

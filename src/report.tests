@@ -251,6 +251,194 @@ test "links, bends and muted notes are played in shifted riffs and last bars" {
     """
 }
 
+test "frets and names are drawn under a capo as they are without it" {
+  song = """
+    capo 2
+    tempo 96
+    riff pick \{ | 5:0/4 4:0 h4:2 3:2b4 | ~3:2/2 (2:1 1:0) | }
+    play pick
+    play pick +5
+    """
+
+  expect output(song) == """
+    [tuning E A D G B E, capo 2, tempo 96, time 4/4]
+        pick.1            pick.2        pick.1+5          pick.2+5
+    E |-----------------|-------0-----|-----------------|-------5-----|
+    B |-----------------|-------1-----|-----------------|-------6-----|
+    G |-------------2b4-|r(2)---------|-------------7b9-|r(7)---------|
+    D |-----0--h2-------|-------------|-----5--h7-------|-------------|
+    A |-0---------------|-------------|-5---------------|-------------|
+    E |-----------------|-------------|-----------------|-------------|
+        4   4   4   4     2     2       4   4   4   4     2     2
+
+    Duration: 0:10.000 (4 bars)
+    Never reached: none
+
+    """
+}
+
+test "a capo carries across a jump back" {
+  song = """
+    mark verse
+    | 3:0/2 3:2 |
+    stop after verse
+    capo 4
+    | 3:4/1 |
+    jump verse
+    """
+
+  expect output(song) == """
+    [tuning E A D G B E, tempo 120, time 4/4]
+        1
+    E |-------------|
+    B |-------------|
+    G |-0-----2-----|
+    D |-------------|
+    A |-------------|
+    E |-------------|
+        2     2
+
+    [capo 4]
+        2           1
+    E |-----------|-------------|
+    B |-----------|-------------|
+    G |-4---------|-0-----2-----|
+    D |-----------|-------------|
+    A |-----------|-------------|
+    E |-----------|-------------|
+        1           2     2
+
+    Duration: 0:06.000 (3 bars)
+    Never reached: none
+
+    """
+}
+
+test "an ending moves the capo only on its passes" {
+  song = """
+    repeat 3 \{
+      | 2:1/1 |
+      ending 1 \{ capo 12 }
+      ending 2 \{ tempo 80 capo 0 tuning D A D G B E }
+      ending 4 \{ capo 7 | 2:3/1 | }
+    }
+    """
+
+  expect output(song) == """
+    [tuning E A D G B E, tempo 120, time 4/4]
+        1
+    E |-----------|
+    B |-1---------|
+    G |-----------|
+    D |-----------|
+    A |-----------|
+    E |-----------|
+        1
+
+    [capo 12]
+        1
+    E |-----------|
+    B |-1---------|
+    G |-----------|
+    D |-----------|
+    A |-----------|
+    E |-----------|
+        1
+
+    [tuning D A D G B E, capo 0, tempo 80]
+        1
+    E |-----------|
+    B |-1---------|
+    G |-----------|
+    D |-----------|
+    A |-----------|
+    D |-----------|
+        1
+
+    Duration: 0:07.000 (3 bars)
+    Never reached:
+      bar 2 (line 5)
+
+    """
+}
+
+test "a capo that changes nothing, or that no bar is played under, isn't shown" {
+  song = """
+    capo 5 capo 0
+    | 1:0/1 |
+    capo 3
+    | 1:36/1 |
+    capo 3
+    | 1:2/1 |
+    capo 9 capo 3
+    | 1:3/1 |
+    capo 1
+    """
+
+  expect output(song) == """
+    [tuning E A D G B E, tempo 120, time 4/4]
+        1
+    E |-0---------|
+    B |-----------|
+    G |-----------|
+    D |-----------|
+    A |-----------|
+    E |-----------|
+        1
+
+    [capo 3]
+        2           3           4
+    E |-36--------|-2---------|-3---------|
+    B |-----------|-----------|-----------|
+    G |-----------|-----------|-----------|
+    D |-----------|-----------|-----------|
+    A |-----------|-----------|-----------|
+    E |-----------|-----------|-----------|
+        1           1           1
+
+    Duration: 0:08.000 (4 bars)
+    Never reached: none
+
+    """
+}
+
+test "a riff and a mark may be named capo" {
+  song = """
+    riff capo \{ | 6:3/1 | }
+    mark capo
+    capo 1
+    play capo capo 2
+    jump capo once
+    play capo +2
+    """
+
+  expect output(song) == """
+    [tuning E A D G B E, capo 1, tempo 120, time 4/4]
+        capo.1      capo.1
+    E |-----------|-----------|
+    B |-----------|-----------|
+    G |-----------|-----------|
+    D |-----------|-----------|
+    A |-----------|-----------|
+    E |-3---------|-3---------|
+        1           1
+
+    [capo 2]
+        capo.1+2
+    E |-----------|
+    B |-----------|
+    G |-----------|
+    D |-----------|
+    A |-----------|
+    E |-5---------|
+        1
+
+    Duration: 0:06.000 (3 bars)
+    Never reached: none
+
+    """
+}
+
 // Returns how many bytes are printed, and fails if that takes too much memory for the text's size.
 // A jump at every depth takes more steps than a song may, so the limit is raised.
 fn unroll_in_proportion(text: Str) -> Int {

@@ -74,6 +74,12 @@ echo "| 3:9/2 3:9 | repeat 222222 { | $lick | }" > song.tab
 expect_duration '7407:26.000 (222,223 bars)'
 [ "$(grep '^G |' out | grep -oF '|\5-' | wc -l)" -eq 222222 ]
 
+# And this, whose capo moves under a held note before every bar but the first.
+echo '| 3:12/2 3:12 | repeat 333333 { capo 12 | ~3:0/1 | capo 0 | ~3:12/1 | capo 0 }' > song.tab
+expect_duration '22222:14.000 (666,667 bars)'
+[ "$(grep -cxF '[capo 12]' out)" -eq 333333 ]
+[ "$(grep -cxF '[capo 0]' out)" -eq 333333 ]
+
 # Plays song.tab, and checks that it's soon refused as too long, at the line and column given.
 expect_too_long() {
   code=0
@@ -87,6 +93,9 @@ expect_too_long() {
 echo 'repeat 999999 { ending 1 { | 1:0/2 1:2/4 1:3 | } }' > song.tab
 expect_too_long 1:17
 printf 'repeat 666666 { jump a mark a }\n| 1:0/2 r |\ntempo 90\n' > song.tab
+expect_too_long 3:1
+
+printf 'repeat 999999 { capo 2 }\n| 1:0/2 1:2 |\ncapo 2\n' > song.tab
 expect_too_long 3:1
 
 echo 'repeat 1000000000000 { ending 1 { | r/1 | } }' > song.tab
