@@ -22,6 +22,7 @@ pub type Line =
   | play(ModelPlay)
   | tempo(Int)
   | tune(List<Text>)  // from string 1 to string 6
+  | capo(Int)
   | time(ModelTime)
   | repeat(Int)
   | ending(List<Int>)
@@ -94,7 +95,7 @@ pub fn visit(lines: [Line], laps: Int = 3) -> (List<Visit>, Outcome) {
     if seen.get(state) == laps + 1 { return (visited, :endless) }
 
     here = state.at
-    is_step = lines[here] is :repeat(_) | :ending(_) | :jump(_) | :tempo(_) | :tune(_)
+    is_step = lines[here] is :repeat(_) | :ending(_) | :jump(_) | :tempo(_) | :tune(_) | :capo(_)
     visited.push(Visit { at: here, steps: if is_step { 1 } else { 0 } })
     state.at += 1
     match lines[here] {
@@ -124,7 +125,7 @@ pub fn visit(lines: [Line], laps: Int = 3) -> (List<Visit>, Outcome) {
           if not state.enter(lines, opener) { return (visited, :wrong_pass) }
         }
       }
-      :bar(_) | :play(_) | :tempo(_) | :tune(_) | :time(_) | :mark(_) => {}
+      :bar(_) | :play(_) | :tempo(_) | :tune(_) | :capo(_) | :time(_) | :mark(_) => {}
     }
   }
 
@@ -167,17 +168,19 @@ pub data Heard {
   label: Text,
   beats: List<HeardBeat>,
   tuning: List<Text>,
+  capo: Int,
   tempo: Int,
   time: ModelTime,
 }
 
-fn hear(beat: ModelBeat, shift: Int, held: [Sound]) -> HeardBeat {
+fn hear(beat: ModelBeat, shift: Int, capo: Int, held: [Sound]) -> HeardBeat {
   var strings = List<Text>.filled(6, "")
   for note in beat.notes {
     fret = note.fret + shift
-    is_from_below = held.any(sound => sound.string == note.string and sound.fret < fret)
+    is_from_below = held.any(sound => sound.string == note.string and sound.fret < capo + fret)
     sounds_as = (note.bent_to else note.fret) + shift
-    is_released = held.any(sound => sound.string == note.string and sound.sounds_as > sounds_as)
+    is_released =
+      held.any(sound => sound.string == note.string and sound.sounds_as > capo + sounds_as)
     frets = if note.bent_to is none { "{fret}" } else { "{fret}b{sounds_as}" }
     strings[note.string - 1] = match note.lead {
       "~" => if is_released { "r({frets})" } else { "({frets})" }
@@ -209,14 +212,15 @@ fn too_long(at: Int) -> Performance {
   Performance { outcome: :too_long, complaint: "the song is too long", last_line: at }
 }
 
+// Its frets are those of the neck.
 data Sound { string: Int, fret: Int, sounds_as: Int, pitch: Text }
 
 // Returns the refusal of a note that can't come from any of those held.
-fn refuse_lead(lead: Str, sound: Sound, held: [Sound]) -> Performance? {
+fn refuse_lead(lead: Str, sound: Sound, capo: Int, held: [Sound]) -> Performance? {
   frets = held
     .filter(before => before.string == sound.string and before.pitch == sound.pitch)
     .map(before => before.fret)
-  note = "{sound.string}:{sound.fret}"
+  note = "{sound.string}:{sound.fret - capo}"
   if lead == "~" and not frets.has(sound.fret) {
     return Performance { outcome: :broken_tie, complaint: "nothing to tie {note} to" }
   }
@@ -235,7 +239,7 @@ pub fn play(song: ModelSong, limit: Int = 2_000_000) -> Performance {
   (visited, outcome) = visit(song.lines)
   complaint = if outcome is :wrong_pass { "isn't played on pass" } else { "never ends" }
   var performance = Performance { outcome, complaint }
-  var tempo = 120, tuning = standard_tuning, held = List<Sound>()
+  var tempo = 120, tuning = standard_tuning, capo = 0, held = List<Sound>()
   for Visit { at, steps } in visited {
     performance.steps += steps
     if performance.steps > limit { return too_long(at) }
@@ -243,6 +247,7 @@ pub fn play(song: ModelSong, limit: Int = 2_000_000) -> Performance {
     line = song.lines[at]
     if line is :tempo(new_tempo) { tempo = new_tempo }
     if line is :tune(new_tuning) { tuning = new_tuning }
+    if line is :capo(new_capo) { capo = new_capo }
     plays = plays_before(song.riffs, line)
     for i, (bar, shift) in bars_of(song.riffs, line) {
       performance.steps += plays[i]
@@ -264,27 +269,27 @@ pub fn play(song: ModelSong, limit: Int = 2_000_000) -> Performance {
         for ModelNote { string, fret, lead, bent_to, .. } in beat.notes {
           sound = Sound {
             string,
-            fret: fret + shift,
-            sounds_as: (bent_to else fret) + shift,
+            fret: capo + fret + shift,
+            sounds_as: capo + (bent_to else fret) + shift,
             pitch: usual_name(tuning[string - 1]),
           }
 
-          if refuse_lead(lead, sound, held) is some(refusal) { return refusal }
-          if bent_to is not none and sound.fret == 0 {
+          if refuse_lead(lead, sound, capo, held) is some(refusal) { return refusal }
+          if bent_to is not none and sound.fret == capo {
             return Performance { outcome: :open_bend, complaint: "bend on {string}:0" }
           }
 
           sounds.push(sound)
         }
 
-        beats.push(hear(beat, shift, held))
+        beats.push(hear(beat, shift, capo, held))
         held = sounds
       }
 
       performance.steps += bar.beats.size
       if performance.steps > limit { return too_long(at) }
 
-      performance.heard.push(Heard { label, beats, tuning, tempo, time: bar.time })
+      performance.heard.push(Heard { label, beats, tuning, capo, tempo, time: bar.time })
       performance.reached.add(bar.name)
     }
   }

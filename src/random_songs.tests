@@ -9,8 +9,9 @@ const drone_fret = 3
 // Most of these make bars last for a fraction of a millisecond, and 128 often for exactly a half.
 pub const tempos: List<Int> = [1, 60, 90, 97, 128, 999]
 
-// A plain song has only struck notes and ties. An ornate one has every kind of note.
-pub type Style = plain | ornate
+// A plain song has only struck notes and ties. An ornate one has every kind of note, and so
+// does one with a capo.
+pub type Style = plain | ornate | with_capo
 
 type Composer {
   rng: random.Rng,
@@ -24,7 +25,7 @@ type Composer {
 
 fn Composer.one_in(edit self, n: Int) -> Bool { @rng.below(n) == 0 }
 
-fn Composer.ornament_in(edit self, n: Int) -> Bool { @style is :ornate and @one_in(n) }
+fn Composer.ornament_in(edit self, n: Int) -> Bool { @style is not :plain and @one_in(n) }
 
 // Returns lengths that add up to one note of this value.
 fn Composer.divide(edit self, value: Int) -> List<Text> {
@@ -212,7 +213,16 @@ fn Composer.lines(edit self) -> List<Line> {
     lines.insert(@rng.below(lines.size + 1), :jump(jump))
   }
 
+  if @style is :with_capo { @add_capos(edit lines) }
   lines
+}
+
+// Most moves are small, so that a link over one may still hold.
+fn Composer.add_capos(edit self, edit lines: List<Line>) {
+  for _ in 0..=@rng.below(4) {
+    capo = @rng.below(if @one_in(3) { 13 } else { 4 })
+    lines.insert(@rng.below(lines.size + 1), :capo(capo))
+  }
 }
 
 // A riff begins in the song's time, and any time that it sets ends with it.
@@ -280,6 +290,7 @@ fn write_line(line: Line) -> Text {
     }
     :tempo(tempo) => "tempo {tempo}"
     :tune(tuning) => "tuning {tuning.reversed().join(" ")}"
+    :capo(capo) => "capo {capo}"
     :time(time) => write_time(time)
     :repeat(times) => "repeat {times} \{"
     :ending(passes) if passes[0] + 1 == passes[1] => "ending {passes[0]}-{passes[1]} \{"

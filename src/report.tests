@@ -513,10 +513,16 @@ fn read_beats(rows: [Str], from: Int, to: Int) -> List<HeardBeat> {
 // Reads the bars back from the printed tablature.
 fn read_back(page: Str) -> List<Heard> {
   var heard = List<Heard>(), tempo = 0, time = ModelTime { count: 0, unit: 0 }, named = ""
+  var capo = 0
   lines = page.lines()
   for at, line in lines {
     if setting(line, "tempo") is some(value) { tempo = number(value) }
     if setting(line, "tuning") is some(value) { named = value }
+    if setting(line, "capo") is some(value) {
+      expect number(value) != capo
+      capo = number(value)
+    }
+
     if setting(line, "time") is some(value) {
       (count, unit) = value.cut('/')
       time = ModelTime { count: number(count), unit: number(unit) }
@@ -531,7 +537,7 @@ fn read_back(page: Str) -> List<Heard> {
     var from = 4
     for label in lines[at - 1].words() {
       to = from + line[from..].find_or_end('|')
-      heard.push(Heard { label, beats: read_beats(rows, from, to), tuning, tempo, time })
+      heard.push(Heard { label, beats: read_beats(rows, from, to), tuning, capo, tempo, time })
       from = to + 2
     }
   }
@@ -593,7 +599,7 @@ test "a random song is played as the model plays it" (seed: Int, style: Style) {
 const song_count = 5000
 
 fn can_end_in(style: Style, outcome: Outcome) -> Bool {
-  style is :ornate or outcome is not :broken_move | :open_bend
+  style is not :plain or outcome is not :broken_move | :open_bend
 }
 
 test "thousands of songs agree with the model, and end in every way" {
@@ -666,6 +672,26 @@ test "the random songs have every sign over a bar line, and some that differ whe
 
   expect ["h", "p", "/", "\\", "r"].all(sign => signs.has(sign))
   expect ["/\\", "\\/", "r(", "(r"].all(change => changes.has(change))
+}
+
+test "the random songs have every link over a move of the capo, and bars under two capos" {
+  set_time_limit(120s)
+  var signs = Set<Text>(), replays = 0
+  for seed in 0..song_count {
+    performance = model.play(random_songs.compose(seed, :with_capo))
+    if performance.outcome != :finished { continue }
+
+    var first_capos = Map<Text, Int>()
+    for at, bar in performance.heard {
+      if first_capos.get_or_insert(bar.label, bar.capo) != bar.capo { replays += 1 }
+      if at == 0 or performance.heard[at - 1].capo == bar.capo { continue }
+
+      for note in bar.beats[0].strings { signs.add(note.first_bytes(1)) }
+    }
+  }
+
+  expect ["(", "h", "p", "/", "\\", "r"].all(sign => signs.has(sign))
+  expect replays >= 100
 }
 
 test "a damaged song is played or refused, and never crashes" (seed: Int, at: u16, piece: Piece) {
