@@ -1,7 +1,7 @@
 // Turns a song's text into the whole output.
 import scan
 import ./budget
-import ./player { Player }
+import ./player { PlayedBar, Player }
 import ./reader
 import ./score
 import ./song { Song, are_sound }
@@ -49,7 +49,26 @@ fn draw<E>(song: Song, limit: Size, edit staff: Staff, print: fn([u8]) fails E) 
     }
   }
 
+  // No note that's held over a bar line changes its pitch, whatever the tuning and the capo do.
+  claim if succeeds {
+    every at in 1..staff.drawn.size { keeps_tied_pitches(staff.drawn[at - 1], staff.drawn[at]) }
+  }
+
   player.perform(song, played => print(staff.add(played)), limit)
+}
+
+spec fn keeps_tied_pitches(earlier: PlayedBar, played: PlayedBar) -> Bool {
+  every string, sound in played.bar.beats[0].strings {
+    if sound is :note(note) and note.link is some(:tie) {
+      player.last_notes(earlier.bar)[string] is :note(held)
+        and pitch_in(earlier, string, held.fret) == pitch_in(played, string, note.fret)
+    }
+  }
+}
+
+// In semitones, and before any bend.
+spec fn pitch_in(played: PlayedBar, string: Int, fret: Int) -> Int {
+  played.setup.tuning.pitches[string].semitone() + played.setup.capo + fret
 }
 
 fn duration(finished: Player) -> Text {
