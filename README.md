@@ -205,18 +205,19 @@ Proved:
   taken, and no longer. A jump that's neither spent nor waiting goes to its mark, and is refused only
   if it leads into an ending on another pass, or the song never ends or is too long. One that is spent
   or waiting leaves the player in place.
-- **Each tie continues the same string and fret, at the same pitch, from the beat drawn before it,**
-  across bar lines, jumps and shifts.
+- **Each tie continues the same string and fret of the neck, at the same pitch, from the beat drawn
+  before it,** across bar lines, jumps, shifts and moves of the capo.
 - **Each hammer-on, pull-off and slide comes from the note drawn before it on its string,** in the
   same way. That's at a lower fret, a higher one or any other, as each needs, and isn't muted or retuned.
 - **The sign that's chosen for a note is true.** A slide's says which way it went that time, and a
   tied note gets `r` just when it's bent less than the note before it. Writing the sign in its place on
   the page is only tested.
-- **No open string is ever bent,** even after a shift.
+- **No open string is ever bent,** even after a shift, or if it's open at the capo.
 - **A shift moves each fret by that much,** and keeps its string, its length and how it's played,
-  with the width of any bend. It leaves muted notes alone, and is refused only if a fret would leave
-  the neck.
-- **Each bar has the tempo and tuning that the player last came to,** whatever jumps came between.
+  with the width of any bend. It leaves muted notes alone, and is refused only if a fret would be
+  outside 0 to 36, counted from the capo.
+- **Each bar has the tempo, tuning and capo that the player last came to,** whatever repeats and jumps
+  came between. Showing them in the headings is only tested.
 - **The duration is the exact sum of the bars that are drawn,** each at its own tempo, rounded once
   to the nearest millisecond. The count of bars is theirs too.
 - **Every written bar is either drawn or listed as never reached,** and never both.
@@ -224,17 +225,18 @@ Proved:
   it's called endless within two laps of its loop, unless the limit comes first, is only tested.
 
 Only tested:
-- Reading the text: its notes and bends, which time a bar is in (`last` bars too), how blocks nest,
-  and where each mark is.
-- Writing the text: drawing the bars and their names, and putting the duration and the list of bars
-  never reached into words.
+- Reading the text: its notes, bends and settings, which time a bar is in (`last` bars too), how
+  blocks nest, and where each mark is.
+- Writing the text: drawing the bars, their names and the headings, and putting the duration and the
+  list of bars never reached into words.
 - Which mistake a refusal names and where it points, that nothing else is printed, and the exit codes.
 - That a step is quick, however long the lists, names and riffs in a song are.
 
 Besides the examples, the output for thousands of random songs is read back and compared with that of
 a separate, plain player. They have chords, rests, dots, triplets, ties and retunings on every string,
-changes of time, and tempos that need rounding. Half also have hammer-ons, pull-offs, slides, bends,
-vibrato and muted notes. That player counts steps too, and the two are also compared under low limits.
+changes of time, and tempos that need rounding. Two in three also have hammer-ons, pull-offs, slides,
+bends, vibrato and muted notes, and half of those have a capo. That player counts steps too, and the
+two are also compared under low limits.
 test/large.sh plays very long, very deep and endless songs, and those at the limit and one step over.
 test/slow_steps.sh checks that songs which are too long are soon refused.
 Other tests check that the kind of line break changes nothing, and that memory keeps in proportion to
