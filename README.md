@@ -183,9 +183,10 @@ A longer song is refused as too long, at what took the step too many, or at the 
 that's inside a riff. A mistake or an endless loop that's met sooner is reported instead.
 
 ## What's proved, and what's tested
-The proofs start from the song as it was read, and end at the bars that are handed over to be drawn.
-They hold for every song. src/directions.stet, src/score.stet and src/steps.stet state what a song
-means and how many steps it takes, apart from the code that plays it.
+The proofs cover the playing: what happens after the text is read, and before the bars are put on the
+page. They hold for every song, but don't rule out a crash or running out of memory. What a song means
+and how many steps it takes are stated in src/directions.stet, src/score.stet and src/steps.stet,
+separately from the code that plays it.
 
 Proved:
 - **The bars that are drawn are the whole song, in playing order,** by the rules above for repeats,
@@ -193,8 +194,9 @@ Proved:
   can't be played by those rules and the ones for notes, or is too long.
 - **Playing ends, and never goes past the limit,** even in a song that's refused. Steps are counted
   just as above. No song of more than 2,000,000 is accepted, and none within that is called too long.
-  That it ends is proved of the silent rehearsal that comes before any output. The song is then played
-  again by the same code, under the same limit, to be drawn.
+  A song is played twice by the same code, first to find mistakes and then to draw it. The limit is
+  proved for both, and that playing ends is proved for the first. The limit is on steps and not on the
+  size of the output, so a short song with a very long riff name can print gigabytes.
 - **The note lengths fill each bar exactly,** also when it's shifted. A bar is refused for its
   length only if they don't. Dots and triplets are never rounded.
 - **Nothing in an alternate ending is played except on its numbered passes,** even after a jump, and
@@ -202,13 +204,15 @@ Proved:
   its count, unless a jump leaves it or `no-repeats` starts it on its last. A jump within a repeat
   stays on its pass.
 - **A jump marked `once` is never taken twice.** `after` waits until a jump to its mark has been
-  taken, and no longer. A jump that's neither spent nor waiting goes to its mark, and is refused only
-  if it leads into an ending on another pass, or the song never ends or is too long. One that is spent
-  or waiting leaves the player in place.
-- **Each tie continues the same string and fret of the neck, at the same pitch, from the beat drawn
-  before it,** across bar lines, jumps, shifts and moves of the capo.
+  taken, and no longer. The player goes on past a jump that `once` or `after` holds back. Any other
+  jump goes to its mark, and is refused only if it leads into an ending on another pass, or the song
+  never ends or is too long.
+- **Each tie continues the same string and fret of the neck from the beat drawn before it,** across
+  bar lines, jumps, shifts and moves of the capo. Its string isn't retuned, so only a bend or a release
+  changes its pitch.
 - **Each hammer-on, pull-off and slide comes from the note drawn before it on its string,** in the
-  same way. That's at a lower fret, a higher one or any other, as each needs, and isn't muted or retuned.
+  same way. That note is at a lower fret of the neck for a hammer-on, a higher one for a pull-off, and
+  any other for a slide. It isn't muted, and its string isn't retuned.
 - **The sign that's chosen for a note is true.** A slide's says which way it went that time, and a
   tied note gets `r` just when it's bent less than the note before it. Writing the sign in its place on
   the page is only tested.
@@ -230,7 +234,8 @@ Only tested:
 - Writing the text: drawing the bars, their names and the headings, and putting the duration and the
   list of bars never reached into words.
 - Which mistake a refusal names and where it points, that nothing else is printed, and the exit codes.
-- That a step is quick, however long the lists, names and riffs in a song are.
+- That a song which is too long is soon refused, however long its lists, names and riffs are.
+- That playtab doesn't crash.
 
 Besides the examples, the output for thousands of random songs is read back and compared with that of
 a separate, plain player. They have chords, rests, dots, triplets, ties and retunings on every string,
@@ -240,4 +245,5 @@ two are also compared under low limits.
 test/large.sh plays very long, very deep and endless songs, and those at the limit and one step over.
 test/slow_steps.sh checks that songs which are too long are soon refused.
 Other tests check that the kind of line break changes nothing, and that memory keeps in proportion to
-the text.
+the text. The exception is a riff with a very long name and many bars that are never reached, with which
+a song of 200 KB can take about 5 GB.
