@@ -123,14 +123,73 @@ test "no-repeats goes straight to the last ending" {
     == "1 1 2 2"
 }
 
-test "repeats count again once the player is back at the jump, or has taken another" {
+test "repeats count again once the player is back at the jump" {
   expect played(`repeat 2 { mark a repeat 2 { | r/1 | } jump a once no-repeats | r/1 | }`)
     == "1 1 1 2 1 1 2"
-  expect played(`mark a jump b after a | r/1 | mark b repeat 2 { | r/1 | } jump a once no-repeats`)
-    == "1 2 2 2 2"
 }
 
 test "no-repeats leaves alone the repeats that are written after the jump" {
   expect played(`mark a repeat 2 { | r/1 | ending 1 { jump a no-repeats } } repeat 2 { | r/1 | }`)
     == "1 1 2 2"
+}
+
+test "no-repeats lasts through another jump" {
+  song = """
+    mark top | 1:1/1 | jump verse after top | 1:2/1 |
+    mark verse repeat 2 \{ | 1:3/1 | } jump top once no-repeats
+    """
+
+  expect played(song) == "1 2 3 3 1 3"
+}
+
+test "another jump's own no-repeats doesn't shorten it" {
+  song = """
+    mark top | 1:1/1 |
+    mark sign repeat 2 \{ | 1:2/1 | }
+    jump sign once after top no-repeats
+    repeat 2 \{ | 1:3/1 | }
+    jump top once no-repeats
+    """
+
+  expect played(song) == "1 2 2 3 3 1 2 2 3"
+}
+
+test "no-repeats ends in a coda, and a jump back doesn't revive it" {
+  song = """
+    mark top
+    mark sign repeat 2 \{ | 1:1/1 | }
+    stop after sign
+    jump coda after top
+    | 1:2/1 |
+    jump top no-repeats
+    mark coda repeat 2 \{ | 1:3/1 | }
+    jump sign
+    """
+
+  expect played(song) == "1 1 2 1 3 3 1 1"
+}
+
+test "no-repeats ends when the player skips the ending that its jump is in" {
+  inner = `repeat 2 { | r/1 | ending 1 { jump a once no-repeats } }`
+  expect played("repeat 2 \{ mark a repeat 2 \{ | r/1 | } {inner} }") == "1 1 2 1 2 1 1 2 2"
+}
+
+test "no-repeats does nothing on a forward jump" {
+  expect played(`repeat 2 { repeat 2 { | r/1 | } jump a no-repeats mark a }`) == "1 1 1 1"
+}
+
+test "a jump that lands past the no-repeats jump starts a repeat around both on pass 1" {
+  song = `mark a jump b after a repeat 2 { | r/1 | jump a once no-repeats mark b | r/1 | }`
+  expect played(song) == "1 2 1 2"
+}
+
+test "a jump back that's taken again under no-repeats needn't be endless" {
+  song = """
+    jump start
+    mark verse repeat 2 \{ | 1:1/1 | ending 1 \{ jump again } ending 2 \{ | 1:2/1 | stop } }
+    mark start jump verse
+    mark again jump start no-repeats
+    """
+
+  expect played(song) == "1 1 2"
 }
