@@ -54,11 +54,17 @@ fn blocks_around(lines: [Line], at: Int) -> List<Int> {
   open
 }
 
-data State { at: Int, passes: List<Int>, taken: List<Bool>, skipping_to: Int }
+// `no_repeats` says of each line whether it's a jump whose `no-repeats` still lasts.
+data State { at: Int, passes: List<Int>, taken: List<Bool>, no_repeats: List<Bool> }
+
+// It's over for each jump that the player is at, or past.
+fn State.end_no_repeats(edit self) {
+  for line in 0..=@at { @no_repeats[line] = false }
+}
 
 fn State.enter(edit self, lines: [Line], opener: Int) -> Bool {
   if lines[opener] is :repeat(times) {
-    @passes[opener] = if opener < @skipping_to { times } else { 1 }
+    @passes[opener] = if @no_repeats[opener..].has(true) { times } else { 1 }
     return true
   }
 
@@ -87,10 +93,11 @@ pub fn visit(lines: [Line], laps: Int = 3) -> (List<Visit>, Outcome) {
     at: 0,
     passes: lines.map(_ => 0),
     taken: lines.map(_ => false),
-    skipping_to: 0,
+    no_repeats: lines.map(_ => false),
   }
 
   while state.at < lines.size {
+    state.end_no_repeats()
     seen.increment(state)
     if seen.get(state) == laps + 1 { return (visited, :endless) }
 
@@ -111,14 +118,14 @@ pub fn visit(lines: [Line], laps: Int = 3) -> (List<Visit>, Outcome) {
         }
       }
       :jump(jump) => {
-        if state.skipping_to == here { state.skipping_to = 0 }
         if jump.is_once and state.taken[here] { continue }
         if jump.after is some(mark) and not state.has_jumped_to(lines, mark) { continue }
 
         target = jump.target else return (visited, :finished)
         state.taken[here] = true
-        state.skipping_to = if jump.skips_repeats { here } else { 0 }
+        state.no_repeats[here] = jump.skips_repeats
         state.at = lines.find(:mark(target)) else panic("every mark is placed")
+        state.end_no_repeats()
         visited[visited.size - 1].steps += blocks_around(lines, state.at).size
         for opener in blocks_around(lines, state.at) {
           if blocks_around(lines, here).has(opener) { continue }

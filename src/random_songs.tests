@@ -170,14 +170,14 @@ fn Composer.music(edit self) -> Line {
   :play(play)
 }
 
-fn Composer.jump(edit self, targets: [Int]) -> ModelJump {
+fn Composer.jump(edit self, targets: [Int], no_repeats_odds: Int = 3) -> ModelJump {
   after = if @one_in(3) { @rng.choice(targets) } else { none }
   if @one_in(8) {
     return ModelJump { target: none, is_once: false, after, skips_repeats: false }
   }
 
   target = @rng.below(mark_count)
-  ModelJump { target, is_once: not @one_in(3), after, skips_repeats: @one_in(3) }
+  ModelJump { target, is_once: not @one_in(3), after, skips_repeats: @one_in(no_repeats_odds) }
 }
 
 fn Composer.lines(edit self) -> List<Line> {
@@ -251,6 +251,45 @@ pub fn compose(seed: Int, style: Style) -> ModelSong {
 
   lines = composer.lines()
   ModelSong { time, riffs: composer.riffs, lines }
+}
+
+// A maze has only rests for music, so that nothing but its many repeats and jumps decides its fate.
+pub fn maze(seed: Int) -> ModelSong {
+  var composer = Composer { rng: random.new(seed), style: :plain, drone_string: 1 }
+  var lines = List<Line>()
+  for _ in 0..=composer.rng.below(3) { lines += composer.maze_repeat(depth: 1) }
+  for mark in 0..mark_count {
+    lines.insert(composer.rng.below(lines.size + 1), :mark(mark))
+  }
+
+  var targets = List<Int>()
+  for _ in 0..2 + composer.rng.below(6) {
+    jump = composer.jump(targets, no_repeats_odds: 2)
+    if jump.target is some(mark) { targets.push(mark) }
+    lines.insert(composer.rng.below(lines.size + 1), :jump(jump))
+  }
+
+  ModelSong { time: composer.time, riffs: [], lines }
+}
+
+fn Composer.maze_repeat(edit self, depth: Int) -> List<Line> {
+  var lines: List<Line> = [:repeat(2), @rest()]
+  for _ in 0..@rng.below(3) {
+    if depth < 3 and @one_in(2) {
+      lines += @maze_repeat(depth + 1)
+    } else {
+      pass = 1 + @rng.below(2)
+      lines += [:ending([pass, pass]), @rest(), :close]
+    }
+  }
+
+  lines + [:close]
+}
+
+fn Composer.rest(edit self) -> Line {
+  @bar_count += 1
+  beat = ModelBeat { notes: [], muted_strings: [], length: "1" }
+  :bar(ModelBar { name: "{@bar_count}", time: @time, beats: [beat] })
 }
 
 fn write_note(note: ModelNote) -> Text {

@@ -53,7 +53,7 @@ fn Reader.read_statement(edit self) {
       if @open_blocks.is_empty() { fail word.problem("an ending has to be inside a repeat") }
       @open_block(word, :ending(read_passes(edit @tokens)))
     }
-    "}" => _ = @open_blocks.pop() else fail word.problem("there's no block for this `}` to close")
+    "}" => @close_block(word)
     "mark" => @marks.place(@tokens.name(), @spot())
     "jump" => @read_jump(word)
     "stop" => @read_stop(word)
@@ -82,6 +82,11 @@ fn Reader.open_block(edit self, word: Token, take kind: Kind) {
   @song.blocks[@current_block()].items.push(:block(id))
   @song.blocks[id].outside = @spot()
   @open_blocks.push(id)
+}
+
+fn Reader.close_block(edit self, brace: Token) {
+  id = @open_blocks.pop() else fail brace.problem("there's no block for this `}` to close")
+  @song.blocks[id].end = brace.offset
 }
 
 fn Reader.read_jump(edit self, word: Token) {

@@ -91,9 +91,10 @@ test "an endless song is refused within two laps, however many passes came first
 
 test "any endless song is refused within two laps" {
   set_time_limit(120s)
+  is_maze = each(false, true)
   var endless_songs = 0
   for seed in 0..5000 {
-    composed = random_songs.compose(seed, :plain)
+    composed = if is_maze { random_songs.maze(seed) } else { random_songs.compose(seed, :plain) }
     (visited, :endless) = model.visit(composed.lines, laps: 2) else continue
     endless_songs += 1
 
@@ -192,4 +193,22 @@ test "a jump back that's taken again under no-repeats needn't be endless" {
     """
 
   expect played(song) == "1 1 2"
+}
+
+test "thousands of mazes of repeats and jumps are played as the model plays them" {
+  set_time_limit(120s)
+  var finished = 0
+  for seed in 0..5000 {
+    maze = random_songs.maze(seed)
+    expected = model.play(maze)
+    answer = played(random_songs.write(maze))
+    if expected.outcome is :finished {
+      expect answer == expected.heard.map(bar => bar.label).join(" ")
+      finished += 1
+    } else {
+      expect answer.contains(expected.complaint)
+    }
+  }
+
+  expect finished >= 2000
 }

@@ -46,8 +46,15 @@ pub type Kind = whole_song | repeat(times: Pass) | ending(passes: Passes)
 // A place in a block, where `done` of its items have begun.
 pub data Spot { block: BlockId, done: Size }
 
-// `outside` is its spot in the block around it, where it's the last item to have begun.
-pub data Block { kind: Kind, items: List<Item> = [], outside: Spot? = none, offset: Size }
+// `outside` is its spot in the block around it, where it's the last item to have begun. `end` is
+// the offset of its `}`, if it has one.
+pub data Block {
+  kind: Kind,
+  items: List<Item> = [],
+  outside: Spot? = none,
+  offset: Size,
+  end: Size = 0,
+}
 
 pub data Mark { name: Text, spot: Spot, offset: Size }
 
