@@ -26,6 +26,8 @@
 13. Every bar is shown under the capo that the player last came to, whatever repeats and jumps came
     between.
 14. A song with no `capo` prints just as it did before there was one.
+15. Under `no-repeats`, each repeat written before that jump starts on its last pass, whatever other
+    jumps are taken.
 
 ## Other rules that a user would notice
 - Only the first mistake is reported. Mistakes in the text come before those in the playing.
@@ -36,6 +38,8 @@
 - A repeat's one pass under `no-repeats` takes a step. A pass that a jump lands in takes none of its
   own, even if the mark is just after the `{`. The blocks around a mark all count, also those that
   the player was already in.
+- A jump that lands past a `no-repeats` jump ends it first. So a repeat that it lands in starts on
+  pass 1, even if that repeat begins before the `no-repeats` jump.
 - A pass that's the step too many is reported at the word `repeat`, and a jump's extra steps at the
   jump. The `last` bar of the song's own `play` isn't inside a riff, so it's reported at its beat.
 - Steps are counted before what takes them is done. So a beat or a jump that goes past the limit

@@ -161,7 +161,7 @@ an inner riff or from another `last`.
 | `jump NAME` | Go there, every time |
 | `jump NAME once` | Go there only once in the whole song |
 | `jump NAME after OTHER` | Go there only when a jump to OTHER has been taken earlier |
-| `jump NAME no-repeats` | Go there, and play only the last pass of each repeat that's written before this jump, until the player is back at it or takes another |
+| `jump NAME no-repeats` | Go there, and play only the last pass of each repeat that's written before this jump, until the player is back at it or past it |
 | `stop`, `stop after OTHER` | End the song |
 
 A jump may have `once`, `after` and `no-repeats` together, in that order. D.C. al Fine is
@@ -170,6 +170,10 @@ A jump may have `once`, `after` and `no-repeats` together, in that order. D.C. a
 Repeats are played again after a jump, unless it says `no-repeats`. A jump within a repeat stays on
 its pass, and a jump into one from outside starts at pass 1. A jump into an ending on another pass is
 refused, and so is a song that would never end.
+
+`no-repeats` lasts until the player is back at its jump, or anywhere past it in the text, as in a coda.
+Other jumps on the way don't end or shorten it, even those with their own `no-repeats`. Once it has
+ended, jumping back doesn't revive it. So on a forward jump it does nothing.
 
 ### How long a song may be
 A song may take at most 2,000,000 steps, counted in playing order:

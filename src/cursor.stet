@@ -11,8 +11,9 @@ pub data Frame { block: BlockId, done: Size, pass: Pass }
 pub type Cursor {
   pub readonly song: read Song,
   pub readonly frames: List<Frame>,
-  // A repeat written before this offset gets only its last pass.
-  pub skip_repeats_before: Size = 0,
+  // A repeat written before this offset gets only its last pass. It's that of the furthest jump
+  // whose `no-repeats` lasts, since any nearer one covers less and ends sooner.
+  pub readonly skip_repeats_before: Size = 0,
 }
   claim every frame in @frames { may_be_in(@song, frame) }
   claim every i in 1..@frames.size { is_nested(@song, @frames[i - 1], @frames[i]) }
@@ -92,7 +93,9 @@ pub fn Cursor.advance(edit self) -> Action? {
   spec depth = (old @frames).size - 1
   spec was = (old @frames)[depth]
 
-  claim @frames == directions.walk(@song, old @frames, @skip_repeats_before)
+  claim @frames == directions.walk(@song, old @frames, old @skip_repeats_before)
+  claim @skip_repeats_before
+    == directions.skip_after_walk(@song, old @frames, old @skip_repeats_before)
   claim result == directions.action_ahead(@song, old @frames)
 
   // All that's played comes from the block that the player is in.
@@ -126,10 +129,20 @@ pub fn Cursor.advance(edit self) -> Action? {
   @frames[@frames.size - 1].done += 1
   match @song.blocks[frame.block].items[frame.done] {
     :action(action) => return action
-    :block(block) => _ = @enter(block)
+    :block(block) => if not @enter(block) { @come_to(@song.blocks[block].end) }
   }
 
   none
+}
+
+// Begins the `no-repeats` of the jump at this offset.
+pub fn Cursor.skip_repeats(edit self, offset: Size) {
+  @skip_repeats_before = max(@skip_repeats_before, offset)
+}
+
+// Ends the `no-repeats` of any jump at this offset or before it, now that the player has got there.
+pub fn Cursor.come_to(edit self, offset: Size) {
+  if @skip_repeats_before <= offset { @skip_repeats_before = 0 }
 }
 
 pub fn Cursor.move_to_end(edit self) { @frames.clear() }

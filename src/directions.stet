@@ -3,7 +3,7 @@
 part proofs/directions
 
 import ./cursor { Frame }
-import ./song { Action, BlockId, Item, Jump, JumpId, Pass, Song, Spot }
+import ./song { Action, BlockId, Item, JumpId, Pass, Song, Spot }
 
 // The item that comes next in a block, or none at its end.
 pub spec fn item_ahead(song: Song, frame: Frame) -> Item? {
@@ -48,6 +48,23 @@ pub spec fn walk(song: Song, frames: [Frame], skip_repeats_before: Int) -> [Fram
     passed + [Frame { block, done: 0, pass }]
   } else {
     passed
+  }
+}
+
+// `no-repeats` is over once the player is at its jump, or anywhere past it in the text.
+spec fn skip_at(offset: Int, skip_repeats_before: Int) -> Int {
+  if offset < skip_repeats_before { skip_repeats_before } else { 0 }
+}
+
+// The only way to walk past a jump without coming to it is to skip an ending that it's in.
+pub spec fn skip_after_walk(song: Song, frames: [Frame], skip_repeats_before: Int) -> Int {
+  if frames.last() is some(frame)
+      and item_ahead(song, frame) is some(:block(id))
+      and song.blocks.get(Int(id)) is some(block)
+      and entry_pass(song, id, frame.pass, skip_repeats_before) is none {
+    skip_at(block.end, skip_repeats_before)
+  } else {
+    skip_repeats_before
   }
 }
 
@@ -110,29 +127,30 @@ pub spec fn is_due(song: Song, taken: [JumpId], id: JumpId) -> Bool {
     }
 }
 
-pub spec fn skip_after(jump: Jump) -> Int {
-  if jump.skips_repeats { jump.offset } else { 0 }
-}
-
 // Where the player is after coming to a jump, or none if it leads into an ending for other passes.
 pub spec fn after_jump(song: Song, place: Place, id: JumpId) -> Place? {
   jump = try song.jumps.get(Int(id))
-  if not is_due(song, place.taken, id) {
-    is_back = place.skip_repeats_before == jump.offset
-    return if is_back { Place { ..place, skip_repeats_before: 0 } } else { place }
-  }
+  lasting = skip_at(jump.offset, place.skip_repeats_before)
+  if not is_due(song, place.taken, id) { return Place { ..place, skip_repeats_before: lasting } }
 
   taken = if place.taken.has(id) { place.taken } else { place.taken + [id] }
-  skip_repeats_before = skip_after(jump)
-  target = jump.target else return Place { frames: [], skip_repeats_before, taken }
-  path = path_to(song, (try song.marks.get(Int(target))).spot)
+  furthest = if jump.skips_repeats { max(lasting, jump.offset) } else { lasting }
+  target = jump.target else return Place { frames: [], skip_repeats_before: furthest, taken }
+  mark = try song.marks.get(Int(target))
+  skip_repeats_before = skip_at(mark.offset, furthest)
+  path = path_to(song, mark.spot)
   frames = try land(song, place.frames, path, path.size - 1, skip_repeats_before)
   Place { frames, skip_repeats_before, taken }
 }
 
 // A song that's over stays as it is.
 pub spec fn next_place(song: Song, place: Place) -> Place? {
-  walked = Place { ..place, frames: walk(song, place.frames, place.skip_repeats_before) }
+  walked = Place {
+    ..place,
+    frames: walk(song, place.frames, place.skip_repeats_before),
+    skip_repeats_before: skip_after_walk(song, place.frames, place.skip_repeats_before),
+  }
+
   if action_ahead(song, place.frames) is some(:jump(id)) {
     after_jump(song, walked, id)
   } else {

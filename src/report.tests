@@ -455,6 +455,15 @@ test "marks in deeply nested repeats take little memory" {
   expect unroll_in_proportion(text + "| r/1 |" + "}".repeat(3000)) == output("| r/1 |").size
 }
 
+test "many jumps back, each taken under many a no-repeats, take little memory" {
+  set_time_limit(120s)
+  var chain = "mark m0 jump on"
+  for i in 1..=600 { chain += " mark m{i} jump m{i - 1}" }
+  turns = `repeat 2 { ending 1 { jump m600 no-repeats } }`.repeat(400)
+  text = "repeat 2 \{ jump on {chain} mark on {turns} } | r/1 |"
+  expect unroll_in_proportion(text) == output("| r/1 |").size
+}
+
 test "a riff's long name isn't kept again for each of its bars" {
   name = "a".repeat(20_000)
   text = "riff {name} \{ {"| r/1 |".repeat(2000)} } repeat 2000000 \{ play {name} }"

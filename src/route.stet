@@ -5,6 +5,7 @@ import ./budget { Budget, TooLong }
 import ./cursor { Cursor, Frame }
 import ./directions { Place, Moves, actions_in, path_to, place_after }
 import ./jumps { JumpLog }
+import ./landings { Landings }
 import ./problem { Problem }
 import ./song { Action, JumpId, Song }
 import ./steps
@@ -14,7 +15,7 @@ pub type Route {
   log: JumpLog,
   // For the block at each depth, the jumps back that were taken on its present pass, and since the
   // last jump that was new. Each is kept under the innermost block around both it and its mark.
-  jumps_back: List<Set<JumpId>> = [],
+  jumps_back: List<Map<JumpId, Landings>> = [],
   pub readonly moves: ProofOnly<Moves> = proof_only(Moves { count: 0 }),
 }
   claim @log.jumps == @cursor.song.jumps
@@ -27,8 +28,10 @@ spec fn Route.place(self) -> Place {
   }
 }
 
-spec fn Route.has_gone_back(self, depth: Int, id: JumpId) -> Bool {
-  @jumps_back.get(depth) is some(ids) and ids.has(id)
+spec fn Route.has_gone_back(self, depth: Int, id: JumpId, skip_repeats_before: Size) -> Bool {
+  @jumps_back.get(depth) is some(jumps)
+    and jumps.get(id) is some(landings)
+    and landings.kept.has(skip_repeats_before)
 }
 
 // The route is where the directions lead in its number of moves, by way of each of its jumps back.
@@ -155,40 +158,45 @@ fn Route.meet_jump(edit self, song: Song, id: JumpId, edit budget: Budget) {
     budget.spent == total and not fails TooLong(_)
   }
 
-  // A jump back isn't taken twice on one pass, unless a new jump came between.
+  // A jump back isn't taken again on one pass under a `no-repeats`, or the lack of one, that it's
+  // remembered under, unless a new jump came between.
   claim if succeeds
       and is_due
       and song.jumps[id].target is some(mark)
       and song.marks[mark].offset < song.jumps[id].offset {
     every depth in 0..(old @cursor.frames).size {
       if directions.parts_at(old @cursor.frames, path_to(song, song.marks[mark].spot), depth) {
-        @has_gone_back(depth, id) and (is_new or not (old self).has_gone_back(depth, id))
+        @has_gone_back(depth, id, @cursor.skip_repeats_before)
+          and (is_new or not (old self).has_gone_back(depth, id, @cursor.skip_repeats_before))
       }
     }
   }
 
-  // Only a new jump forgets the jumps back of a block that it stays inside.
+  // Only a new jump forgets the other jumps back of a block that it stays inside.
   claim if succeeds and is_due and not is_new and song.jumps[id].target is some(mark) {
-    every depth, ids in old @jumps_back {
+    every depth, jumps in old @jumps_back {
       if directions.shares_block(old @cursor.frames, path_to(song, song.marks[mark].spot), depth) {
-        every other in ids { @has_gone_back(depth, other) }
+        every other, landings in jumps {
+          @jumps_back.get(depth) is some(now)
+            and now.has(other)
+            and (other == id or now.get(other) == landings)
+        }
       }
     }
   }
 
   jump = song.jumps[id]
   jumps_ever_taken = @log.times_taken.size
-  if not @log.decide(id) {
-    if @cursor.skip_repeats_before == jump.offset { @cursor.skip_repeats_before = 0 }
-    return
-  }
+  @cursor.come_to(jump.offset)
+  if not @log.decide(id) { return }
 
   // A new jump is spent, or ends another's wait, so the song may go another way from now on.
   if @log.times_taken.size > jumps_ever_taken { @jumps_back.clear() }
 
-  @cursor.skip_repeats_before = if jump.skips_repeats { jump.offset } else { 0 }
+  if jump.skips_repeats { @cursor.skip_repeats(jump.offset) }
   target = jump.target else return @cursor.move_to_end()
   mark = song.marks[target]
+  @cursor.come_to(mark.offset)
   path = song.path_to(mark.spot)
   budget.spend(path.size - 1, jump.offset)
   spec from = @cursor.frames
@@ -206,15 +214,17 @@ fn Route.meet_jump(edit self, song: Song, id: JumpId, edit budget: Budget) {
   if mark.offset > jump.offset { return }
 
   // An endless song has to keep jumping back, and the outermost of those jumps stays on one pass.
-  // It lands just as it did the time before, so it's noticed by the second lap.
-  proof lands_alike(song, from, path, depth, path.size - 1, @cursor.skip_repeats_before)
-  @jumps_back.grow_to(depth + 1, Set())
-  if @jumps_back[depth].has(id) {
+  // Under the same `no-repeats` it lands just as it did before, so it's noticed by the second lap.
+  skip = @cursor.skip_repeats_before
+  proof lands_alike(song, from, path, depth, path.size - 1, skip)
+  @jumps_back.grow_to(depth + 1, Map())
+  edit landings = @jumps_back[depth].get_or_insert(id, Landings.new())
+  if landings.kept.has(skip) {
     proof comes_again(song, @moves.count)
     message = "the song never ends: this jump is taken again and again"
     fail Problem { offset: jump.offset, message }
   }
 
-  @jumps_back[depth].add(id)
-  prove was_at(song, landing(song, id, start_of_pass(from, depth), @log.taken), @moves.count)
+  landings.add(skip)
+  prove was_at(song, landing(song, id, start_of_pass(from, depth), skip, @log.taken), @moves.count)
 }

@@ -108,6 +108,19 @@ test "any endless song is refused within two laps" {
   expect endless_songs >= 500
 }
 
+// The jumps to `out` are forgotten with their block, so only `jump top` can show the loop.
+test "an endless song is refused though its jump back is under another no-repeats each time" {
+  count = each(1..=9)
+  turns = `repeat 2 { ending 1 { jump out no-repeats } }`.repeat(count)
+  text = "mark top | r/1 | jump a repeat 1 \{ mark out jump top mark a {turns} jump a }"
+  expect played(text) == endless
+
+  // The first lap is a lead-in, since its jumps are new.
+  var bars = 0
+  expect player.perform(reader.read_song(text), _ => bars += 1) fails Problem { .. }
+  expect bars <= 3 * count
+}
+
 test "a jump that's taken many times needn't be endless" {
   expect played(`repeat 4 { jump b mark a | r/1 | jump c mark b jump a mark c }`) == "1 1 1 1"
 

@@ -8,12 +8,11 @@ spec fn start_of_pass(frames: [Frame], depth: Int) -> [Frame] {
 }
 
 // Where a jump leads from these frames, if it has been taken before.
-spec fn landing(song: Song, id: JumpId, frames: [Frame], taken: [JumpId]) -> Place? {
+spec fn landing(song: Song, id: JumpId, frames: [Frame], skip: Int, taken: [JumpId]) -> Place? {
   jump = try song.jumps.get(Int(id))
   path = path_to(song, (try song.marks.get(Int(try jump.target))).spot)
-  skip_repeats_before = directions.skip_after(jump)
-  landed = try directions.land(song, frames, path, path.size - 1, skip_repeats_before)
-  Place { frames: landed, skip_repeats_before, taken }
+  landed = try directions.land(song, frames, path, path.size - 1, skip)
+  Place { frames: landed, skip_repeats_before: skip, taken }
 }
 
 spec fn was_at(song: Song, place: Place?, moves: Int) -> Bool {
@@ -23,11 +22,22 @@ spec fn was_at(song: Song, place: Place?, moves: Int) -> Bool {
 }
 
 // The player has been where each of these jumps leads from the present pass of its block.
-spec fn were_taken(song: Song, jumps_back: [Set<JumpId>], place: Place, moves: Int) -> Bool {
+spec fn were_taken(
+  song: Song,
+  jumps_back: [Map<JumpId, Landings>],
+  place: Place,
+  moves: Int,
+) -> Bool {
   place.frames.is_empty()
-    or (jumps_back.size <= place.frames.size and every depth, ids in jumps_back {
-      every id in ids {
-        was_at(song, landing(song, id, start_of_pass(place.frames, depth), place.taken), moves)
+    or (jumps_back.size <= place.frames.size and every depth, jumps in jumps_back {
+      every id, landings in jumps {
+        every skip in landings.kept {
+          was_at(
+            song,
+            landing(song, id, start_of_pass(place.frames, depth), skip, place.taken),
+            moves,
+          )
+        }
       }
     })
 }
