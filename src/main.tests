@@ -23,6 +23,14 @@ test "a comment ends with its line, even if that's a lone CR" with scenarios {
   })
 }
 
+test "a form feed or a vertical tab ends a comment, and counts as a line" with scenarios {
+  line_break = each("\u{c}", "\u{b}")
+  with_tool(() => {
+    result = run_command("", input: "# intro{line_break}| 1:0/1 | stop{line_break}| 1:2/1 |")
+    expect result.stdout.ends_with("Duration: 0:02.000 (1 bar)\nNever reached:\n  bar 2 (line 3)\n")
+  })
+}
+
 table LineBreak       | text: Str {
   lf                  | "\n"
   cr_lf               | "\r\n"
