@@ -35,6 +35,8 @@ table LineBreak       | text: Str {
   lf                  | "\n"
   cr_lf               | "\r\n"
   cr                  | "\r"
+  vertical_tab        | "\u{b}"
+  form_feed           | "\u{c}"
   next_line           | "\u{85}"
   line_separator      | "\u{2028}"
   paragraph_separator | "\u{2029}"
@@ -49,6 +51,35 @@ test "how lines end changes nothing" (seed: Int, style: Style, breaks: [LineBrea
 
   with_tool(() => {
     expect run_command("", input: mixed) == run_command("", input: song)
+  })
+}
+
+// Unicode has no white space above U+FFFF.
+fn characters() -> List<Char> {
+  List.filled_by(0x10000, i => Char.of(u32(i))).filter_map(c => c)
+}
+
+// These are the spaces in README.md. All other white space breaks a line.
+fn is_within_line(c: Char) -> Bool {
+  Int(c) is 0x9 | 0x20 | 0xa0 | 0x1680 | 0x2000..=0x200a | 0x202f | 0x205f | 0x3000
+}
+
+test "a comment is ended by all white space that isn't a space, and by nothing else"
+    with scenarios {
+  var song = "stop\n", missed = "", line = 1, bar = 0
+  for c in characters() {
+    song += "# {c}| r/1 |\n"
+    line += 1
+    if c.is_space() and not is_within_line(c) {
+      line += 1
+      bar += 1
+      missed += "  bar {bar} (line {line})\n"
+    }
+  }
+
+  with_tool(() => {
+    expect run_command("", input: song)
+      == CommandResult { stdout: "Duration: 0:00.000 (0 bars)\nNever reached:\n{missed}" }
   })
 }
 
