@@ -72,5 +72,4 @@
 - Lines of tablature wrap between bars at 80 columns, and a wider bar gets a line of its own. A change
   of tuning, capo, tempo or time starts a new line.
 - A song with no bars is played, and takes no time.
-- The text has to be UTF-8, and may have a byte-order mark. A line ends with LF, CR LF, a lone CR, or
-  Unicode's next-line, line or paragraph separator.
+- The text has to be UTF-8, and may have a byte-order mark.

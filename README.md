@@ -68,7 +68,9 @@ first bar written in the riff boogie, five frets up. Below are the lengths. Tied
 parentheses.
 
 ## The language
-Line breaks count as spaces, and a word that begins with `#` starts a comment.
+Line breaks count as spaces, and a word that begins with `#` starts a comment. A line ends with LF,
+CR LF, a lone CR, a form feed, a vertical tab, or Unicode's next-line, line or paragraph separator.
+Each of those ends a comment, and counts in line numbers.
 
 ### Bars
 A bar is a row of beats between two `|`, whose lengths have to fill it exactly.

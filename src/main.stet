@@ -47,7 +47,7 @@ fn main() -> u8 {
 // Only LF ends a comment, or counts as a line in a message, so every other line break becomes one.
 fn with_lf_line_breaks(contents: Str) -> Text {
   var text = contents.replace("\r\n", "\n")
-  for line_break in ["\r", "\u{85}", "\u{2028}", "\u{2029}"] {
+  for line_break in ["\r", "\u{b}", "\u{c}", "\u{85}", "\u{2028}", "\u{2029}"] {
     text = text.replace(line_break, "\n")
   }
 
