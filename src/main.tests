@@ -31,6 +31,25 @@ test "a form feed or a vertical tab ends a comment, and counts as a line" with s
   })
 }
 
+test "a song that's pasted from a web page is played" with scenarios {
+  song = "tempo\u{a0}96\u{a0}# intro\u{c}|\u{202f}1:0/1\u{a0}| # verse\u{b}| 1:2/1\u{3000}|\n"
+    + "stop | 1:3/1 |\n"
+  with_tool(() => {
+    result = run_command("", input: song)
+    expect result == run_command("", input: "tempo 96\n| 1:0/1 |\n| 1:2/1 |\nstop | 1:3/1 |\n")
+    expect result.stdout.ends_with("(2 bars)\nNever reached:\n  bar 3 (line 4)\n")
+  })
+}
+
+test "a word that looks right is quoted with the code of its first odd character" with scenarios {
+  with_tool(() => {
+    expect run_command("", input: "tempo\u{a0}9\u{200b}6é") == CommandResult {
+      exit_code: 1,
+      stderr: "-:1:7: expected a tempo from 1 to 999, but found `9\u{200b}6é`, which contains U+200B\n",
+    }
+  })
+}
+
 table LineBreak       | text: Str {
   lf                  | "\n"
   cr_lf               | "\r\n"
