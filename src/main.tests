@@ -102,6 +102,18 @@ test "a comment is ended by all white space that isn't a space, and by nothing e
   })
 }
 
+// A random song has every instruction, and its mistakes have columns.
+test "which spaces are used changes nothing" (seed: Int, style: Style) with scenarios {
+  song = random_songs.write(random_songs.compose(seed, style))
+  spaces = characters().filter(is_within_line)
+  var mixed = ""
+  for at, word in song.split(' ').list() { mixed += "{word}{spaces[at % spaces.size]}" }
+
+  with_tool(() => {
+    expect run_command("", input: mixed) == run_command("", input: song)
+  })
+}
+
 test "a mistake is reported with its line and column" with scenarios {
   with_tool(() => {
     write_file("song.tab", "| r/1 |\n| r/1 | r/2 |\n")

@@ -713,6 +713,18 @@ test "a damaged song is played or refused, and never crashes" (seed: Int, at: u1
   }
 }
 
+test "any message that has a character outside ASCII gives its code" (seed: Int) {
+  (odd, code) = each(("\u{80}", "U+0080"), ("\u{200b}", "U+200B"), ("\u{1f3b8}", "U+1F3B8"))
+  text = random_songs.write(random_songs.compose(seed, :with_capo))
+  for cut in 0..=text.size by 1 + text.size / 40 {
+    _ = output("{text[..cut]}{odd}é{text[cut..]}") catch problem {
+      expect problem.message.contains("U+") == not problem.message.bytes.is_ascii()
+      expect problem.message.bytes.is_ascii() or problem.message.ends_with(code)
+      continue
+    }
+  }
+}
+
 table Piece  | text: Str {
   truncation | ""
   nothing    | ""
