@@ -72,6 +72,10 @@ Line breaks count as spaces, and a word that begins with `#` starts a comment. A
 CR LF, a lone CR, a form feed, a vertical tab, or Unicode's next-line, line or paragraph separator.
 Each of those ends a comment, and counts in line numbers.
 
+A tab is a space, and so are the no-break and other spaces of a web page: U+00A0, U+1680, U+2000 to
+U+200A, U+202F, U+205F and U+3000. When a message quotes a word with any other character outside ASCII,
+such as a zero-width space, it also gives the first one's code, as in `U+200B`.
+
 ### Bars
 A bar is a row of beats between two `|`, whose lengths have to fill it exactly.
 

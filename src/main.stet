@@ -32,7 +32,7 @@ fn main() -> u8 {
   }
 
   contents = bytes.utf8() else return io.report(unreadable_input, "playtab: {name} isn't UTF-8")
-  text = with_lf_line_breaks(contents.trim_prefix("\u{feff}"))
+  text = with_plain_white_space(contents.trim_prefix("\u{feff}"))
   io.with_stdout(print => report.unroll(text, print)) catch e {
     return match e {
       Problem(problem) => report_problem(name, text, problem)
@@ -45,13 +45,21 @@ fn main() -> u8 {
 }
 
 // Only LF ends a comment, or counts as a line in a message, so every other line break becomes one.
-fn with_lf_line_breaks(contents: Str) -> Text {
+// The rest of Unicode's white space becomes plain spaces, which keeps the columns.
+fn with_plain_white_space(contents: Str) -> Text {
   var text = contents.replace("\r\n", "\n")
-  for line_break in ["\r", "\u{b}", "\u{c}", "\u{85}", "\u{2028}", "\u{2029}"] {
-    text = text.replace(line_break, "\n")
+  for line_break in ["\r", "\u{b}", "\u{c}"] { text = text.replace(line_break, "\n") }
+  if text.bytes.is_ascii() { return text }
+
+  var plain = ""
+  for c in text.chars {
+    plain.push_char(match c {
+      '\n' | '\u{85}' | '\u{2028}' | '\u{2029}' => '\n'
+      else => if c.is_space() { ' ' } else { c }
+    })
   }
 
-  text
+  plain
 }
 
 fn report_problem(name: Str, text: Str, problem: Problem) -> u8 {

@@ -12,8 +12,19 @@ pub data Token { text: Str, offset: Size }
 pub fn Token.problem(self, message: Str) -> Problem { Problem { offset: @offset, message } }
 
 pub fn Token.unexpected(self, wanted: Str) -> Problem {
-  found = if @text.is_empty() { "the end of the song" } else { "`{@text}`" }
+  found = if @text.is_empty() { "the end of the song" } else { quote(@text) }
   @problem("expected {wanted}, but found {found}")
+}
+
+// A character outside ASCII may be invisible, or look like another, so the first one is named.
+fn quote(word: Str) -> Text {
+  for c in word.chars {
+    if Int(c) > 0x7f {
+      return "`{word}`, which contains U+{Int(c).hex(4).upper_ascii()}"
+    }
+  }
+
+  "`{word}`"
 }
 
 pub type Tokens { scanner: scan.Scanner }
