@@ -147,3 +147,28 @@ test "a string that's open at the capo can't be bent, and a shift can't go behin
     == "bar a.1-1 would need fret -1 on string 3"
   expect played(`riff a { | 3:0b6/1 | } capo 12 play a +36`) == "a.1+36"
 }
+
+test "no note is carried over a move of the capo from at or behind either capo" {
+  (before, note, attempt, from, capo) = each(
+    ("| 3:1/1 | capo 2", "h3:0", "can't play the hammer-on to 3:0", 1, 2),
+    ("| 3:0/1 | capo 5", "s3:0", "can't play the slide to 3:0", 0, 5),
+    ("| 3:2b4/1 | capo 2", "~3:0", "nothing to tie 3:0 to", 2, 2),
+    ("capo 2 | 3:0/1 | capo 0", "~3:2", "nothing to tie 3:2 to", 2, 2),
+    ("capo 4 | 3:0/1 | capo 1", "p3:1", "can't play the pull-off to 3:1", 4, 4),
+  )
+
+  expect played("{before} | {note}/1 |")
+    == "{attempt}: string 3 is at neck fret {from} and not above the capo at fret {capo}"
+      + " when bar 2 follows bar 1"
+  expect played("{before} stop | {note}/1 |") == "1"
+}
+
+test "a note that's just above both capos is carried, even to an open string" {
+  expect played("| 3:3/1 | capo 2 | ~3:1/2 p3:0 |") == "1 2"
+  expect played("| 3:3/1 | capo 2 | {each("p", "s")}3:0/1 |") == "1 2"
+  expect played("capo 2 | 3:1/1 | capo 0 | p3:0/1 |") == "1 2"
+}
+
+test "an open string is carried if the capo is back where it was" {
+  expect played("capo 2 | 3:0/1 | capo 5 capo 2 | ~3:0/1 | capo 2 | h3:1/1 |") == "1 2 3"
+}
