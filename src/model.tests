@@ -41,6 +41,7 @@ pub type Outcome =
   | broken_tie
   | broken_move
   | open_bend
+  | caught_by_capo
   | too_long
 
 // Returns the lines that open the blocks around a line, from the outermost.
@@ -220,7 +221,7 @@ fn too_long(at: Int) -> Performance {
 }
 
 // Its frets are those of the neck.
-data Sound { string: Int, fret: Int, sounds_as: Int, pitch: Text }
+data Sound { string: Int, fret: Int, sounds_as: Int, pitch: Text, capo: Int }
 
 // Returns the refusal of a note that can't come from any of those held.
 fn refuse_lead(lead: Str, sound: Sound, capo: Int, held: [Sound]) -> Performance? {
@@ -240,6 +241,11 @@ fn refuse_lead(lead: Str, sound: Sound, capo: Int, held: [Sound]) -> Performance
   }
 
   Performance { outcome: :broken_move, complaint: "{name} to {note}: string {sound.string}" }
+}
+
+// Whether the capo has moved since a note was played, and it's at or behind either place.
+fn is_caught(held: Sound, capo: Int) -> Bool {
+  held.capo != capo and [held.capo, capo].any(place => held.fret <= place)
 }
 
 pub fn play(song: ModelSong, limit: Int = 2_000_000) -> Performance {
@@ -279,11 +285,16 @@ pub fn play(song: ModelSong, limit: Int = 2_000_000) -> Performance {
             fret: capo + fret + shift,
             sounds_as: capo + (bent_to else fret) + shift,
             pitch: usual_name(tuning[string - 1]),
+            capo,
           }
 
           if refuse_lead(lead, sound, capo, held) is some(refusal) { return refusal }
           if bent_to is not none and sound.fret == capo {
             return Performance { outcome: :open_bend, complaint: "bend on {string}:0" }
+          }
+
+          if lead != "" and held.any(before => before.string == string and is_caught(before, capo)) {
+            return Performance { outcome: :caught_by_capo, complaint: "not above the capo" }
           }
 
           sounds.push(sound)

@@ -54,6 +54,11 @@ fn draw<E>(song: Song, limit: Size, edit staff: Staff, print: fn([u8]) fails E) 
     every at in 1..staff.drawn.size { keeps_tied_pitches(staff.drawn[at - 1], staff.drawn[at]) }
   }
 
+  // No note is carried over a move of the capo from at or behind either capo.
+  claim if succeeds {
+    every at in 1..staff.drawn.size { clears_capos(staff.drawn[at - 1], staff.drawn[at]) }
+  }
+
   player.perform(song, played => print(staff.add(played)), limit)
 }
 
@@ -62,6 +67,16 @@ spec fn keeps_tied_pitches(earlier: PlayedBar, played: PlayedBar) -> Bool {
     if sound is :note(note) and note.link is some(:tie) {
       player.last_notes(earlier.bar)[string] is :note(held)
         and pitch_in(earlier, string, held.fret) == pitch_in(played, string, note.fret)
+    }
+  }
+}
+
+spec fn clears_capos(earlier: PlayedBar, played: PlayedBar) -> Bool {
+  earlier.setup.capo == played.setup.capo or every string, sound in played.bar.beats[0].strings {
+    if sound is :note(note) and note.link is not none {
+      player.last_notes(earlier.bar)[string] is :note(held)
+        and held.fret > 0
+        and earlier.setup.capo + held.fret > played.setup.capo
     }
   }
 }

@@ -608,7 +608,11 @@ test "a random song is played as the model plays it" (seed: Int, style: Style) {
 const song_count = 5000
 
 fn can_end_in(style: Style, outcome: Outcome) -> Bool {
-  style is not :plain or outcome is not :broken_move | :open_bend
+  match outcome {
+    :broken_move | :open_bend => style is not :plain
+    :caught_by_capo => style is :with_capo
+    else => true
+  }
 }
 
 test "thousands of songs agree with the model, and end in every way" {
