@@ -1,11 +1,7 @@
 # Notes
 
 ## Open questions about the spec
-- May a tie, hammer-on, pull-off or slide cross a move of the capo? The capo's ticket doesn't say.
-  By rules 4, 10 and 12 it may, and it's judged by the frets of the neck. So `| 3:5/1 | capo 2` may go
-  on with `~3:3` but not `~3:5`, and `s3:4` there is drawn as going up. Nothing asks whether a hand
-  could move the capo meanwhile, so even `| 3:1/1 | capo 2 | h3:0/1 |` is played. The other choice is
-  to refuse them all, as across a retuning.
+None.
 
 ## Rules that must always hold
 1. An alternate ending plays only on its numbered passes.
@@ -28,6 +24,7 @@
 14. A song with no `capo` prints just as it did before there was one.
 15. Under `no-repeats`, each repeat written before that jump starts on its last pass, whatever other
     jumps are taken.
+16. No note is carried over a move of the capo from at or behind either capo.
 
 ## Other rules that a user would notice
 - Only the first mistake is reported. Mistakes in the text come before those in the playing.
@@ -51,7 +48,8 @@
   shifted. On a bar's first beat the message names the bar before too, even for a bend. If a fret
   is wrong and the capo has just moved, it also says where both notes are on the neck.
 - Of the mistakes in one bar's playing, a shift off the neck comes first, then the earliest beat, then
-  its thinnest string. A note's tie, hammer-on, pull-off or slide comes before its bend.
+  its thinnest string. A note's tie, hammer-on, pull-off or slide comes before its bend, but coming
+  from at or behind a capo that has moved is its last fault.
 - A slide may start or end on an open string, a pull-off may end on one, and one may have vibrato.
 - Only a tied note is drawn as a release. Any other note after a bend has just its own sign, if any.
 - A note's letters are lower case. Anything after its `/` is read as the length, so `3:7/4v` is

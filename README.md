@@ -145,6 +145,9 @@ another capo than the bar before it starts a new line, under a heading such as `
 
 When the capo moves, a tie, hammer-on, pull-off or slide goes by the frets of the neck. So after
 `| 3:5/1 | capo 2`, the same note is `~3:3`, `~3:5` is refused, and `s3:4` is drawn as `/4`, going up.
+But if a bar's capo differs from that of the bar played before it, the note that one of those comes
+from has to lie above both the old capo and the new one, and not at or behind either. So
+`| 3:1/1 | capo 2 | h3:0/1 |` is refused, and an open string is never carried over a move.
 
 ### Riffs
 | Write | To |
@@ -223,6 +226,8 @@ Proved:
 - **Each hammer-on, pull-off and slide comes from the note drawn before it on its string,** in the
   same way. That note is at a lower fret of the neck for a hammer-on, a higher one for a pull-off, and
   any other for a slide. It isn't muted, and its string isn't retuned.
+- **No note is carried over a move of the capo from at or behind either capo,** by a tie, a
+  hammer-on, a pull-off or a slide.
 - **The sign that's chosen for a note is true.** A slide's says which way it went that time, and a
   tied note gets `r` just when it's bent less than the note before it. Writing the sign in its place on
   the page is only tested.

@@ -13,19 +13,28 @@ pub fn Hand.new() -> Hand {
 
 // A wrong fret is told in frets of the neck if the capo has moved, since the written ones may look
 // right.
-pub type Cause = silent | muted | wrong_fret(Int) | wrong_neck_fret(from: Int, to: Int) | retuned
+pub type Cause =
+  | silent
+  | muted
+  | wrong_fret(Int)
+  | wrong_neck_fret(from: Int, to: Int)
+  | retuned
+  | not_above_capo(from: Int, capo: Int)
+
 pub type Fault = broken(Link, Cause) | open_bend
 
 // `beat` is a position in the bar, and `string` one in the beat.
 pub data Unplayable { beat: Int, string: Int, fret: Int, fault: Fault }
 
 // Each linked note comes from a fret that suits it on the same string, which hasn't been retuned.
-// The frets are those of the neck, wherever the capo is.
+// The frets are those of the neck, wherever the capo is. If that has moved, the note that it comes
+// from is above both its places.
 pub spec fn can_follow(before: Strings, was: Setup, strings: Strings, now: Setup) -> Bool {
   every i in 0..music.string_count {
     if strings[i] is :note(note) and note.link is some(link) {
       before[i] is :note(held)
         and was.tuning.pitches[i].semitone() == now.tuning.pitches[i].semitone()
+        and (was.capo == now.capo or was.capo + held.fret > max(was.capo, now.capo))
         and match link {
           :tie => was.capo + held.fret == now.capo + note.fret
           :hammer_on => was.capo + held.fret < now.capo + note.fret
@@ -81,6 +90,10 @@ fn Hand.check(self, beat: Int, strings: Strings, now: Setup) {
     }
 
     if note.bend > 0 and fret == 0 { fail Unplayable { beat, string, fret, fault: :open_bend } }
+
+    if note.link is some(link) and @capo_obstacle(string, now) is some(cause) {
+      fail Unplayable { beat, string, fret, fault: :broken(link, cause) }
+    }
   }
 }
 
@@ -100,6 +113,16 @@ fn Hand.obstacle(self, string: Int, link: Link, fret: Fret, now: Setup) -> Cause
 
   is_retuned = @setup.tuning.pitches[string].semitone() != now.tuning.pitches[string].semitone()
   if is_retuned { :retuned } else { none }
+}
+
+// Returns why a string's note can't be carried over a move of the capo, or none if it can.
+fn Hand.capo_obstacle(self, string: Int, now: Setup) -> Cause? {
+  if @setup.capo == now.capo { return none }
+
+  :note(held) = @held[string] else return none
+  from = @setup.neck_fret(held.fret)
+  capo = max(@setup.capo, now.capo)
+  if from <= capo { :not_above_capo(from, capo) } else { none }
 }
 
 // The direction is 1 for up the neck, -1 for down, and 0 for the same fret.

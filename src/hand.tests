@@ -98,7 +98,7 @@ test "of two mistakes in a beat, the thinner string's comes first, and a link be
 
 test "a tie over a move of the capo stays at its fret of the neck" {
   expect played("| 3:5/1 | capo 2 | ~3:3/2 ~3:3 | ~3:3/1 | capo 0 | ~3:5/1 |") == "1 2 3 4"
-  expect played("capo 2 | 3:0/1 | capo 0 | ~3:2/1 | capo 5 capo 0 | ~3:2/1 |") == "1 2 3"
+  expect played("capo 2 | 3:1/1 | capo 0 | ~3:3/1 | capo 5 capo 0 | ~3:3/1 |") == "1 2 3"
 
   fret = each(0, 5)
   expect played("| 3:{fret}/1 | capo 2 | ~3:{fret}/1 |")
@@ -171,4 +171,14 @@ test "a note that's just above both capos is carried, even to an open string" {
 
 test "an open string is carried if the capo is back where it was" {
   expect played("capo 2 | 3:0/1 | capo 5 capo 2 | ~3:0/1 | capo 2 | h3:1/1 |") == "1 2 3"
+}
+
+test "a note that has another fault too is refused for that, and not for being behind the capo" {
+  expect played("| 3:1/1 | capo 2 | p3:0/1 |")
+    == "can't play the pull-off to 3:0: string 3 is at neck fret 1, and moving the capo puts this"
+      + " note at neck fret 2 when bar 2 follows bar 1"
+  expect played("| 6:1/1 | tuning D A D G B E capo 2 | h6:3/1 |")
+    == "can't play the hammer-on to 6:3: string 6 has been retuned when bar 2 follows bar 1"
+  expect played("| 3:1/1 | capo 2 | h3:0b2/1 |")
+    == "can't play the bend on 3:0: string 3 is open when bar 2 follows bar 1"
 }

@@ -293,7 +293,8 @@ pub fn play(song: ModelSong, limit: Int = 2_000_000) -> Performance {
             return Performance { outcome: :open_bend, complaint: "bend on {string}:0" }
           }
 
-          if lead != "" and held.any(before => before.string == string and is_caught(before, capo)) {
+          if lead != ""
+              and held.any(before => before.string == string and is_caught(before, capo)) {
             return Performance { outcome: :caught_by_capo, complaint: "not above the capo" }
           }
 

@@ -245,6 +245,7 @@ fn explain_link(link: Link, cause: Cause, string: Int, fret: Int) -> Text {
     :wrong_neck_fret(from, to) =>
       "is at neck fret {from}, and moving the capo puts this note at neck fret {to}"
     :retuned => "has been retuned"
+    :not_above_capo(from, capo) => "is at neck fret {from} and not above the capo at fret {capo}"
   }
 
   "{attempt}: string {string} {fault}"

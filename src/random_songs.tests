@@ -223,6 +223,24 @@ fn Composer.add_capos(edit self, edit lines: List<Line>) {
     capo = @rng.below(if @one_in(3) { 13 } else { 4 })
     lines.insert(@rng.below(lines.size + 1), :capo(capo))
   }
+
+  // It's also put near the drone's fret, just before a bar that opens with a link. A tie there is
+  // written as from the new capo, so that it's likely to hold.
+  at = lines.find_where(opens_with_link) else return
+  capo = drone_fret - 2 + @rng.below(4)
+  if edit lines[at] is :bar(bar) {
+    for edit note in bar.beats[0].notes {
+      if note.lead != "~" or note.fret < capo { continue }
+      note.fret -= capo
+      note.bent_to = note.bent_to.map(fret => fret - capo)
+    }
+  }
+
+  lines.insert(at, :capo(capo))
+}
+
+fn opens_with_link(line: Line) -> Bool {
+  line is :bar(bar) and bar.beats[0].notes.any(note => note.lead != "")
 }
 
 // A riff begins in the song's time, and any time that it sets ends with it.

@@ -75,7 +75,7 @@ expect_duration '7407:26.000 (222,223 bars)'
 [ "$(grep '^G |' out | grep -oF '|\5-' | wc -l)" -eq 222222 ]
 
 # And this, whose capo moves under a held note before every bar but the first.
-echo '| 3:12/2 3:12 | repeat 333333 { capo 12 | ~3:0/1 | capo 0 | ~3:12/1 | capo 0 }' > song.tab
+echo '| 3:13/2 3:13 | repeat 333333 { capo 12 | ~3:1/1 | capo 0 | ~3:13/1 | capo 0 }' > song.tab
 expect_duration '22222:14.000 (666,667 bars)'
 [ "$(grep -cxF '[capo 12]' out)" -eq 333333 ]
 [ "$(grep -cxF '[capo 0]' out)" -eq 333333 ]
