@@ -85,6 +85,14 @@ test "each mistake in a riff is named" {
     == "26: expected a shift from -36 to +36, with its sign, but found `5`"
 }
 
+test "a riff's name has at most 40 characters, and a mark's has no limit" {
+  name = "second-verse-rhythm-guitar-with-the-fill"
+  expect refusal("riff {name} \{ | 3:3/1 | } play {name} capo 2 | ~3:1/2 p3:0 |") == "accepted"
+  expect refusal("riff {name}s \{ | 3:3/1 | } play {name}s")
+    == "5: a riff's name may have at most 40 characters, but this has 41"
+  expect refusal("mark {name}s jump {name}s once") == "accepted"
+}
+
 test "only one bar can replace a riff's last" {
   expect refusal(`riff a { | r/1 | } play a last | r/1 | r/1 |`)
     == "39: `last` takes one bar, so begin the next with its own `|`"
