@@ -6,7 +6,7 @@ import ./passes { Passes }
 import ./problem { Problem }
 import ./song {
   Action, BarId, BarName, Block, BlockId, Call, Jump, JumpId, Kind, MarkId, Part, Pass, PassRange,
-  Riff, RiffId, Song, Spot, WrittenBar,
+  Prefix, Riff, RiffId, Song, Spot, WrittenBar,
 }
 import ./tokens { Token, Tokens, whole_number }
 
@@ -22,7 +22,7 @@ type Reader {
   claim every _, id in @riff_ids { 0 <= Int(id) < @song.riffs.size }
 
 // A riff has its own bar numbers and time signature, and the song's go on after it.
-type Scope { prefix: Frozen<Text>, meter: Meter, bar_count: Int = 0 }
+type Scope { prefix: Frozen<Prefix>, meter: Meter, bar_count: Int = 0 }
 
 pub fn read_song(text: Str) -> Song {
   claim if succeeds { song.are_sound(result.riffs) }
@@ -151,7 +151,8 @@ fn Reader.read_riff(edit self) {
   }
 
   @tokens.demand("\{")
-  outside = replace(edit @scope, Scope { prefix: Frozen.of("{name.text}."), meter: @scope.meter })
+  prefix: Prefix = "{name.text}."
+  outside = replace(edit @scope, Scope { prefix: Frozen.of(prefix), meter: @scope.meter })
   var parts = List<Part>()
   while not @tokens.eat("}") {
     word = @tokens.next()

@@ -1,6 +1,7 @@
 import tasks
 import ./budget { TooLong }
 import ./model { Heard, HeardBeat, ModelTime, Outcome, Performance }
+import ./problem { Problem }
 import ./random_songs { Style }
 
 fn output(text: Str, limit: Size = budget.most_steps) -> Text {
@@ -470,6 +471,26 @@ test "a riff's long name isn't kept again for each of its bars" {
   tasks.isolated(limits: tasks.Limits { memory: 100 * text.size }, () => {
     expect unroll(text, _ => {}, limit: 100) fails TooLong { .. }
   })
+}
+
+// Each `N` becomes the riff's name.
+table Use  | text: Str {
+  unplayed | ""
+  played   | "play N"
+  replaced | "play N +2 last | r/1 |"
+  marked   | "jump N play N mark N"
+}
+
+test "a riff is refused, or takes memory and output in proportion, however long its name is" {
+  set_time_limit(120s)
+  name = "a".repeat(each(1, 40, 41, 1000, 100_000))
+  bars = 25_000
+  text = "riff {name} \{ |{"r/1|".repeat(bars)} } {each(Use.all).text.replace("N", name)}"
+  if name.size <= 40 {
+    expect bars < unroll_in_proportion(text) < 400 * bars
+  } else {
+    expect unroll_in_proportion(text) fails Problem { offset: 5, .. }
+  }
 }
 
 // Each `N` becomes a number, which makes its names unique.

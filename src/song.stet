@@ -10,10 +10,15 @@ pub type MarkId = index of Song.marks
 pub type JumpId = index of Song.jumps
 pub type RiffId = index of Song.riffs
 
+// A riff's name is printed with each of its bars, so the limit keeps the output in bounds.
+pub const longest_riff_name = 40
+
+// A riff's name and a dot, or nothing for the song's own bars.
+pub type Prefix = Text where it.size <= longest_riff_name + 1
+
 // What the output calls a bar: 3 for the song's third, intro.3 for a riff's, or intro.3+5 if that's
-// shifted. A riff's name may be very long, so its bars share it, and it's only spelled out to
-// print.
-pub data BarName { prefix: Frozen<Text>, number: Int, shift: Int = 0 }
+// shifted. A riff's bars share its name, and it's only spelled out to print.
+pub data BarName { prefix: Frozen<Prefix>, number: Int, shift: Int = 0 }
 
 pub BarName is Shown {
   fn text(self) -> Text {
