@@ -25,6 +25,7 @@ None.
 15. Under `no-repeats`, each repeat written before that jump starts on its last pass, whatever other
     jumps are taken.
 16. No note is carried over a move of the capo from at or behind either capo.
+17. Memory keeps in proportion to the text, with no exception.
 
 ## Other rules that a user would notice
 - Only the first mistake is reported. Mistakes in the text come before those in the playing.
@@ -60,6 +61,8 @@ None.
 - A jump that's never taken isn't a mistake, even `jump a after a` with no other jump to `a`.
 - A name begins with an ASCII letter, and goes on with letters, digits, `-` and `_`. Riffs and marks
   have separate names, and each is known outside the block that it's written in.
+- A riff's name that's too long is reported even if the riff is never played. In a `play` it's just a
+  riff that hasn't been defined.
 - A bar after `last` is numbered with the song or the riff that it's written in.
 - A shift is at most 36 frets either way. One that takes a note off the neck is reported at the
   song's `play`. A shifted fret goes from 0 to 36 above the capo, so it can't go behind the capo.

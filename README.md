@@ -158,6 +158,9 @@ from has to lie above both the old capo and the new one, and not at or behind ei
 | `play NAME +5 last \| 1:0/1 \|` | Play this bar in place of its last one. The `+5` doesn't shift this bar. |
 | `play NAME last time 2/4 \| 1:0/2 \|` | The same, in another time. The bars written after it keep the time that they had. |
 
+A riff's name may have at most 40 characters. A longer one is a mistake, reported at the name where
+it's defined. A mark's name has no limit.
+
 Without its own `time`, a `last` bar takes that of the bar that it replaces, even if that comes from
 an inner riff or from another `last`.
 
@@ -209,7 +212,7 @@ Proved:
   just as above. No song of more than 2,000,000 is accepted, and none within that is called too long.
   A song is played twice by the same code, first to find mistakes and then to draw it. The limit is
   proved for both, and that playing ends is proved for the first. The limit is on steps and not on the
-  size of the output, so a short song with a very long riff name can print gigabytes.
+  size of the output, so a short song can still print hundreds of megabytes.
 - **The note lengths fill each bar exactly,** also when it's shifted. A bar is refused for its
   length only if they don't. Dots and triplets are never rounded.
 - **Nothing in an alternate ending is played except on its numbered passes,** even after a jump, and
@@ -260,5 +263,4 @@ two are also compared under low limits.
 test/large.sh plays very long, very deep and endless songs, and those at the limit and one step over.
 test/slow_steps.sh checks that songs which are too long are soon refused.
 Other tests check that the kind of line break changes nothing, and that memory keeps in proportion to
-the text. The exception is a riff with a very long name and many bars that are never reached, with which
-a song of 200 KB can take about 5 GB.
+the text.

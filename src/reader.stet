@@ -146,6 +146,11 @@ fn parse_pass(text: Str) -> Pass? { Pass.of(try whole_number(text)) }
 
 fn Reader.read_riff(edit self) {
   name = @tokens.name()
+  if name.text.size > song.longest_riff_name {
+    limit = "a riff's name may have at most {song.longest_riff_name} characters"
+    fail name.problem("{limit}, but this has {name.text.size}")
+  }
+
   if @riff_ids.has(name.text) {
     fail name.problem("there's already a riff named {name.text}")
   }

@@ -122,3 +122,19 @@ expect_too_long 39902:1
   seq 40000 | sed 's/.*/jump a once/'
 } > song.tab
 expect_too_long 1002:1
+
+# Plays song.tab, and checks that it's refused at once for its riff's name of $1 letters.
+expect_name_too_long() {
+  code=0
+  timeout 10 "$PROGRAM" song.tab > out 2> err || code=$?
+  [ "$code" = 1 ]
+  [ ! -s out ]
+  echo "song.tab:1:6: a riff's name may have at most 40 characters, but this has $1" | diff - err
+}
+
+letters() { seq "$1" | sed 's/.*/a/' | tr -d '\n'; }
+
+{ echo "riff $(letters 100000) { |"; seq 25000 | sed 's/.*/r\/1 |/'; echo '}'; } > song.tab
+expect_name_too_long 100000
+echo "riff $(letters 10000) { | r/1 | } repeat 600000 { play $(letters 10000) }" > song.tab
+expect_name_too_long 10000

@@ -16,17 +16,18 @@ expect_prompt_refusal() {
 
 failed=0
 name=$(seq 1000000 | sed 's/.*/a/' | tr -d '\n')
+riff_name=$(echo "$name" | cut -c 1-40)
 
 : > riffs
 { echo 'ending 3000001'; seq 3000003 2 3200000 | sed 's/^/,/'; echo '{ }'; } > passage
 expect_prompt_refusal 'an ending with many passes'
 
-echo "riff $name { | 1:0/1 | }" > riffs
-echo "play $name play $name +1" > passage
+echo "riff $riff_name { | 1:0/1 | }" > riffs
+echo "play $riff_name play $riff_name +1" > passage
 expect_prompt_refusal 'a riff with a long name'
 
-echo "riff a { | r/1 | } riff $name { play a last | ~1:0/1 | }" > riffs
-echo "| 1:0/1 | play $name" > passage
+echo "riff a { | r/1 | } riff $riff_name { play a last | ~1:0/1 | }" > riffs
+echo "| 1:0/1 | play $riff_name" > passage
 expect_prompt_refusal 'a last bar with a long name'
 
 { echo 'riff a {'; seq 100000 | sed 's/.*/| r\/1 |/'; echo '}'; } > riffs
