@@ -187,6 +187,14 @@ refused, and so is a song that would never end.
 Other jumps on the way don't end or shorten it, even those with their own `no-repeats`. Once it has
 ended, jumping back doesn't revive it. So on a forward jump it does nothing.
 
+Some things that a writer might not expect:
+- A jump from outside a repeat can't land in a later ending. Write that ending after the repeat
+  instead. (Under `no-repeats` the repeat starts on its last pass, so a jump can land in the last
+  ending, and not in an earlier one.)
+- A jump out of a repeat forgets its pass.
+- `once` and `after` remember the whole song, and don't start afresh on each pass.
+- A missing mark is reported only once the rest of the text reads well.
+
 ### How long a song may be
 A song may take at most 2,000,000 steps, counted in playing order:
 - one for each beat played, whether a note, a chord or a rest;

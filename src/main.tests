@@ -144,6 +144,11 @@ test "a note that can't be played is reported at its beat, and a bad bend at its
       "| 3:5/2 (1:0 s3:5) |\n",
       "1:9: can't play the slide to 3:5: string 3 is at fret 5 already in bar 1",
     ),
+    (
+      "| 3:1/1 | capo 2 | h3:0/1 |\n",
+      "1:20: can't play the hammer-on to 3:0: string 3 is at neck fret 1 and not above the capo at"
+        + " fret 2 when bar 2 follows bar 1",
+    ),
     ("| 3:7/1 |\nstop\n| 3:7b14/1 |\n", "3:3: a bend goes up by 1 to 6 frets, not from 7 to 14"),
   )
 

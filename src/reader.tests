@@ -57,6 +57,10 @@ test "a jump names exactly one mark" {
   expect refusal("jump | r/1 |") == "5: expected a name such as verse-2, but found `|`"
 }
 
+test "a missing mark is reported only once the rest of the text reads well" {
+  expect refusal("jump a | r/2 |") == "9: this bar is 1/2 of a whole note too short for 4/4 time"
+}
+
 test "a jump's words in another order get a hint" {
   expect refusal("mark a jump a no-repeats once")
     == "25: a jump's words go in this order: jump MARK once after MARK no-repeats"

@@ -440,6 +440,39 @@ test "a riff and a mark may be named capo" {
     """
 }
 
+test "the longest name is drawn whole, and a note above both capos is carried" {
+  song = """
+    riff second-verse-rhythm-guitar-with-the-fill \{ | 3:3/1 | }
+    play second-verse-rhythm-guitar-with-the-fill capo 2 | ~3:1/2 p3:0 |
+    """
+
+  expect output(song) == """
+    [tuning E A D G B E, tempo 120, time 4/4]
+        second-verse-rhythm-guitar-with-the-fill.1
+    E |-------------------------------------------|
+    B |-------------------------------------------|
+    G |-3-----------------------------------------|
+    D |-------------------------------------------|
+    A |-------------------------------------------|
+    E |-------------------------------------------|
+        1
+
+    [capo 2]
+        1
+    E |-------------|
+    B |-------------|
+    G |-(1)--p0-----|
+    D |-------------|
+    A |-------------|
+    E |-------------|
+        2     2
+
+    Duration: 0:04.000 (2 bars)
+    Never reached: none
+
+    """
+}
+
 // Returns how many bytes are printed, and fails if that takes too much memory for the text's size.
 // A jump at every depth takes more steps than a song may, so the limit is raised.
 fn unroll_in_proportion(text: Str) -> Int {

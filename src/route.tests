@@ -13,6 +13,11 @@ test "once means once in the song, and not once on each pass" {
   expect played(`repeat 3 { jump on once | r/1 | mark on | r/1 | }`) == "2 1 2 1 2"
 }
 
+test "after remembers a jump from an earlier pass too" {
+  song = `repeat 2 { mark s | r/1 | jump c after s | r/1 | jump s mark c | r/1 | }`
+  expect played(song) == "1 2 1 3 1 3"
+}
+
 test "any other jump is taken every time" {
   expect played(`repeat 2 { | r/1 | jump on | r/1 | mark on } | r/1 |`) == "1 1 3"
 }
@@ -70,6 +75,10 @@ test "a song that goes round forever is refused" {
   expect played("mark a jump a") == endless
   expect played("mark a jump b once | r/1 | mark b jump c mark c jump a") == endless
   expect played(`mark a repeat 3 { | r/1 | ending 3 { jump a } }`) == endless
+}
+
+test "a jump out of a repeat and back forgets its pass" {
+  expect played(`repeat 2 { | r/1 | jump x mark back } stop mark x jump back`) == endless
 }
 
 test "an endless song is refused within a few laps, however many jumps came first" {
@@ -195,6 +204,13 @@ test "no-repeats does nothing on a forward jump" {
 test "a jump that lands past the no-repeats jump starts a repeat around both on pass 1" {
   song = `mark a jump b after a repeat 2 { | r/1 | jump a once no-repeats mark b | r/1 | }`
   expect played(song) == "1 2 1 2"
+}
+
+test "under no-repeats, any jump into a repeat lands on its last pass" {
+  song =
+    `mark a jump b after a repeat 2 { | r/1 | ending N { mark b | r/1 | } } jump a once no-repeats`
+  expect played(song.replace("N", "2")) == "1 1 2 2"
+  expect played(song.replace("N", "1")) == "mark b is in an ending that isn't played on pass 2"
 }
 
 test "a jump back that's taken again under no-repeats needn't be endless" {
