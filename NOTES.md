@@ -1,7 +1,10 @@
 # Notes
 
 ## Open questions about the spec
-None.
+- Which pass does a jump land on, if its mark is past a `no-repeats` jump but in a repeat that begins
+  before it? In `mark a jump b after a repeat 2 { … jump a once no-repeats mark b … }`, the player
+  only enters the repeat at `b`, where `no-repeats` is over, so it starts on pass 1. The other choice
+  is its last pass, by rule 15.
 
 ## Rules that must always hold
 1. An alternate ending plays only on its numbered passes.
@@ -36,8 +39,6 @@ None.
 - A repeat's one pass under `no-repeats` takes a step. A pass that a jump lands in takes none of its
   own, even if the mark is just after the `{`. The blocks around a mark all count, also those that
   the player was already in.
-- A jump that lands past a `no-repeats` jump ends it first. So a repeat that it lands in starts on
-  pass 1, even if that repeat begins before the `no-repeats` jump.
 - A pass that's the step too many is reported at the word `repeat`, and a jump's extra steps at the
   jump. The `last` bar of the song's own `play` isn't inside a riff, so it's reported at its beat.
 - Steps are counted before what takes them is done. So a beat or a jump that goes past the limit

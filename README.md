@@ -209,8 +209,8 @@ that's inside a riff. A mistake or an endless loop that's met sooner is reported
 ## What's proved, and what's tested
 The proofs cover the playing: what happens after the text is read, and before the bars are put on the
 page. They hold for every song, but don't rule out a crash or running out of memory. What a song means
-and how many steps it takes are stated in src/directions.stet, src/score.stet and src/steps.stet,
-separately from the code that plays it.
+and how many steps it takes are stated in src/directions.stet, src/no_repeats.stet,
+src/score.stet and src/steps.stet, separately from the code that plays it.
 
 Proved:
 - **The bars that are drawn are the whole song, in playing order,** by the rules above for repeats,
@@ -227,6 +227,10 @@ Proved:
   a player who comes to an ending on one of its passes enters it. A repeat's passes go 1, 2, … up to
   its count, unless a jump leaves it or `no-repeats` starts it on its last. A jump within a repeat
   stays on its pass.
+- **Under `no-repeats`, each repeat written before that jump starts on its last pass,** whatever
+  other jumps are taken. That lasts until the player comes to a jump, lands at a mark or skips to the
+  end of an ending that's at that jump or past it, and no longer. Any other repeat starts on pass 1.
+  Where those are in the text is only tested.
 - **A jump marked `once` is never taken twice.** `after` waits until a jump to its mark has been
   taken, and no longer. The player goes on past a jump that `once` or `after` holds back. Any other
   jump goes to its mark, and is refused only if it leads into an ending on another pass, or the song
@@ -255,8 +259,8 @@ Proved:
   it's called endless within two laps of its loop, unless the limit comes first, is only tested.
 
 Only tested:
-- Reading the text: its notes, bends and settings, which time a bar is in (`last` bars too), how
-  blocks nest, and where each mark is.
+- Reading the text: its spaces and line breaks, its notes, bends and settings, the limit on a riff's
+  name, which time a bar is in (`last` bars too), how blocks nest, and where each mark is.
 - Writing the text: drawing the bars, their names and the headings, and putting the duration and the
   list of bars never reached into words.
 - Which mistake a refusal names and where it points, that nothing else is printed, and the exit codes.
@@ -267,8 +271,8 @@ Besides the examples, the output for thousands of random songs is read back and 
 a separate, plain player. They have chords, rests, dots, triplets, ties and retunings on every string,
 changes of time, and tempos that need rounding. Two in three also have hammer-ons, pull-offs, slides,
 bends, vibrato and muted notes, and half of those have a capo. That player counts steps too, and the
-two are also compared under low limits.
+two are also compared under low limits, and on mazes that are nothing but repeats and jumps.
 test/large.sh plays very long, very deep and endless songs, and those at the limit and one step over.
 test/slow_steps.sh checks that songs which are too long are soon refused.
-Other tests check that the kind of line break changes nothing, and that memory keeps in proportion to
-the text.
+Other tests check that the kind of line break or space changes nothing, and that memory keeps in
+proportion to the text.
