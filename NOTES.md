@@ -24,7 +24,7 @@
 12. No song that can be played by these rules is refused.
 13. Every bar is shown under the capo that the player last came to, whatever repeats and jumps came
     between.
-14. A song with no `capo` prints just as it did before there was one.
+14. The rules for the capo change nothing in a song that has no `capo`.
 15. Under `no-repeats`, each repeat written before that jump starts on its last pass, whatever other
     jumps are taken.
 16. No note is carried over a move of the capo from at or behind either capo.

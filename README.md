@@ -220,7 +220,7 @@ Proved:
   just as above. No song of more than 2,000,000 is accepted, and none within that is called too long.
   A song is played twice by the same code, first to find mistakes and then to draw it. The limit is
   proved for both, and that playing ends is proved for the first. The limit is on steps and not on the
-  size of the output, so a short song can still print hundreds of megabytes.
+  size of the output, so a short song can still print about a gigabyte.
 - **The note lengths fill each bar exactly,** also when it's shifted. A bar is refused for its
   length only if they don't. Dots and triplets are never rounded.
 - **Nothing in an alternate ending is played except on its numbered passes,** even after a jump, and
