@@ -185,7 +185,8 @@ refused, and so is a song that would never end.
 
 `no-repeats` lasts until the player is back at its jump, or anywhere past it in the text, as in a coda.
 Other jumps on the way don't end or shorten it, even those with their own `no-repeats`. Once it has
-ended, jumping back doesn't revive it. So on a forward jump it does nothing.
+ended, jumping back doesn't revive it. So on a forward jump it does nothing. When a jump lands past a
+`no-repeats` jump, that `no-repeats` is over first, so a repeat around both starts on pass 1.
 
 Some things that a writer might not expect:
 - A jump from outside a repeat can't land in a later ending. Write that ending after the repeat
