@@ -1,10 +1,9 @@
-import ./player
-import ./reader
+import ./helpers { played_bars }
 import ./tokens { Tokens }
 
 // Returns the word that a refusal as too long points at, or any other refusal's message.
-fn refusal(text: Str, limit: Size) -> Text? {
-  _ = player.perform(reader.read_song(text), _ => {}, limit) catch e {
+fn stopped_by(text: Str, limit: Size) -> Text? {
+  _ = played_bars(text, limit) catch e {
     return match e {
       Problem(problem) => problem.message
       TooLong(too_long) => Tokens.new(text[too_long.offset..]).peek().text
@@ -17,7 +16,7 @@ fn refusal(text: Str, limit: Size) -> Text? {
 // Tries every limit from 0 up, and so lists what takes each step, and then any mistake.
 fn counted(text: Str) -> Text {
   var words = List<Text>()
-  while refusal(text, words.size) is some(word) {
+  while stopped_by(text, words.size) is some(word) {
     words.push(word)
     if word.contains(" ") { break }
   }
@@ -71,9 +70,9 @@ test "a mistake in a bar is reported only if its beat is within the limit" {
     == "1:x 1:5v p1:0b2 can't play the bend on 1:0: string 1 is open in bar 1"
 
   both = `riff a { | ~1:5/2 1:0 | } play a -1`
-  expect refusal(both, 2)
+  expect stopped_by(both, 2)
     == "nothing to tie 1:4 to: string 1 isn't sounding when bar a.1-1 opens the song"
-  expect refusal(both, 3) == "bar a.1-1 would need fret -1 on string 1"
+  expect stopped_by(both, 3) == "bar a.1-1 would need fret -1 on string 1"
 }
 
 test "a jump is refused for where it leads only if all its steps are within the limit" {

@@ -1,21 +1,32 @@
 // Ways to run a song that several test files share.
 import ./budget { TooLong }
-import ./player
+import ./player { PlayedBar }
 import ./problem { Problem }
 import ./reader
 import ./report
 
+// Returns the offset and the message of the first mistake in a song's text, or "accepted".
+pub fn refusal(text: Str) -> Text {
+  _ = reader.read_song(text) catch problem { return "{problem.offset}: {problem.message}" }
+  "accepted"
+}
+
+pub fn played_bars(text: Str, limit: Size = budget.most_steps) -> List<PlayedBar> {
+  var bars = List<PlayedBar>()
+  _ = player.perform(reader.read_song(text), bar => bars.push(bar), limit)
+  bars
+}
+
 // Returns the names of the bars in the order that they're played, or why the song is refused.
 pub fn played(text: Str) -> Text {
-  var names = List<Text>()
-  _ = player.perform(reader.read_song(text), bar => names.push(bar.name.text())) catch e {
+  bars = played_bars(text) catch e {
     return match e {
       Problem(problem) => problem.message
       TooLong(too_long) => too_long.problem().message
     }
   }
 
-  names.join(" ")
+  bars.map(bar => bar.name.text()).join(" ")
 }
 
 // Returns all that a song prints. One that's too long fails with a Problem, like any other.

@@ -1,12 +1,12 @@
-import ./reader
+import ./helpers { played_bars }
 
+// Returns each bar's tempo, the pitch of its thickest string and its time.
 fn settings(text: Str) -> Text {
-  var heard = List<Text>()
-  _ = perform(reader.read_song(text), played => {
-    heard.push("{played.tempo} {played.setup.tuning.pitches[5].text()} {played.bar.meter.text()}")
-  })
-
-  heard.join(", ")
+  played_bars(text)
+    .map(
+      played => "{played.tempo} {played.setup.tuning.pitches[5].text()} {played.bar.meter.text()}"
+    )
+    .join(", ")
 }
 
 test "tempo and tuning cross a jump, but a bar keeps its time" {
@@ -19,15 +19,13 @@ test "a setting acts each time that it's reached, and only then" {
   expect settings("jump a tempo 60 tuning D A D G B E mark a | r/1 |") == "120 E 4/4"
 }
 
-fn capos(text: Str) -> List<Int> {
-  var heard = List<Int>()
-  _ = perform(reader.read_song(text), played => heard.push(played.setup.capo))
-  heard
-}
-
 test "the capo is the last one that the player came to, across repeats and jumps" {
-  expect capos("mark a | r/1 | capo 4 | r/1 | jump a once") == [0, 4, 4, 4]
-  expect capos("mark a capo 1 | r/1 | capo 4 jump a once") == [1, 1]
-  expect capos("capo 2 jump a capo 4 mark a tuning D A D G B E | r/1 |") == [2]
-  expect capos(`riff a { | r/1 | } repeat 3 { play a ending 2 { capo 12 } }`) == [0, 0, 12]
+  (song, capos) = each(
+    ("mark a | r/1 | capo 4 | r/1 | jump a once", "0 4 4 4"),
+    ("mark a capo 1 | r/1 | capo 4 jump a once", "1 1"),
+    ("capo 2 jump a capo 4 mark a tuning D A D G B E | r/1 |", "2"),
+    (`riff a { | r/1 | } repeat 3 { play a ending 2 { capo 12 } }`, "0 0 12"),
+  )
+
+  expect played_bars(song).map(played => "{played.setup.capo}").join(" ") == capos
 }

@@ -1,7 +1,4 @@
-fn refusal(text: Str) -> Text {
-  _ = read_song(text) catch problem { return "{problem.offset}: {problem.message}" }
-  "accepted"
-}
+import ./helpers { refusal }
 
 test "bars share a bar line or have their own, and are numbered as they're written" {
   expect read_song("| r/1 | r/1 |\n| r/1 || r/1 |").bars.map(bar => bar.name.text()).join(" ")

@@ -70,6 +70,14 @@ test "a stop ends the song from inside any repeat" {
 
 const endless = "the song never ends: this jump is taken again and again"
 
+// Returns how many bars are played before a song is refused, which it has to be.
+fn bars_before_refusal(text: Str) -> Int {
+  song = reader.read_song(text)
+  var bars = 0
+  expect player.perform(song, _ => bars += 1) fails Problem { .. }
+  bars
+}
+
 test "a song that goes round forever is refused" {
   expect played("mark top | r/1 | jump top") == endless
   expect played("mark a jump a") == endless
@@ -82,20 +90,16 @@ test "a jump out of a repeat and back forgets its pass" {
 }
 
 test "an endless song is refused within a few laps, however many jumps came first" {
-  var text = "", bars = 0
+  var text = ""
   for i in 0..300 { text += "mark m{i} | r/1 | jump m{i} once " }
-  song = reader.read_song(text + "jump m0")
-  expect player.perform(song, _ => bars += 1) fails Problem { .. }
-  expect bars <= 600 + 3 * 300
+  expect bars_before_refusal(text + "jump m0") <= 600 + 3 * 300
 }
 
 test "an endless song is refused within two laps, however many passes came first" {
   lead_in = `ending 1-299 { jump c }`
   lap = `ending 300 { repeat 100 { | r/1 | } }`
-  song = reader.read_song("repeat 300 \{ jump b mark a {lead_in} {lap} mark b jump a mark c }")
-  var bars = 0
-  expect player.perform(song, _ => bars += 1) fails Problem { .. }
-  expect bars <= 2 * 100
+  text = "repeat 300 \{ jump b mark a {lead_in} {lap} mark b jump a mark c }"
+  expect bars_before_refusal(text) <= 2 * 100
 }
 
 test "any endless song is refused within two laps" {
@@ -107,10 +111,7 @@ test "any endless song is refused within two laps" {
     (visited, :endless) = model.visit(composed.lines, laps: 2) else continue
     endless_songs += 1
 
-    song = reader.read_song(random_songs.write(composed))
-    var bars = 0
-    expect player.perform(song, _ => bars += 1) fails Problem { .. }
-    expect bars
+    expect bars_before_refusal(random_songs.write(composed))
       <= visited.sum(visit => model.bars_of(composed.riffs, composed.lines[visit.at]).size)
   }
 
@@ -125,9 +126,7 @@ test "an endless song is refused though its jump back is under another no-repeat
   expect played(text) == endless
 
   // The first lap is a lead-in, since its jumps are new.
-  var bars = 0
-  expect player.perform(reader.read_song(text), _ => bars += 1) fails Problem { .. }
-  expect bars <= 3 * count
+  expect bars_before_refusal(text) <= 3 * count
 }
 
 test "a jump that's taken many times needn't be endless" {

@@ -1,9 +1,8 @@
-import ./player
-import ./reader
+import ./helpers { played_bars }
 
 fn drawn(text: Str) -> Text {
   var staff = Staff.new(), page = ""
-  _ = player.perform(reader.read_song(text), played => page += staff.add(played))
+  for played in played_bars(text) { page += staff.add(played) }
   page + staff.flush()
 }
 
