@@ -11,6 +11,20 @@ expect_duration() {
   tail -n 2 out | diff expected -
 }
 
+# Plays song.tab, and checks that it's soon refused, at the line and column $1 and with the message
+# $2, and that nothing else is printed.
+expect_refusal() {
+  code=0
+  timeout 10 "$PROGRAM" song.tab > out 2> err || code=$?
+  [ "$code" = 1 ] || { echo "exit code $code, and not refused at $1: $2"; exit 1; }
+  [ ! -s out ]
+  echo "song.tab:$1: $2" | diff - err
+}
+
+endless='the song never ends: this jump is taken again and again'
+too_long='the song is too long: it takes more than 2,000,000 steps'
+name_too_long="a riff's name may have at most 40 characters, but this has"
+
 echo "repeat 200000 { $bar }" > song.tab
 expect_duration '6666:40.000 (200,000 bars)'
 
@@ -32,15 +46,6 @@ expect_duration '0:04.000 (2 bars)'
 } > song.tab
 expect_duration '0:02.000 (1 bar)'
 
-# Plays song.tab, and checks that it's refused as endless, with nothing printed.
-expect_endless() {
-  code=0
-  "$PROGRAM" song.tab > out 2> err || code=$?
-  [ "$code" = 1 ]
-  [ ! -s out ]
-  grep -qF 'the song never ends' err
-}
-
 # One jump back is taken on each of many passes, and still the song ends.
 long_lap="repeat 50000 { jump b mark a $bar jump c mark b jump a mark c }"
 echo "$long_lap" > song.tab
@@ -48,19 +53,19 @@ expect_duration '1666:40.000 (50,000 bars)'
 
 # The same passes are one lap of an endless song.
 echo "mark top $long_lap jump top" > song.tab
-expect_endless
+expect_refusal 1:113 "$endless"
 
 # A song only turns endless after many jumps.
 {
   seq 50000 | awk -v bar="$bar" '{ print "mark m" $1, bar, "jump m" $1, "once" }'
   echo 'jump m1'
 } > song.tab
-expect_endless
+expect_refusal 50001:1 "$endless"
 
 # A long lap only begins on the last of many passes, each of which took the same jump back.
 lap="ending 50000 { repeat 50000 { $bar } }"
 echo "repeat 50000 { jump b mark a ending 1-49999 { jump c } $lap mark b jump a mark c }" > song.tab
-expect_endless
+expect_refusal 1:141 "$endless"
 
 # Each of these takes exactly 2,000,000 steps.
 echo 'repeat 999999 { ending 1 { | 1:0/2 1:2 | } }' > song.tab
@@ -80,33 +85,24 @@ expect_duration '22222:14.000 (666,667 bars)'
 [ "$(grep -cxF '[capo 12]' out)" -eq 333333 ]
 [ "$(grep -cxF '[capo 0]' out)" -eq 333333 ]
 
-# Plays song.tab, and checks that it's soon refused as too long, at the line and column given.
-expect_too_long() {
-  code=0
-  timeout 10 "$PROGRAM" song.tab > out 2> err || code=$?
-  [ "$code" = 1 ] || { echo "exit code $code, and not too long at $1"; exit 1; }
-  [ ! -s out ]
-  echo "song.tab:$1: the song is too long: it takes more than 2,000,000 steps" | diff - err
-}
-
 # These are the same two songs, with one step more.
 echo 'repeat 999999 { ending 1 { | 1:0/2 1:2/4 1:3 | } }' > song.tab
-expect_too_long 1:17
+expect_refusal 1:17 "$too_long"
 printf 'repeat 666666 { jump a mark a }\n| 1:0/2 r |\ntempo 90\n' > song.tab
-expect_too_long 3:1
+expect_refusal 3:1 "$too_long"
 
 printf 'repeat 999999 { capo 2 }\n| 1:0/2 1:2 |\ncapo 2\n' > song.tab
-expect_too_long 3:1
+expect_refusal 3:1 "$too_long"
 
 echo 'repeat 1000000000000 { ending 1 { | r/1 | } }' > song.tab
-expect_too_long 1:24
+expect_refusal 1:24 "$too_long"
 
 {
   echo 'riff r0 { | 1:0/1 | }'
   seq 40 | awk '{ print "riff r" $1 " { play r" $1 - 1 " play r" $1 - 1 " }" }'
   echo 'play r40'
 } > song.tab
-expect_too_long 42:1
+expect_refusal 42:1 "$too_long"
 
 # 49 passes take 40,002 steps each. The 50th has room for its own, a beat and 39,900 endings.
 {
@@ -114,27 +110,18 @@ expect_too_long 42:1
   seq 40000 | awk '{ print "ending " $1 " { | r/1 | }" }'
   echo '}'
 } > song.tab
-expect_too_long 39902:1
+expect_refusal 39902:1 "$too_long"
 
 # The first 1,999 laps take 1,999,000 steps.
 {
   echo 'mark a'
   seq 40000 | sed 's/.*/jump a once/'
 } > song.tab
-expect_too_long 1002:1
-
-# Plays song.tab, and checks that it's refused at once for its riff's name of $1 letters.
-expect_name_too_long() {
-  code=0
-  timeout 10 "$PROGRAM" song.tab > out 2> err || code=$?
-  [ "$code" = 1 ]
-  [ ! -s out ]
-  echo "song.tab:1:6: a riff's name may have at most 40 characters, but this has $1" | diff - err
-}
+expect_refusal 1002:1 "$too_long"
 
 letters() { seq "$1" | sed 's/.*/a/' | tr -d '\n'; }
 
 { echo "riff $(letters 100000) { |"; seq 25000 | sed 's/.*/r\/1 |/'; echo '}'; } > song.tab
-expect_name_too_long 100000
+expect_refusal 1:6 "$name_too_long 100000"
 echo "riff $(letters 10000) { | r/1 | } repeat 600000 { play $(letters 10000) }" > song.tab
-expect_name_too_long 10000
+expect_refusal 1:6 "$name_too_long 10000"
