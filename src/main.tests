@@ -16,6 +16,65 @@ test "a song comes from a file or from standard input" with scenarios {
   })
 }
 
+test "a song with a byte-order mark and three kinds of line break prints its whole page"
+    with scenarios {
+  song = "\u{feff}# Slow air, in open D\r\ntuning D A D F# A D\r"
+    + "tempo 70\u{2028}time 1/4 | 2:0/8t 2:2 2:4 |\r\n"
+    + "time 3/4 mark top\r\n| (6:0 1:0)/4.. 1:2/16 1:5/4 |\r\njump coda after top\r\n"
+    + "capo 2 | s1:4/2 r/4 |\r\njump top\r\n| 6:0/2. |\r\nmark coda capo 0 | s1:5/2. |\r\n"
+  page = """
+    [tuning D A D F# A D, tempo 70, time 1/4]
+        1
+    D |----------|
+    A |-0--2--4--|
+    F#|----------|
+    D |----------|
+    A |----------|
+    D |----------|
+        8t 8t 8t
+
+    [time 3/4]
+        2
+    D |-0----2--5---|
+    A |-------------|
+    F#|-------------|
+    D |-------------|
+    A |-------------|
+    D |-0-----------|
+        4..  16 4
+
+    [capo 2]
+        3           2
+    D |/4---------|-0----2--5---|
+    A |-----------|-------------|
+    F#|-----------|-------------|
+    D |-----------|-------------|
+    A |-----------|-------------|
+    D |-----------|-0-----------|
+        2     r4    4..  16 4
+
+    [capo 0]
+        5
+    D |\\5-------|
+    A |---------|
+    F#|---------|
+    D |---------|
+    A |---------|
+    D |---------|
+        2.
+
+    Duration: 0:11.143 (5 bars)
+    Never reached:
+      bar 4 (line 10)
+
+    """
+
+  with_tool(() => {
+    write_file("air.tab", song)
+    expect run_command("air.tab") == CommandResult { stdout: page }
+  })
+}
+
 test "a comment ends with its line, even if that's a lone CR" with scenarios {
   with_tool(() => {
     result = run_command("", input: "# Title\r| 1:0/1 |\r| 1:2/1 |\r")
@@ -149,7 +208,28 @@ test "a note that can't be played is reported at its beat, and a bad bend at its
       "1:20: can't play the hammer-on to 3:0: string 3 is at neck fret 1 and not above the capo at"
         + " fret 2 when bar 2 follows bar 1",
     ),
+    (
+      "| 3:1/1 | capo 2 | h3:0b2/1 |\n",
+      "1:20: can't play the bend on 3:0: string 3 is open when bar 2 follows bar 1",
+    ),
     ("| 3:7/1 |\nstop\n| 3:7b14/1 |\n", "3:3: a bend goes up by 1 to 6 frets, not from 7 to 14"),
+  )
+
+  with_tool(() => {
+    expect run_command("", input: song) == CommandResult { exit_code: 1, stderr: "-:{message}\n" }
+  })
+}
+
+test "a jump that can't be followed is reported at the word" with scenarios {
+  (song, message) = each(
+    (
+      "mark top\nrepeat 2 \{ | 1:0/1 | }\njump top no-repeats\n",
+      "3:1: the song never ends: this jump is taken again and again",
+    ),
+    (
+      "repeat 2 \{ | 1:0/1 | ending 2 \{ mark sign | 1:2/1 | } }\njump sign once\n",
+      "2:1: mark sign is in an ending that isn't played on pass 1",
+    ),
   )
 
   with_tool(() => {

@@ -94,6 +94,10 @@ expect_refusal 3:1 "$too_long"
 printf 'repeat 999999 { capo 2 }\n| 1:0/2 1:2 |\ncapo 2\n' > song.tab
 expect_refusal 3:1 "$too_long"
 
+# The limit falls inside this bar, but its mistake comes first.
+printf 'repeat 1999997 { }\n| 1:0/4 ~1:1 r r |\n' > song.tab
+expect_refusal 2:9 'nothing to tie 1:1 to: string 1 is at fret 0 in bar 1'
+
 echo 'repeat 1000000000000 { ending 1 { | r/1 | } }' > song.tab
 expect_refusal 1:24 "$too_long"
 
