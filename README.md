@@ -210,7 +210,7 @@ that's inside a riff. A mistake or an endless loop that's met sooner is reported
 ## What's proved, and what's tested
 The proofs cover the playing: what happens after the text is read, and before the bars are put on the
 page. They hold for every song, but don't rule out a crash or running out of memory. What a song means
-and how many steps it takes are stated in src/directions.stet, src/no_repeats.stet,
+and how many steps it takes are stated in src/directions.stet, src/no_repeats_rule.stet,
 src/score.stet and src/steps.stet, separately from the code that plays it.
 
 Proved:

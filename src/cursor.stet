@@ -12,8 +12,9 @@ pub type Cursor {
   pub readonly song: read Song,
   pub readonly frames: List<Frame>,
   // A repeat written before this offset gets only its last pass. It's that of the furthest jump
-  // whose `no-repeats` lasts, since any nearer one covers less and ends sooner.
-  pub readonly skip_repeats_before: Size = 0,
+  // whose `no-repeats` lasts, since any nearer one covers less and ends sooner. It's 0 if none
+  // lasts.
+  pub readonly no_repeats_until: Size = 0,
 }
   claim every frame in @frames { may_be_in(@song, frame) }
   claim every i in 1..@frames.size { is_nested(@song, @frames[i - 1], @frames[i]) }
@@ -48,10 +49,10 @@ pub fn Cursor.new(song: Song) -> Cursor {
 }
 
 // A repeat is entered on pass 1, or on its last if `no-repeats` covers it.
-spec fn is_on_first_pass(song: Song, frame: Frame, skip_repeats_before: Int) -> Bool {
+spec fn is_on_first_pass(song: Song, frame: Frame, no_repeats_until: Int) -> Bool {
   song.blocks.get(Int(frame.block)) is some(block)
     and if block.kind is :repeat(times) {
-      frame.pass == if block.offset < skip_repeats_before { times } else { 1 }
+      frame.pass == if block.offset < no_repeats_until { times } else { 1 }
     }
 }
 
@@ -93,9 +94,9 @@ pub fn Cursor.advance(edit self) -> Action? {
   spec depth = (old @frames).size - 1
   spec was = (old @frames)[depth]
 
-  claim @frames == directions.walk(@song, old @frames, old @skip_repeats_before)
-  claim @skip_repeats_before
-    == directions.skip_after_walk(@song, old @frames, old @skip_repeats_before)
+  claim @frames == directions.walk(@song, old @frames, old @no_repeats_until)
+  claim @no_repeats_until
+    == directions.no_repeats_after_walk(@song, old @frames, old @no_repeats_until)
   claim result == directions.action_ahead(@song, old @frames)
 
   // All that's played comes from the block that the player is in.
@@ -117,7 +118,7 @@ pub fn Cursor.advance(edit self) -> Action? {
   }
 
   claim if @frames.get(depth + 1) is some(entered) {
-    entered.done == 0 and is_on_first_pass(@song, entered, @skip_repeats_before)
+    entered.done == 0 and is_on_first_pass(@song, entered, @no_repeats_until)
   }
 
   if @is_pass_over() {
@@ -129,20 +130,20 @@ pub fn Cursor.advance(edit self) -> Action? {
   @frames[@frames.size - 1].done += 1
   match @song.blocks[frame.block].items[frame.done] {
     :action(action) => return action
-    :block(block) => if not @enter(block) { @come_to(@song.blocks[block].end) }
+    :block(block) => if not @enter(block) { @end_no_repeats_at(@song.blocks[block].end) }
   }
 
   none
 }
 
 // Begins the `no-repeats` of the jump at this offset.
-pub fn Cursor.skip_repeats(edit self, offset: Size) {
-  @skip_repeats_before = max(@skip_repeats_before, offset)
+pub fn Cursor.begin_no_repeats(edit self, offset: Size) {
+  @no_repeats_until = max(@no_repeats_until, offset)
 }
 
 // Ends the `no-repeats` of any jump at this offset or before it, now that the player has got there.
-pub fn Cursor.come_to(edit self, offset: Size) {
-  if @skip_repeats_before <= offset { @skip_repeats_before = 0 }
+pub fn Cursor.end_no_repeats_at(edit self, offset: Size) {
+  if @no_repeats_until <= offset { @no_repeats_until = 0 }
 }
 
 pub fn Cursor.move_to_end(edit self) { @frames.clear() }
@@ -158,7 +159,7 @@ pub spec fn Cursor.is_at_path(self, path: [Size]) -> Bool {
 // innermost block that's around both.
 pub fn Cursor.move_to(edit self, path: [Size]) -> Size {
   require not @frames.is_empty() and not path.is_empty()
-  claim match directions.land(@song, old @frames, path, path.size - 1, @skip_repeats_before) {
+  claim match directions.land(@song, old @frames, path, path.size - 1, @no_repeats_until) {
     some(landed) => succeeds and @frames == landed
     none => fails
   }
@@ -173,7 +174,7 @@ pub fn Cursor.move_to(edit self, path: [Size]) -> Size {
       if shares_block(old @frames, path, depth) {
         frame.block == (old @frames)[depth].block and frame.pass == (old @frames)[depth].pass
       } else {
-        is_on_first_pass(@song, frame, @skip_repeats_before)
+        is_on_first_pass(@song, frame, @no_repeats_until)
       }
     }
   }
@@ -186,7 +187,7 @@ pub fn Cursor.move_to(edit self, path: [Size]) -> Size {
   @frames.truncate(depth + 1)
   @frames[depth].done = path[depth]
   while @frames.size < path.size {
-    invariant directions.land(@song, old @frames, path, @frames.size - 1, @skip_repeats_before)
+    invariant directions.land(@song, old @frames, path, @frames.size - 1, @no_repeats_until)
       == @frames
 
     frame = @frames[@frames.size - 1]
@@ -199,7 +200,7 @@ pub fn Cursor.move_to(edit self, path: [Size]) -> Size {
         path,
         @frames.size,
         path.size - 1,
-        @skip_repeats_before,
+        @no_repeats_until,
       )
       fail WrongPass { pass: frame.pass }
     }
@@ -225,12 +226,12 @@ fn Cursor.enter(edit self, block: BlockId) -> Bool {
   claim if result {
     @frames.last() is some(entered)
       and entered.done == 0
-      and is_on_first_pass(@song, entered, @skip_repeats_before)
+      and is_on_first_pass(@song, entered, @no_repeats_until)
   }
 
   around = @frames[@frames.size - 1].pass
   pass = match @song.blocks[block].kind {
-    :repeat(times) if @song.blocks[block].offset < @skip_repeats_before => times
+    :repeat(times) if @song.blocks[block].offset < @no_repeats_until => times
     :whole_song | :repeat(_) => 1
     :ending(passes) if passes.has(around) => around
     :ending(_) => return false

@@ -16,11 +16,11 @@ pub spec fn action_ahead(song: Song, frames: [Frame]) -> Action? {
 }
 
 // The pass that a block is entered on, or none if it's an ending for other passes.
-pub spec fn entry_pass(song: Song, id: BlockId, around: Pass, skip_repeats_before: Int) -> Pass? {
+pub spec fn entry_pass(song: Song, id: BlockId, around: Pass, no_repeats_until: Int) -> Pass? {
   block = try song.blocks.get(Int(id))
   match block.kind {
     :whole_song => 1
-    :repeat(times) => if block.offset < skip_repeats_before { times } else { 1 }
+    :repeat(times) => if block.offset < no_repeats_until { times } else { 1 }
     :ending(passes) => if any range in passes.ranges { range.first <= around <= range.last } {
       around
     } else {
@@ -30,7 +30,7 @@ pub spec fn entry_pass(song: Song, id: BlockId, around: Pass, skip_repeats_befor
 }
 
 // Passes one item, entering it if it's a block. At a block's end, goes round again or leaves it.
-pub spec fn walk(song: Song, frames: [Frame], skip_repeats_before: Int) -> [Frame] {
+pub spec fn walk(song: Song, frames: [Frame], no_repeats_until: Int) -> [Frame] {
   frame = frames.last() else return []
   outer = frames[..frames.size - 1]
   item = item_ahead(song, frame) else {
@@ -43,28 +43,28 @@ pub spec fn walk(song: Song, frames: [Frame], skip_repeats_before: Int) -> [Fram
   }
 
   passed = outer + [Frame { ..frame, done: frame.done + 1 }]
-  if item is :block(block)
-      and entry_pass(song, block, frame.pass, skip_repeats_before) is some(pass) {
+  if item is :block(block) and entry_pass(song, block, frame.pass, no_repeats_until) is some(pass) {
     passed + [Frame { block, done: 0, pass }]
   } else {
     passed
   }
 }
 
-// `no-repeats` is over once the player is at its jump, or anywhere past it in the text.
-spec fn skip_at(offset: Int, skip_repeats_before: Int) -> Int {
-  if offset < skip_repeats_before { skip_repeats_before } else { 0 }
+// `no-repeats` is over once the player is at its jump, or anywhere past it in the text. Then this
+// is 0, which no repeat is written before.
+spec fn no_repeats_at(offset: Int, no_repeats_until: Int) -> Int {
+  if offset < no_repeats_until { no_repeats_until } else { 0 }
 }
 
 // The only way to walk past a jump without coming to it is to skip an ending that it's in.
-pub spec fn skip_after_walk(song: Song, frames: [Frame], skip_repeats_before: Int) -> Int {
+pub spec fn no_repeats_after_walk(song: Song, frames: [Frame], no_repeats_until: Int) -> Int {
   if frames.last() is some(frame)
       and item_ahead(song, frame) is some(:block(id))
       and song.blocks.get(Int(id)) is some(block)
-      and entry_pass(song, id, frame.pass, skip_repeats_before) is none {
-    skip_at(block.end, skip_repeats_before)
+      and entry_pass(song, id, frame.pass, no_repeats_until) is none {
+    no_repeats_at(block.end, no_repeats_until)
   } else {
-    skip_repeats_before
+    no_repeats_until
   }
 }
 
@@ -97,7 +97,7 @@ pub spec fn land(
   frames: [Frame],
   path: [Size],
   depth: Int,
-  skip_repeats_before: Int,
+  no_repeats_until: Int,
 ) -> [Frame]? {
   decreases max(depth + 1, 0)
 
@@ -106,16 +106,18 @@ pub spec fn land(
     return frames[..depth] + [Frame { ..frames[depth], done }]
   }
 
-  outer = try land(song, frames, path, depth - 1, skip_repeats_before)
+  outer = try land(song, frames, path, depth - 1, no_repeats_until)
   around = try outer.last()
   items = (try song.blocks.get(Int(around.block))).items
   some(:block(block)) = items.get(around.done - 1) else return none
-  pass = try entry_pass(song, block, around.pass, skip_repeats_before)
+  pass = try entry_pass(song, block, around.pass, no_repeats_until)
   outer + [Frame { block, done, pass }]
 }
 
-// All that decides where the player goes next. `taken` has each jump that was ever taken, once.
-pub spec data Place { frames: List<Frame>, skip_repeats_before: Int, taken: List<JumpId> }
+// All that decides where the player goes next. `no_repeats_until` is the offset of the furthest
+// jump whose `no-repeats` lasts, or 0 if none does. `taken` has each jump that was ever taken,
+// once.
+pub spec data Place { frames: List<Frame>, no_repeats_until: Int, taken: List<JumpId> }
 
 pub spec fn is_due(song: Song, taken: [JumpId], id: JumpId) -> Bool {
   jump = song.jumps.get(Int(id)) else return false
@@ -130,25 +132,25 @@ pub spec fn is_due(song: Song, taken: [JumpId], id: JumpId) -> Bool {
 // Where the player is after coming to a jump, or none if it leads into an ending for other passes.
 pub spec fn after_jump(song: Song, place: Place, id: JumpId) -> Place? {
   jump = try song.jumps.get(Int(id))
-  lasting = skip_at(jump.offset, place.skip_repeats_before)
-  if not is_due(song, place.taken, id) { return Place { ..place, skip_repeats_before: lasting } }
+  lasting = no_repeats_at(jump.offset, place.no_repeats_until)
+  if not is_due(song, place.taken, id) { return Place { ..place, no_repeats_until: lasting } }
 
   taken = if place.taken.has(id) { place.taken } else { place.taken + [id] }
-  furthest = if jump.skips_repeats { max(lasting, jump.offset) } else { lasting }
-  target = jump.target else return Place { frames: [], skip_repeats_before: furthest, taken }
+  furthest = if jump.has_no_repeats { max(lasting, jump.offset) } else { lasting }
+  target = jump.target else return Place { frames: [], no_repeats_until: furthest, taken }
   mark = try song.marks.get(Int(target))
-  skip_repeats_before = skip_at(mark.offset, furthest)
+  no_repeats_until = no_repeats_at(mark.offset, furthest)
   path = path_to(song, mark.spot)
-  frames = try land(song, place.frames, path, path.size - 1, skip_repeats_before)
-  Place { frames, skip_repeats_before, taken }
+  frames = try land(song, place.frames, path, path.size - 1, no_repeats_until)
+  Place { frames, no_repeats_until, taken }
 }
 
 // A song that's over stays as it is.
 pub spec fn next_place(song: Song, place: Place) -> Place? {
   walked = Place {
     ..place,
-    frames: walk(song, place.frames, place.skip_repeats_before),
-    skip_repeats_before: skip_after_walk(song, place.frames, place.skip_repeats_before),
+    frames: walk(song, place.frames, place.no_repeats_until),
+    no_repeats_until: no_repeats_after_walk(song, place.frames, place.no_repeats_until),
   }
 
   if action_ahead(song, place.frames) is some(:jump(id)) {
@@ -162,11 +164,7 @@ pub spec fn next_place(song: Song, place: Place) -> Place? {
 pub spec fn place_after(song: Song, moves: Int) -> Place? {
   if moves > 0 { return next_place(song, try place_after(song, moves - 1)) }
 
-  Place {
-    frames: [Frame { block: BlockId(0), done: 0, pass: 1 }],
-    skip_repeats_before: 0,
-    taken: [],
-  }
+  Place { frames: [Frame { block: BlockId(0), done: 0, pass: 1 }], no_repeats_until: 0, taken: [] }
 }
 
 // All that the player comes to in these moves, in order.

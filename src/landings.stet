@@ -8,13 +8,13 @@ pub type Landings { count: Int = 0, pub readonly kept: List<Size> = [] }
 
 pub fn Landings.new() -> Landings { Landings {} }
 
-pub fn Landings.add(edit self, skip: Size) {
-  claim @kept.has(skip)
-  claim every other in @kept { other == skip or (old @kept).has(other) }
+pub fn Landings.add(edit self, no_repeats_until: Size) {
+  claim @kept.has(no_repeats_until)
+  claim every other in @kept { other == no_repeats_until or (old @kept).has(other) }
 
   @count += 1
   slot = @count.trailing_zeros()
-  if slot < @kept.size { @kept[slot] = skip } else { @kept.push(skip) }
+  if slot < @kept.size { @kept[slot] = no_repeats_until } else { @kept.push(no_repeats_until) }
 }
 
 test "a loop of any length is noticed within its second lap, whatever came before it" {

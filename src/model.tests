@@ -14,7 +14,7 @@ pub data ModelNote {
 
 pub data ModelBeat { notes: List<ModelNote>, muted_strings: List<Int>, length: Text }
 pub data ModelBar { name: Text, time: ModelTime, beats: List<ModelBeat> }
-pub data ModelJump { target: Int?, is_once: Bool, after: Int?, skips_repeats: Bool }
+pub data ModelJump { target: Int?, is_once: Bool, after: Int?, has_no_repeats: Bool }
 pub data ModelPlay { riff: Int, shift: Int, last: ModelBar?, gives_time: Bool = false }
 
 pub type Line =
@@ -124,7 +124,7 @@ pub fn visit(lines: [Line], laps: Int = 3) -> (List<Visit>, Outcome) {
 
         target = jump.target else return (visited, :finished)
         state.taken[here] = true
-        state.no_repeats[here] = jump.skips_repeats
+        state.no_repeats[here] = jump.has_no_repeats
         state.at = lines.find(:mark(target)) else panic("every mark is placed")
         state.end_no_repeats()
         visited[visited.size - 1].steps += blocks_around(lines, state.at).size

@@ -173,11 +173,11 @@ fn Composer.music(edit self) -> Line {
 fn Composer.jump(edit self, targets: [Int], no_repeats_odds: Int = 3) -> ModelJump {
   after = if @one_in(3) { @rng.choice(targets) } else { none }
   if @one_in(8) {
-    return ModelJump { target: none, is_once: false, after, skips_repeats: false }
+    return ModelJump { target: none, is_once: false, after, has_no_repeats: false }
   }
 
   target = @rng.below(mark_count)
-  ModelJump { target, is_once: not @one_in(3), after, skips_repeats: @one_in(no_repeats_odds) }
+  ModelJump { target, is_once: not @one_in(3), after, has_no_repeats: @one_in(no_repeats_odds) }
 }
 
 fn Composer.lines(edit self) -> List<Line> {
@@ -358,7 +358,7 @@ fn write_line(line: Line) -> Text {
       var text = if jump.target is some(mark) { "jump m{mark}" } else { "stop" }
       if jump.is_once { text += " once" }
       if jump.after is some(mark) { text += " after m{mark}" }
-      if jump.skips_repeats { text += " no-repeats" }
+      if jump.has_no_repeats { text += " no-repeats" }
       text
     }
   }

@@ -93,8 +93,8 @@ fn Reader.read_jump(edit self, word: Token) {
   target = @marks.mention(@tokens.name())
   is_once = @tokens.eat("once")
   after = @read_after()
-  skips_repeats = @tokens.eat("no-repeats")
-  @add_jump(Jump { target, is_once, after, skips_repeats, offset: word.offset })
+  has_no_repeats = @tokens.eat("no-repeats")
+  @add_jump(Jump { target, is_once, after, has_no_repeats, offset: word.offset })
 }
 
 fn Reader.read_stop(edit self, word: Token) {

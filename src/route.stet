@@ -21,17 +21,13 @@ pub type Route {
   claim @log.jumps == @cursor.song.jumps
 
 spec fn Route.place(self) -> Place {
-  Place {
-    frames: @cursor.frames,
-    skip_repeats_before: @cursor.skip_repeats_before,
-    taken: @log.taken,
-  }
+  Place { frames: @cursor.frames, no_repeats_until: @cursor.no_repeats_until, taken: @log.taken }
 }
 
-spec fn Route.has_gone_back(self, depth: Int, id: JumpId, skip_repeats_before: Size) -> Bool {
+spec fn Route.has_gone_back(self, depth: Int, id: JumpId, no_repeats_until: Size) -> Bool {
   @jumps_back.get(depth) is some(jumps)
     and jumps.get(id) is some(landings)
-    and landings.kept.has(skip_repeats_before)
+    and landings.kept.has(no_repeats_until)
 }
 
 // The route is where the directions lead in its number of moves, by way of each of its jumps back.
@@ -166,8 +162,8 @@ fn Route.meet_jump(edit self, song: Song, id: JumpId, edit budget: Budget) {
       and song.marks[mark].offset < song.jumps[id].offset {
     every depth in 0..(old @cursor.frames).size {
       if directions.parts_at(old @cursor.frames, path_to(song, song.marks[mark].spot), depth) {
-        @has_gone_back(depth, id, @cursor.skip_repeats_before)
-          and (is_new or not (old self).has_gone_back(depth, id, @cursor.skip_repeats_before))
+        @has_gone_back(depth, id, @cursor.no_repeats_until)
+          and (is_new or not (old self).has_gone_back(depth, id, @cursor.no_repeats_until))
       }
     }
   }
@@ -187,16 +183,16 @@ fn Route.meet_jump(edit self, song: Song, id: JumpId, edit budget: Budget) {
 
   jump = song.jumps[id]
   jumps_ever_taken = @log.times_taken.size
-  @cursor.come_to(jump.offset)
+  @cursor.end_no_repeats_at(jump.offset)
   if not @log.decide(id) { return }
 
   // A new jump is spent, or ends another's wait, so the song may go another way from now on.
   if @log.times_taken.size > jumps_ever_taken { @jumps_back.clear() }
 
-  if jump.skips_repeats { @cursor.skip_repeats(jump.offset) }
+  if jump.has_no_repeats { @cursor.begin_no_repeats(jump.offset) }
   target = jump.target else return @cursor.move_to_end()
   mark = song.marks[target]
-  @cursor.come_to(mark.offset)
+  @cursor.end_no_repeats_at(mark.offset)
   path = song.path_to(mark.spot)
   budget.spend(path.size - 1, jump.offset)
   spec from = @cursor.frames
@@ -215,16 +211,20 @@ fn Route.meet_jump(edit self, song: Song, id: JumpId, edit budget: Budget) {
 
   // An endless song has to keep jumping back, and the outermost of those jumps stays on one pass.
   // Under the same `no-repeats` it lands just as it did before, so it's noticed by the second lap.
-  skip = @cursor.skip_repeats_before
-  proof lands_alike(song, from, path, depth, path.size - 1, skip)
+  no_repeats_until = @cursor.no_repeats_until
+  proof lands_alike(song, from, path, depth, path.size - 1, no_repeats_until)
   @jumps_back.grow_to(depth + 1, Map())
   edit landings = @jumps_back[depth].get_or_insert(id, Landings.new())
-  if landings.kept.has(skip) {
+  if landings.kept.has(no_repeats_until) {
     proof comes_again(song, @moves.count)
     message = "the song never ends: this jump is taken again and again"
     fail Problem { offset: jump.offset, message }
   }
 
-  landings.add(skip)
-  prove was_at(song, landing(song, id, start_of_pass(from, depth), skip, @log.taken), @moves.count)
+  landings.add(no_repeats_until)
+  prove was_at(
+    song,
+    landing(song, id, start_of_pass(from, depth), no_repeats_until, @log.taken),
+    @moves.count,
+  )
 }

@@ -67,7 +67,7 @@ pub data Jump {
   target: MarkId?,  // A `stop` is a jump with no target.
   is_once: Bool = false,
   after: MarkId? = none,  // The jump is passed over until one to this mark has been taken.
-  skips_repeats: Bool = false,
+  has_no_repeats: Bool = false,
   offset: Size,
 }
 

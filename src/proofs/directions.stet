@@ -7,12 +7,14 @@ pub proof fn stays_lost(
   path: [Size],
   depth: Int,
   deeper: Int,
-  skip: Int,
+  no_repeats_until: Int,
 ) {
-  require 0 <= depth <= deeper, land(song, frames, path, depth, skip) is none
-  claim land(song, frames, path, deeper, skip) is none
+  require 0 <= depth <= deeper, land(song, frames, path, depth, no_repeats_until) is none
+  claim land(song, frames, path, deeper, no_repeats_until) is none
 
-  if depth < deeper { stays_lost(song, frames, path, depth, deeper - 1, skip) }
+  if depth < deeper {
+    stays_lost(song, frames, path, depth, deeper - 1, no_repeats_until)
+  }
 }
 
 // Nothing changes once the song is over, or refused.

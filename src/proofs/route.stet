@@ -8,11 +8,17 @@ spec fn start_of_pass(frames: [Frame], depth: Int) -> [Frame] {
 }
 
 // Where a jump leads from these frames, if it has been taken before.
-spec fn landing(song: Song, id: JumpId, frames: [Frame], skip: Int, taken: [JumpId]) -> Place? {
+spec fn landing(
+  song: Song,
+  id: JumpId,
+  frames: [Frame],
+  no_repeats_until: Int,
+  taken: [JumpId],
+) -> Place? {
   jump = try song.jumps.get(Int(id))
   path = path_to(song, (try song.marks.get(Int(try jump.target))).spot)
-  landed = try directions.land(song, frames, path, path.size - 1, skip)
-  Place { frames: landed, skip_repeats_before: skip, taken }
+  landed = try directions.land(song, frames, path, path.size - 1, no_repeats_until)
+  Place { frames: landed, no_repeats_until: no_repeats_until, taken }
 }
 
 spec fn was_at(song: Song, place: Place?, moves: Int) -> Bool {
@@ -31,10 +37,10 @@ spec fn were_taken(
   place.frames.is_empty()
     or (jumps_back.size <= place.frames.size and every depth, jumps in jumps_back {
       every id, landings in jumps {
-        every skip in landings.kept {
+        every no_repeats_until in landings.kept {
           was_at(
             song,
-            landing(song, id, start_of_pass(place.frames, depth), skip, place.taken),
+            landing(song, id, start_of_pass(place.frames, depth), no_repeats_until, place.taken),
             moves,
           )
         }
@@ -49,13 +55,15 @@ proof fn lands_alike(
   path: [Size],
   depth: Int,
   deeper: Int,
-  skip: Int,
+  no_repeats_until: Int,
 ) {
   require directions.parts_at(frames, path, depth), depth <= deeper
-  claim directions.land(song, frames, path, deeper, skip)
-    == directions.land(song, start_of_pass(frames, depth), path, deeper, skip)
+  claim directions.land(song, frames, path, deeper, no_repeats_until)
+    == directions.land(song, start_of_pass(frames, depth), path, deeper, no_repeats_until)
 
-  if depth < deeper { lands_alike(song, frames, path, depth, deeper - 1, skip) }
+  if depth < deeper {
+    lands_alike(song, frames, path, depth, deeper - 1, no_repeats_until)
+  }
 }
 
 // A song that comes to the same place twice goes round forever.

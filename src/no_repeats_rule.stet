@@ -33,7 +33,7 @@ spec fn lasts(song: Song, id: JumpId, moves: Int) -> Bool {
   jump = song.jumps.get(Int(id)) else return false
   place = place_after(song, moves - 1) else return false
   if directions.action_ahead(song, place.frames) == :jump(id) and is_due(song, place.taken, id) {
-    jump.skips_repeats and not lands_from(song, id, jump.offset)
+    jump.has_no_repeats and not lands_from(song, id, jump.offset)
   } else {
     lasts(song, id, moves - 1) and not gets_to(song, place, jump.offset)
   }
@@ -52,7 +52,7 @@ pub proof fn decides_first_pass(song: Song, moves: Int, id: BlockId, around: Pas
   claim if place_after(song, moves) is some(place)
       and song.blocks.get(Int(id)) is some(block)
       and block.kind is :repeat(times) {
-    entry_pass(song, id, around, place.skip_repeats_before)
+    entry_pass(song, id, around, place.no_repeats_until)
       == if covers(song, moves, block.offset) { times } else { 1 }
   }
 
@@ -65,16 +65,16 @@ proof fn keeps_furthest(song: Song, moves: Int) {
   claim if place_after(song, moves) is some(place) {
     every id: JumpId {
       if lasts(song, id, moves) and song.jumps.get(Int(id)) is some(jump) {
-        jump.offset <= place.skip_repeats_before
+        jump.offset <= place.no_repeats_until
       }
     }
   }
 
-  claim if place_after(song, moves) is some(place) and place.skip_repeats_before != 0 {
+  claim if place_after(song, moves) is some(place) and place.no_repeats_until != 0 {
     any id: JumpId {
       lasts(song, id, moves)
         and song.jumps.get(Int(id)) is some(jump)
-        and jump.offset == place.skip_repeats_before
+        and jump.offset == place.no_repeats_until
     }
   }
 
