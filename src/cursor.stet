@@ -1,7 +1,8 @@
 // Keeps the player's place in the song, and counts the passes of the repeats around it.
 import ./directions { shares_block }
+import ./no_repeats { NoRepeats }
 import ./passes { lists }
-import ./song { Action, BlockId, Item, Pass, Song }
+import ./song { Action, BlockId, Item, Jump, Mark, Pass, Song }
 import ./steps
 
 // A block that the player is inside. `done` counts the items that were begun on this pass.
@@ -11,10 +12,7 @@ pub data Frame { block: BlockId, done: Size, pass: Pass }
 pub type Cursor {
   pub readonly song: read Song,
   pub readonly frames: List<Frame>,
-  // A repeat written before this offset gets only its last pass. It's that of the furthest jump
-  // whose `no-repeats` lasts, since any nearer one covers less and ends sooner. It's 0 if none
-  // lasts.
-  pub readonly no_repeats_until: Size = 0,
+  pub readonly no_repeats: NoRepeats = no_repeats.not_in_force,
 }
   claim every frame in @frames { may_be_in(@song, frame) }
   claim every i in 1..@frames.size { is_nested(@song, @frames[i - 1], @frames[i]) }
@@ -94,9 +92,9 @@ pub fn Cursor.advance(edit self) -> Action? {
   spec depth = (old @frames).size - 1
   spec was = (old @frames)[depth]
 
-  claim @frames == directions.walk(@song, old @frames, old @no_repeats_until)
-  claim @no_repeats_until
-    == directions.no_repeats_after_walk(@song, old @frames, old @no_repeats_until)
+  claim @frames == directions.walk(@song, old @frames, old @no_repeats.until)
+  claim @no_repeats.until
+    == directions.no_repeats_after_walk(@song, old @frames, old @no_repeats.until)
   claim result == directions.action_ahead(@song, old @frames)
 
   // All that's played comes from the block that the player is in.
@@ -118,7 +116,7 @@ pub fn Cursor.advance(edit self) -> Action? {
   }
 
   claim if @frames.get(depth + 1) is some(entered) {
-    entered.done == 0 and is_on_first_pass(@song, entered, @no_repeats_until)
+    entered.done == 0 and is_on_first_pass(@song, entered, @no_repeats.until)
   }
 
   if @is_pass_over() {
@@ -130,23 +128,29 @@ pub fn Cursor.advance(edit self) -> Action? {
   @frames[@frames.size - 1].done += 1
   match @song.blocks[frame.block].items[frame.done] {
     :action(action) => return action
-    :block(block) => if not @enter(block) { @end_no_repeats_at(@song.blocks[block].end) }
+    :block(block) => if not @enter(block) {
+      @no_repeats = @no_repeats.left_at(@song.blocks[block].end)
+    }
   }
 
   none
 }
 
-// Begins the `no-repeats` of the jump at this offset.
-pub fn Cursor.begin_no_repeats(edit self, offset: Size) {
-  @no_repeats_until = max(@no_repeats_until, offset)
+// Goes on past a jump that isn't taken.
+pub fn Cursor.pass_over(edit self, jump: Jump) { @no_repeats = @no_repeats.left_at(jump.offset) }
+
+// Takes a `stop`, which is a jump to nowhere.
+pub fn Cursor.stop(edit self, jump: Jump) {
+  @no_repeats = @no_repeats.after_taking(jump)
+  @frames.clear()
 }
 
-// Ends the `no-repeats` of any jump at this offset or before it, now that the player has got there.
-pub fn Cursor.end_no_repeats_at(edit self, offset: Size) {
-  if @no_repeats_until <= offset { @no_repeats_until = 0 }
+// Takes a jump to its mark, which the path leads to. It fails and returns as `move_to` does.
+pub fn Cursor.take_jump(edit self, jump: Jump, mark: Mark, path: [Size]) -> Size {
+  // This comes first, because it decides the pass of each repeat that the jump leads into.
+  @no_repeats = @no_repeats.after_taking(jump).left_at(mark.offset)
+  @move_to(path)
 }
-
-pub fn Cursor.move_to_end(edit self) { @frames.clear() }
 
 pub data WrongPass { pass: Pass }
 
@@ -157,9 +161,9 @@ pub spec fn Cursor.is_at_path(self, path: [Size]) -> Bool {
 // Moves to a mark. The blocks around both places stay on their passes, and the rest are entered
 // afresh. It fails if one of those is an ending for other passes. It returns the depth of the
 // innermost block that's around both.
-pub fn Cursor.move_to(edit self, path: [Size]) -> Size {
+fn Cursor.move_to(edit self, path: [Size]) -> Size {
   require not @frames.is_empty() and not path.is_empty()
-  claim match directions.land(@song, old @frames, path, path.size - 1, @no_repeats_until) {
+  claim match directions.land(@song, old @frames, path, path.size - 1, @no_repeats.until) {
     some(landed) => succeeds and @frames == landed
     none => fails
   }
@@ -174,7 +178,7 @@ pub fn Cursor.move_to(edit self, path: [Size]) -> Size {
       if shares_block(old @frames, path, depth) {
         frame.block == (old @frames)[depth].block and frame.pass == (old @frames)[depth].pass
       } else {
-        is_on_first_pass(@song, frame, @no_repeats_until)
+        is_on_first_pass(@song, frame, @no_repeats.until)
       }
     }
   }
@@ -187,7 +191,7 @@ pub fn Cursor.move_to(edit self, path: [Size]) -> Size {
   @frames.truncate(depth + 1)
   @frames[depth].done = path[depth]
   while @frames.size < path.size {
-    invariant directions.land(@song, old @frames, path, @frames.size - 1, @no_repeats_until)
+    invariant directions.land(@song, old @frames, path, @frames.size - 1, @no_repeats.until)
       == @frames
 
     frame = @frames[@frames.size - 1]
@@ -200,7 +204,7 @@ pub fn Cursor.move_to(edit self, path: [Size]) -> Size {
         path,
         @frames.size,
         path.size - 1,
-        @no_repeats_until,
+        @no_repeats.until,
       )
       fail WrongPass { pass: frame.pass }
     }
@@ -226,12 +230,12 @@ fn Cursor.enter(edit self, block: BlockId) -> Bool {
   claim if result {
     @frames.last() is some(entered)
       and entered.done == 0
-      and is_on_first_pass(@song, entered, @no_repeats_until)
+      and is_on_first_pass(@song, entered, @no_repeats.until)
   }
 
   around = @frames[@frames.size - 1].pass
   pass = match @song.blocks[block].kind {
-    :repeat(times) if @song.blocks[block].offset < @no_repeats_until => times
+    :repeat(times) if @no_repeats.covers(@song.blocks[block].offset) => times
     :whole_song | :repeat(_) => 1
     :ending(passes) if passes.has(around) => around
     :ending(_) => return false

@@ -21,7 +21,7 @@ pub type Route {
   claim @log.jumps == @cursor.song.jumps
 
 spec fn Route.place(self) -> Place {
-  Place { frames: @cursor.frames, no_repeats_until: @cursor.no_repeats_until, taken: @log.taken }
+  Place { frames: @cursor.frames, no_repeats_until: @cursor.no_repeats.until, taken: @log.taken }
 }
 
 spec fn Route.has_gone_back(self, depth: Int, id: JumpId, no_repeats_until: Size) -> Bool {
@@ -162,8 +162,8 @@ fn Route.meet_jump(edit self, song: Song, id: JumpId, edit budget: Budget) {
       and song.marks[mark].offset < song.jumps[id].offset {
     every depth in 0..(old @cursor.frames).size {
       if directions.parts_at(old @cursor.frames, path_to(song, song.marks[mark].spot), depth) {
-        @has_gone_back(depth, id, @cursor.no_repeats_until)
-          and (is_new or not (old self).has_gone_back(depth, id, @cursor.no_repeats_until))
+        @has_gone_back(depth, id, @cursor.no_repeats.until)
+          and (is_new or not (old self).has_gone_back(depth, id, @cursor.no_repeats.until))
       }
     }
   }
@@ -183,20 +183,17 @@ fn Route.meet_jump(edit self, song: Song, id: JumpId, edit budget: Budget) {
 
   jump = song.jumps[id]
   jumps_ever_taken = @log.times_taken.size
-  @cursor.end_no_repeats_at(jump.offset)
-  if not @log.decide(id) { return }
+  if not @log.decide(id) { return @cursor.pass_over(jump) }
 
   // A new jump is spent, or ends another's wait, so the song may go another way from now on.
   if @log.times_taken.size > jumps_ever_taken { @jumps_back.clear() }
 
-  if jump.has_no_repeats { @cursor.begin_no_repeats(jump.offset) }
-  target = jump.target else return @cursor.move_to_end()
+  target = jump.target else return @cursor.stop(jump)
   mark = song.marks[target]
-  @cursor.end_no_repeats_at(mark.offset)
   path = song.path_to(mark.spot)
   budget.spend(path.size - 1, jump.offset)
   spec from = @cursor.frames
-  depth = @cursor.move_to(path) catch wrong {
+  depth = @cursor.take_jump(jump, mark, path) catch wrong {
     proof directions.refused_song_never_ends(song, @moves.count)
     message = "mark {mark.name} is in an ending that isn't played on pass {wrong.pass}"
     fail Problem { offset: jump.offset, message }
@@ -211,7 +208,7 @@ fn Route.meet_jump(edit self, song: Song, id: JumpId, edit budget: Budget) {
 
   // An endless song has to keep jumping back, and the outermost of those jumps stays on one pass.
   // Under the same `no-repeats` it lands just as it did before, so it's noticed by the second lap.
-  no_repeats_until = @cursor.no_repeats_until
+  no_repeats_until = @cursor.no_repeats.until
   proof lands_alike(song, from, path, depth, path.size - 1, no_repeats_until)
   @jumps_back.grow_to(depth + 1, Map())
   edit landings = @jumps_back[depth].get_or_insert(id, Landings.new())
