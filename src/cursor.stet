@@ -2,6 +2,7 @@
 import ./directions { shares_block }
 import ./no_repeats { NoRepeats }
 import ./passes { lists }
+import ./problem { Problem }
 import ./song { Action, BlockId, Item, Jump, Mark, Pass, Song }
 import ./steps
 
@@ -153,6 +154,11 @@ pub fn Cursor.take_jump(edit self, jump: Jump, mark: Mark, path: [Size]) -> Size
 }
 
 pub data WrongPass { pass: Pass }
+
+pub fn WrongPass.problem(self, jump: Jump, mark: Mark) -> Problem {
+  message = "mark {mark.name} is in an ending that isn't played on pass {@pass}"
+  Problem { offset: jump.offset, message }
+}
 
 pub spec fn Cursor.is_at_path(self, path: [Size]) -> Bool {
   @frames.size == path.size and every depth in 0..path.size { @frames[depth].done == path[depth] }

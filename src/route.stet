@@ -5,17 +5,15 @@ import ./budget { Budget, TooLong }
 import ./cursor { Cursor, Frame }
 import ./directions { Place, Moves, actions_in, path_to, place_after }
 import ./jumps { JumpLog }
-import ./landings { Landings }
+import ./jumps_back { History, JumpsBack, TakenJump }
 import ./problem { Problem }
-import ./song { Action, JumpId, Song }
+import ./song { Action, JumpId, MarkId, Song }
 import ./steps
 
 pub type Route {
   cursor: Cursor,
   log: JumpLog,
-  // For the block at each depth, the jumps back that were taken on its present pass, and since the
-  // last jump that was new. Each is kept under the innermost block around both it and its mark.
-  jumps_back: List<Map<JumpId, Landings>> = [],
+  jumps_back: JumpsBack = JumpsBack.new(),
   pub readonly moves: ProofOnly<Moves> = proof_only(Moves { count: 0 }),
 }
   claim @log.jumps == @cursor.song.jumps
@@ -24,18 +22,12 @@ spec fn Route.place(self) -> Place {
   Place { frames: @cursor.frames, no_repeats_until: @cursor.no_repeats.until, taken: @log.taken }
 }
 
-spec fn Route.has_gone_back(self, depth: Int, id: JumpId, no_repeats_until: Size) -> Bool {
-  @jumps_back.get(depth) is some(jumps)
-    and jumps.get(id) is some(landings)
-    and landings.kept.has(no_repeats_until)
-}
-
 // The route is where the directions lead in its number of moves, by way of each of its jumps back.
 pub spec fn Route.follows(self, song: Song) -> Bool {
   @cursor.song == song
     and @moves.count >= 0
     and place_after(song, @moves.count) == @place()
-    and were_taken(song, @jumps_back, @place(), @moves.count)
+    and were_taken(song, @jumps_back.by_depth, @place(), @moves.count)
 }
 
 pub fn Route.new(song: Song) -> Route {
@@ -109,41 +101,50 @@ fn Route.advance(edit self, song: Song, edit budget: Budget) -> Action? {
   // Between jumps, a jump back is forgotten only when its pass is over.
   claim if succeeds and result is not some(:jump(_)) {
     every depth in 0..(old @cursor.frames).size {
-      @jumps_back.get(depth) == (old @jumps_back).get(depth)
+      @jumps_back.by_depth.get(depth) == (old @jumps_back).by_depth.get(depth)
         or (depth == (old @cursor.frames).size - 1 and (old @cursor).is_pass_over())
     }
   }
 
+  // The player never goes on from a jump to a mark unless it has passed the check for a loop.
+  claim if succeeds {
+    after Route.meet_jump returned some(taken) { JumpsBack.add(_, taken) returned _ }
+  }
+
   if @cursor.step_ahead() is some(offset) { budget.spend(1, offset) }
-  if @cursor.is_pass_over() { @jumps_back.truncate(@cursor.frames.size - 1) }
+  if @cursor.is_pass_over() { @jumps_back.end_pass(@cursor.frames.size - 1) }
 
   @moves = proof_only(Moves { count: @moves.count + 1 })
   action = @cursor.advance()
-  if action is some(:jump(id)) { @meet_jump(song, id, edit budget) }
+  if action is some(:jump(id)) and @meet_jump(song, id, edit budget) is some(taken) {
+    @check_for_loop(song, taken)
+  }
 
   action
 }
 
-// Takes the jump that the player has come to, if it's due.
-fn Route.meet_jump(edit self, song: Song, id: JumpId, edit budget: Budget) {
+// Takes the jump that the player has come to, if it's due. It returns the jump if it led to a mark.
+// This and `check_for_loop` are inline because calling them slows a song of jumps by a tenth.
+inline fn Route.meet_jump(edit self, song: Song, id: JumpId, edit budget: Budget) -> TakenJump? {
   proved require @cursor.song == song and @moves.count >= 1
   proved require place_after(song, @moves.count) == directions.after_jump(song, @place(), id)
-  proved require were_taken(song, @jumps_back, @place(), @moves.count - 1)
-  spec is_due = (old @log).is_due(id)
-  spec is_new = is_due and not (old @log).taken.has(id)
+  proved require were_taken(song, @jumps_back.by_depth, @place(), @moves.count - 1)
 
-  claim if is_due {
+  claim if (old @log).is_due(id) {
     @log.times_taken.has(id) and match song.jumps[id].target {
-      some(mark) => fails or @cursor.is_at_path(path_to(song, song.marks[mark].spot))
-      none => succeeds and @cursor.frames.is_empty()
+      some(mark) => fails or (result is some(taken) and @has_landed(old self, id, mark, taken))
+      none => succeeds and result is none and @cursor.frames.is_empty()
     }
   } else {
-    succeeds and @cursor.frames == old @cursor.frames and identical(@jumps_back, old @jumps_back)
+    succeeds and result is none and @cursor.frames == old @cursor.frames
   }
 
-  // Within the limit, a jump is refused only if it leads into an ending for other passes, or round
-  // and round.
-  claim if succeeds { @follows(song) }
+  claim identical(@jumps_back, old @jumps_back)
+  claim if succeeds {
+    if result is some(taken) { @follows_but_for(song, taken) } else { @follows(song) }
+  }
+
+  // Within the limit, a jump is refused here only if it leads into an ending for other passes.
   claim if fails Problem(_) { not directions.ends(song) }
 
   spec total = old budget.spent + steps.to_land(song, old @log.taken, :jump(id))
@@ -154,74 +155,65 @@ fn Route.meet_jump(edit self, song: Song, id: JumpId, edit budget: Budget) {
     budget.spent == total and not fails TooLong(_)
   }
 
-  // A jump back isn't taken again on one pass under a `no-repeats`, or the lack of one, that it's
-  // remembered under, unless a new jump came between.
-  claim if succeeds
-      and is_due
-      and song.jumps[id].target is some(mark)
-      and song.marks[mark].offset < song.jumps[id].offset {
-    every depth in 0..(old @cursor.frames).size {
-      if directions.parts_at(old @cursor.frames, path_to(song, song.marks[mark].spot), depth) {
-        @has_gone_back(depth, id, @cursor.no_repeats.until)
-          and (is_new or not (old self).has_gone_back(depth, id, @cursor.no_repeats.until))
-      }
-    }
-  }
-
-  // Only a new jump forgets the other jumps back of a block that it stays inside.
-  claim if succeeds and is_due and not is_new and song.jumps[id].target is some(mark) {
-    every depth, jumps in old @jumps_back {
-      if directions.shares_block(old @cursor.frames, path_to(song, song.marks[mark].spot), depth) {
-        every other, landings in jumps {
-          @jumps_back.get(depth) is some(now)
-            and now.has(other)
-            and (other == id or now.get(other) == landings)
-        }
-      }
-    }
-  }
-
   jump = song.jumps[id]
   jumps_ever_taken = @log.times_taken.size
-  if not @log.decide(id) { return @cursor.pass_over(jump) }
+  if not @log.decide(id) {
+    @cursor.pass_over(jump)
+    return none
+  }
 
-  // A new jump is spent, or ends another's wait, so the song may go another way from now on.
-  if @log.times_taken.size > jumps_ever_taken { @jumps_back.clear() }
+  target = jump.target else {
+    @cursor.stop(jump)
+    return none
+  }
 
-  target = jump.target else return @cursor.stop(jump)
   mark = song.marks[target]
   path = song.path_to(mark.spot)
   budget.spend(path.size - 1, jump.offset)
   spec from = @cursor.frames
   depth = @cursor.take_jump(jump, mark, path) catch wrong {
     proof directions.refused_song_never_ends(song, @moves.count)
-    message = "mark {mark.name} is in an ending that isn't played on pass {wrong.pass}"
-    fail Problem { offset: jump.offset, message }
+    fail wrong.problem(jump, mark)
   }
 
   prove every outer in 0..=depth {
     start_of_pass(@cursor.frames, outer) == start_of_pass(from, outer)
   }
 
-  @jumps_back.truncate(depth + 1)  // The passes of the blocks that it left are over.
-  if mark.offset > jump.offset { return }
+  proof lands_alike(song, from, path, depth, path.size - 1, @cursor.no_repeats.until)
+  is_new = @log.times_taken.size > jumps_ever_taken
+  goes_back = mark.offset <= jump.offset
+  TakenJump { id, is_new, goes_back, depth, no_repeats: @cursor.no_repeats }
+}
 
-  // An endless song has to keep jumping back, and the outermost of those jumps stays on one pass.
-  // Under the same `no-repeats` it lands just as it did before, so it's noticed by the second lap.
-  no_repeats_until = @cursor.no_repeats.until
-  proof lands_alike(song, from, path, depth, path.size - 1, no_repeats_until)
-  @jumps_back.grow_to(depth + 1, Map())
-  edit landings = @jumps_back[depth].get_or_insert(id, Landings.new())
-  if landings.kept.has(no_repeats_until) {
+// The player is at the mark, and `taken` is a true account of the jump that led there.
+spec fn Route.has_landed(
+  self,
+  before: Route,
+  id: JumpId,
+  target: MarkId,
+  taken: TakenJump,
+) -> Bool {
+  jump = @cursor.song.jumps.get(Int(id)) else return false
+  mark = @cursor.song.marks.get(Int(target)) else return false
+  path = path_to(@cursor.song, mark.spot)
+  @cursor.is_at_path(path)
+    and taken.id == id
+    and taken.is_new == not before.log.taken.has(id)
+    and taken.goes_back == (mark.offset <= jump.offset)
+    and directions.parts_at(before.cursor.frames, path, taken.depth)
+    and taken.no_repeats == @cursor.no_repeats
+}
+
+// Refuses the song if this jump shows that it goes round forever.
+inline fn Route.check_for_loop(edit self, song: Song, taken: TakenJump) {
+  proved require @follows_but_for(song, taken)
+  claim if succeeds { @follows(song) } else { not directions.ends(song) }
+
+  prove was_at(song, @place(), @moves.count)
+  @jumps_back.add(taken) catch _ {
     proof comes_again(song, @moves.count)
     message = "the song never ends: this jump is taken again and again"
-    fail Problem { offset: jump.offset, message }
+    fail Problem { offset: song.jumps[taken.id].offset, message }
   }
-
-  landings.add(no_repeats_until)
-  prove was_at(
-    song,
-    landing(song, id, start_of_pass(from, depth), no_repeats_until, @log.taken),
-    @moves.count,
-  )
 }

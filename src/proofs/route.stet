@@ -18,7 +18,7 @@ spec fn landing(
   jump = try song.jumps.get(Int(id))
   path = path_to(song, (try song.marks.get(Int(try jump.target))).spot)
   landed = try directions.land(song, frames, path, path.size - 1, no_repeats_until)
-  Place { frames: landed, no_repeats_until: no_repeats_until, taken }
+  Place { frames: landed, no_repeats_until, taken }
 }
 
 spec fn was_at(song: Song, place: Place?, moves: Int) -> Bool {
@@ -30,22 +30,34 @@ spec fn was_at(song: Song, place: Place?, moves: Int) -> Bool {
 // The player has been where each of these jumps leads from the present pass of its block.
 spec fn were_taken(
   song: Song,
-  jumps_back: [Map<JumpId, Landings>],
+  jumps_back: [Map<JumpId, History>],
   place: Place,
   moves: Int,
 ) -> Bool {
   place.frames.is_empty()
     or (jumps_back.size <= place.frames.size and every depth, jumps in jumps_back {
-      every id, landings in jumps {
-        every no_repeats_until in landings.kept {
+      every id, history in jumps {
+        every no_repeats in history.kept {
           was_at(
             song,
-            landing(song, id, start_of_pass(place.frames, depth), no_repeats_until, place.taken),
+            landing(song, id, start_of_pass(place.frames, depth), no_repeats.until, place.taken),
             moves,
           )
         }
       }
     })
+}
+
+// The route follows the song, except that its jumps back don't yet take account of this jump.
+spec fn Route.follows_but_for(self, song: Song, taken: TakenJump) -> Bool {
+  pass = start_of_pass(@cursor.frames, taken.depth)
+  around = @jumps_back.by_depth[..min(taken.depth + 1, @jumps_back.by_depth.size)]
+  @cursor.song == song
+    and @moves.count >= 1
+    and place_after(song, @moves.count) == @place()
+    and taken.depth < @cursor.frames.size
+    and landing(song, taken.id, pass, taken.no_repeats.until, @log.taken) == @place()
+    and (taken.is_new or were_taken(song, around, @place(), @moves.count - 1))
 }
 
 // Where a jump lands doesn't depend on how far through the pass it's taken.
