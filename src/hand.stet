@@ -1,5 +1,7 @@
 // Holds notes from one beat to the next, and refuses a note that can't be played from them.
 import ./music { Beat, Fret, Link, Strings }
+import ./problem { Problem }
+import ./song { BarName }
 import ./tuning { Setup }
 
 // The last beat that was played, and how the guitar was set up for it.
@@ -25,6 +27,46 @@ pub type Fault = broken(Link, Cause) | open_bend
 
 // `beat` is a position in the bar, and `string` one in the beat.
 pub data Unplayable { beat: Int, string: Int, fret: Int, fault: Fault }
+
+// Words the refusal, given the bar's beats, its name, and that of the bar played before it.
+pub fn Unplayable.problem(self, beats: [Beat], name: BarName, previous: BarName?) -> Problem {
+  moment = if @beat > 0 {
+    "in bar {name}"
+  } else if previous is some(earlier) {
+    "when bar {name} follows bar {earlier}"
+  } else {
+    "when bar {name} opens the song"
+  }
+
+  string = @string + 1
+  fault = match @fault {
+    :broken(link, cause) => explain_link(link, cause, string, @fret)
+    :open_bend => "can't play the bend on {string}:{@fret}: string {string} is open"
+  }
+
+  Problem { offset: beats[@beat].offset, message: "{fault} {moment}" }
+}
+
+fn explain_link(link: Link, cause: Cause, string: Int, fret: Int) -> Text {
+  (attempt, wanted) = match link {
+    :tie => ("nothing to tie {string}:{fret} to", "")
+    :hammer_on => ("can't play the hammer-on to {string}:{fret}", " and not a lower one")
+    :pull_off => ("can't play the pull-off to {string}:{fret}", " and not a higher one")
+    :slide => ("can't play the slide to {string}:{fret}", " already")
+  }
+
+  fault = match cause {
+    :silent => "isn't sounding"
+    :muted => "is muted"
+    :wrong_fret(held) => "is at fret {held}{wanted}"
+    :wrong_neck_fret(from, to) =>
+      "is at neck fret {from}, and moving the capo puts this note at neck fret {to}"
+    :retuned => "has been retuned"
+    :not_above_capo(from, capo) => "is at neck fret {from} and not above the capo at fret {capo}"
+  }
+
+  "{attempt}: string {string} {fault}"
+}
 
 // Each linked note comes from a fret that suits it on the same string, which hasn't been retuned.
 // The frets are those of the neck, wherever the capo is. If that has moved, the note that it comes

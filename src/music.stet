@@ -1,4 +1,5 @@
 // Notes, their lengths, and the bars that they fill.
+import ./problem { Problem }
 
 pub const string_count = 6
 pub const highest_fret = 36
@@ -87,6 +88,10 @@ pub fn Bar.new(meter: Meter, take beats: List<Beat>) -> Bar {
 
 // `string` is a position in a beat.
 pub data OffNeck { string: Int, fret: Int }
+
+pub fn OffNeck.problem(self, bar_name: Str, offset: Size) -> Problem {
+  Problem { offset, message: "bar {bar_name} would need fret {@fret} on string {@string + 1}" }
+}
 
 // Each note is on the same string as before, and played the same way, with its fret moved by the
 // shift.

@@ -1,8 +1,8 @@
 // Plays a song bar by bar, and keeps all that carries over from one bar to the next.
 import ./budget { Budget, TooLong }
 import ./directions { actions_in }
-import ./hand { Cause, Hand, Unplayable, can_play }
-import ./music { Bar, Beat, Link, OffNeck, Strings, Tempo }
+import ./hand { Hand, can_play }
+import ./music { Bar, Beat, Strings, Tempo }
 import ./problem { Problem }
 import ./riffs { ShiftedBar }
 import ./route { Route }
@@ -115,7 +115,7 @@ pub fn perform<E>(
           }
 
           proof score.shift_has_to_fit(song, route.moves.count, player.heard.size)
-          bar = written.bar.shifted(shift) catch off { fail explain_shift(off, name, offset) }
+          bar = written.bar.shifted(shift) catch off { fail off.problem(name.text(), offset) }
           spec next = PlayedBar { id, name, bar, tempo: player.tempo, setup: player.setup }
           proof score.has_to_follow(song, route.moves.count, player.heard, next)
           listen(player.play(id, name, bar))
@@ -180,7 +180,7 @@ fn Player.hand_after(self, name: BarName, beats: [Beat]) -> Hand {
   }
 
   var hand = @hand
-  hand.play(beats, @setup) catch broken { fail @explain(broken, name, beats) }
+  hand.play(beats, @setup) catch broken { fail broken.problem(beats, name, @previous_name) }
   hand
 }
 
@@ -196,7 +196,7 @@ fn Player.check_opening(self, name: BarName, written: Bar, count: Size, shift: I
   }
 
   beats = music.shift_beats(written.beats[..count], shift) catch off {
-    fail explain_shift(off, name, offset)
+    fail off.problem(name.text(), offset)
   }
 
   prove every played: PlayedBar {
@@ -206,47 +206,4 @@ fn Player.check_opening(self, name: BarName, written: Bar, count: Size, shift: I
   }
 
   _ = @hand_after(name, beats)
-}
-
-fn explain_shift(off: OffNeck, name: BarName, offset: Size) -> Problem {
-  Problem { offset, message: "bar {name} would need fret {off.fret} on string {off.string + 1}" }
-}
-
-fn Player.explain(self, broken: Unplayable, name: BarName, beats: [Beat]) -> Problem {
-  moment = if broken.beat > 0 {
-    "in bar {name}"
-  } else if @previous_name is some(previous) {
-    "when bar {name} follows bar {previous}"
-  } else {
-    "when bar {name} opens the song"
-  }
-
-  string = broken.string + 1
-  fault = match broken.fault {
-    :broken(link, cause) => explain_link(link, cause, string, broken.fret)
-    :open_bend => "can't play the bend on {string}:{broken.fret}: string {string} is open"
-  }
-
-  Problem { offset: beats[broken.beat].offset, message: "{fault} {moment}" }
-}
-
-fn explain_link(link: Link, cause: Cause, string: Int, fret: Int) -> Text {
-  (attempt, wanted) = match link {
-    :tie => ("nothing to tie {string}:{fret} to", "")
-    :hammer_on => ("can't play the hammer-on to {string}:{fret}", " and not a lower one")
-    :pull_off => ("can't play the pull-off to {string}:{fret}", " and not a higher one")
-    :slide => ("can't play the slide to {string}:{fret}", " already")
-  }
-
-  fault = match cause {
-    :silent => "isn't sounding"
-    :muted => "is muted"
-    :wrong_fret(held) => "is at fret {held}{wanted}"
-    :wrong_neck_fret(from, to) =>
-      "is at neck fret {from}, and moving the capo puts this note at neck fret {to}"
-    :retuned => "has been retuned"
-    :not_above_capo(from, capo) => "is at neck fret {from} and not above the capo at fret {capo}"
-  }
-
-  "{attempt}: string {string} {fault}"
 }
