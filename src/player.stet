@@ -92,7 +92,7 @@ pub fn perform<E>(
       :jump(_) => {}
       :play(part, offset) => {
         var unfolding = riffs.unfold(song, part)
-        while unfolding.next(edit budget, offset) is some(ShiftedBar { id, shift }) {
+        while unfolding.next(edit budget, offset) is some(next) {
           spec due = entries(song, actions_in(song, route.moves.count))
 
           invariant player.heard.size <= due.size
@@ -105,20 +105,8 @@ pub fn perform<E>(
           invariant player.beats_heard() <= budget.spent
           decreases budget.left()
 
-          written = song.bars[id]
-          name = BarName { ..written.name, shift }
-          budget.spend(written.bar.beats.size, offset) catch too_long {
-            proof score.next_bar_can_follow(song, route.moves.count, player.heard)
-            player.check_opening(name, written.bar, budget.left(), shift, offset)
-            if is_in_riff(part, id) { fail too_long }
-            fail TooLong { ..too_long, offset: written.bar.beats[budget.left()].offset }
-          }
-
-          proof score.shift_has_to_fit(song, route.moves.count, player.heard.size)
-          bar = written.bar.shifted(shift) catch off { fail off.problem(name.text(), offset) }
-          spec next = PlayedBar { id, name, bar, tempo: player.tempo, setup: player.setup }
-          proof score.has_to_follow(song, route.moves.count, player.heard, next)
-          listen(player.play(id, name, bar))
+          proof score.next_bar_can_follow(song, route.moves.count, player.heard)
+          listen(player.play_within_limit(song, next, part, offset, edit budget))
         }
       }
     }
@@ -127,9 +115,6 @@ pub fn perform<E>(
   proof steps.ends_within(song, route.moves.count, limit)
   player
 }
-
-// Whether one of a part's bars is written inside a riff. The part's own `last` bar isn't.
-fn is_in_riff(part: Part, id: BarId) -> Bool { part is :riff(call) and call.last != id }
 
 pub fn Player.never_reached(self, song: Song) -> List<BarId> {
   // Every written bar is either played or listed, and never both.
@@ -147,6 +132,48 @@ pub fn Player.never_reached(self, song: Song) -> List<BarId> {
 
   missed
 }
+
+// Whether there's any way to play this bar next.
+spec fn Player.can_go_on_with(self, written: Bar, shift: Int) -> Bool {
+  any played: PlayedBar {
+    played.bar.is_shift_of(written, shift)
+      and played.setup == @setup
+      and may_follow(@heard.last(), played)
+  }
+}
+
+// Takes a step for each beat of the next bar, and then shifts and plays it. The bar is one of a
+// part's, which is written at `offset`. It's inline because a call for each bar is measurably
+// slower.
+inline fn Player.play_within_limit(
+  edit self,
+  song: Song,
+  next: ShiftedBar,
+  part: Part,
+  offset: Size,
+  edit budget: Budget,
+) -> PlayedBar {
+  claim if succeeds { @heard == old @heard + [result] }
+  claim if fails Problem(_) {
+    not (old self).can_go_on_with(song.bars[next.id].bar, next.shift)
+  }
+
+  ShiftedBar { id, shift } = next
+  written = song.bars[id]
+  name = BarName { ..written.name, shift }
+  budget.spend(written.bar.beats.size, offset) catch too_long {
+    // The limit falls inside this bar, so a mistake in the beats before it comes first.
+    @check_opening(name, written.bar, budget.left(), shift, offset)
+    if is_in_riff(part, id) { fail too_long }
+    fail TooLong { ..too_long, offset: written.bar.beats[budget.left()].offset }
+  }
+
+  bar = written.bar.shifted(shift) catch off { fail off.problem(name.text(), offset) }
+  @play(id, name, bar)
+}
+
+// Whether one of a part's bars is written inside a riff. The part's own `last` bar isn't.
+fn is_in_riff(part: Part, id: BarId) -> Bool { part is :riff(call) and call.last != id }
 
 fn Player.play(edit self, id: BarId, name: BarName, bar: Bar) -> PlayedBar {
   claim succeeds == can_play(old @hand.held, old @hand.setup, bar.beats, old @setup)
@@ -187,13 +214,7 @@ fn Player.hand_after(self, name: BarName, beats: [Beat]) -> Hand {
 // Looks for a mistake in a bar's first beats, when the limit falls before its end.
 fn Player.check_opening(self, name: BarName, written: Bar, count: Size, shift: Int, offset: Size) {
   require count <= written.beats.size
-  claim if fails {
-    every played: PlayedBar {
-      if played.bar.is_shift_of(written, shift) and played.setup == @setup {
-        not may_follow(@heard.last(), played)
-      }
-    }
-  }
+  claim if fails { not @can_go_on_with(written, shift) }
 
   beats = music.shift_beats(written.beats[..count], shift) catch off {
     fail off.problem(name.text(), offset)

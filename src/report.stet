@@ -1,4 +1,6 @@
 // Turns a song's text into the whole output.
+part proofs/report
+
 import scan
 import ./budget
 import ./player { PlayedBar, Player }
@@ -59,7 +61,11 @@ fn draw<E>(song: Song, limit: Size, edit staff: Staff, print: fn([u8]) fails E) 
     every at in 1..staff.drawn.size { clears_capos(staff.drawn[at - 1], staff.drawn[at]) }
   }
 
-  player.perform(song, played => print(staff.add(played)), limit)
+  finished = player.perform(song, played => print(staff.add(played)), limit)
+
+  // Without this step, the last two claims are proved only by a long search, or not at all.
+  proof carries_notes_safely(finished.heard)
+  finished
 }
 
 spec fn keeps_tied_pitches(earlier: PlayedBar, played: PlayedBar) -> Bool {

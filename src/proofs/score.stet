@@ -24,29 +24,13 @@ proof fn performance_starts_with(song: Song, moves: Int, bars: [PlayedBar]) {
   }
 }
 
-pub proof fn shift_has_to_fit(song: Song, moves: Int, at: Int) {
-  spec due = entries(song, actions_in(song, moves))
-
-  require moves >= 0, 0 <= at < due.size
-
-  claim if can_be_played(song) {
-    song.bars.get(Int(due[at].cue.id)) is some(written) and written.bar.can_shift(due[at].cue.shift)
-  }
-
-  prove every bars: List<PlayedBar> {
-    if is_performance(song, bars) { at < bars.size and is_played_as(song, due[at], bars[at]) }
-  } by {
-    performance_starts_with(song, moves, bars)
-  }
-}
-
 proof fn has_same_notes(song: Song, entry: Entry, one: PlayedBar, other: PlayedBar) {
   require is_played_as(song, entry, one), is_played_as(song, entry, other)
   claim one.setup == other.setup and one.bar.beats.size == other.bar.beats.size
   claim every at, beat in one.bar.beats { beat.strings == other.bar.beats[at].strings }
 }
 
-pub proof fn has_to_follow(song: Song, moves: Int, heard: [PlayedBar], next: PlayedBar) {
+proof fn has_to_follow(song: Song, moves: Int, heard: [PlayedBar], next: PlayedBar) {
   spec due = entries(song, actions_in(song, moves))
 
   require moves >= 0, heard.size < due.size
