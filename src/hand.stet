@@ -1,5 +1,5 @@
 // Holds notes from one beat to the next, and refuses a note that can't be played from them.
-import ./music { Beat, Fret, Link, Strings }
+import ./music { Beat, Fret, Link, Note, Strings }
 import ./problem { Problem }
 import ./song { BarName }
 import ./tuning { Setup }
@@ -126,20 +126,25 @@ fn Hand.check(self, beat: Int, strings: Strings, now: Setup) {
 
   for string in 0..music.string_count {
     :note(note) = strings[string] else continue
-    fret = note.fret
-    if note.link is some(link) and @obstacle(string, link, fret, now) is some(cause) {
-      fail Unplayable { beat, string, fret, fault: :broken(link, cause) }
-    }
-
-    if note.bend > 0 and fret == 0 { fail Unplayable { beat, string, fret, fault: :open_bend } }
-
-    if note.link is some(link) and @capo_obstacle(string, now) is some(cause) {
-      fail Unplayable { beat, string, fret, fault: :broken(link, cause) }
+    if @fault(string, note, now) is some(fault) {
+      fail Unplayable { beat, string, fret: note.fret, fault }
     }
   }
 }
 
-// Returns why a link can't lead from what a string holds to this fret, or none if it can.
+// Returns why a string can't play this note next, or none if it can. Only one fault is reported, so
+// their order decides the message, and NOTES.md fixes it. The link comes before the bend, except
+// that a capo in the way is blamed only for a note that has nothing else wrong with it.
+fn Hand.fault(self, string: Int, note: Note, now: Setup) -> Fault? {
+  bend_fault: Fault? = if note.bend > 0 and note.fret == 0 { :open_bend } else { none }
+  link = note.link else return bend_fault
+  cause = @obstacle(string, link, note.fret, now) else return bend_fault
+  if cause is :not_above_capo(_, _) and bend_fault is not none { return bend_fault }
+  :broken(link, cause)
+}
+
+// Returns why a link can't lead from what a string holds to this fret, or none if it can. The capo
+// comes last here too.
 fn Hand.obstacle(self, string: Int, link: Link, fret: Fret, now: Setup) -> Cause? {
   held = match @held[string] {
     :silent => return :silent
@@ -149,22 +154,16 @@ fn Hand.obstacle(self, string: Int, link: Link, fret: Fret, now: Setup) -> Cause
 
   from = @setup.neck_fret(held)
   to = now.neck_fret(fret)
+  has_capo_moved = @setup.capo != now.capo
   if not can_move(link, (to - from).sign()) {
-    return if @setup.capo == now.capo { :wrong_fret(held) } else { :wrong_neck_fret(from, to) }
+    return if has_capo_moved { :wrong_neck_fret(from, to) } else { :wrong_fret(held) }
   }
 
   is_retuned = @setup.tuning.pitches[string].semitone() != now.tuning.pitches[string].semitone()
-  if is_retuned { :retuned } else { none }
-}
+  if is_retuned { return :retuned }
 
-// Returns why a string's note can't be carried over a move of the capo, or none if it can.
-fn Hand.capo_obstacle(self, string: Int, now: Setup) -> Cause? {
-  if @setup.capo == now.capo { return none }
-
-  :note(held) = @held[string] else return none
-  from = @setup.neck_fret(held.fret)
   capo = max(@setup.capo, now.capo)
-  if from <= capo { :not_above_capo(from, capo) } else { none }
+  if has_capo_moved and from <= capo { :not_above_capo(from, capo) } else { none }
 }
 
 // The direction is 1 for up the neck, -1 for down, and 0 for the same fret.

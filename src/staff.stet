@@ -150,14 +150,19 @@ fn sign_for(previous: PlayedBar?, played: PlayedBar, at: Size, string: Size) -> 
 
   :note(note) = played.bar.beats[at].strings[string] else return none
   link = try note.link
-  before = if at > 0 { played.bar.beats.get(at - 1) } else { previous?.bar.beats.last() }
-  some(:note(held)) = before?.strings[string] else panic("the player refuses a link from no note")
+  (before, was) = if at > 0 {
+    (played.bar.beats[at - 1].strings[string], played.setup)
+  } else {
+    earlier = previous else panic("the player refuses a link that opens the song")
+    (earlier.bar.beats[earlier.bar.beats.size - 1].strings[string], earlier.setup)
+  }
+
+  :note(held) = before else panic("the player refuses a link from no note")
   match link {
     :tie => if note.bend < held.bend { :release } else { none }
     :hammer_on => :hammer_on
     :pull_off => :pull_off
     :slide => {
-      was = if at == 0 and previous is some(earlier) { earlier.setup } else { played.setup }
       is_up = was.neck_fret(held.fret) < played.setup.neck_fret(note.fret)
       if is_up { :slide_up } else { :slide_down }
     }
