@@ -1,4 +1,5 @@
 import ./helpers { played_bars }
+import ./source { Source }
 import ./tokens { Tokens }
 
 // Returns the word that a refusal as too long points at, or any other refusal's message.
@@ -6,7 +7,7 @@ fn stopped_by(text: Str, limit: Size) -> Text? {
   _ = played_bars(text, limit) catch e {
     return match e {
       Problem(problem) => problem.message
-      TooLong(too_long) => Tokens.new(text[too_long.offset..]).peek().text
+      TooLong(too_long) => Tokens.new(Source(text[too_long.offset..])).peek().text
     }
   }
 

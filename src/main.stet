@@ -9,6 +9,7 @@ import ./budget { TooLong }
 import ./player
 import ./problem { Problem }
 import ./report
+import ./source { Source }
 
 const mistake_in_song: u8 = 1
 const unreadable_input: u8 = 2
@@ -32,11 +33,11 @@ fn main() -> u8 {
   }
 
   contents = bytes.utf8() else return io.report(unreadable_input, "playtab: {name} isn't UTF-8")
-  text = with_plain_white_space(contents.trim_prefix("\u{feff}"))
-  io.with_stdout(print => report.unroll(text, print)) catch e {
+  source = Source(contents)
+  io.with_stdout(print => report.unroll(source, print)) catch e {
     return match e {
-      Problem(problem) => report_problem(name, text, problem)
-      TooLong(too_long) => report_problem(name, text, too_long.problem())
+      Problem(problem) => report_problem(name, source, problem)
+      TooLong(too_long) => report_problem(name, source, too_long.problem())
       io.Error(reason) => io.report(lost_output, "playtab: the output is incomplete: {reason}")
     }
   }
@@ -44,26 +45,8 @@ fn main() -> u8 {
   0
 }
 
-// Only LF ends a comment, or counts as a line in a message, so every other line break becomes one.
-// The rest of Unicode's white space becomes plain spaces, which keeps the columns.
-fn with_plain_white_space(contents: Str) -> Text {
-  var text = contents.replace("\r\n", "\n")
-  for line_break in ["\r", "\u{b}", "\u{c}"] { text = text.replace(line_break, "\n") }
-  if text.bytes.is_ascii() { return text }
-
-  var plain = ""
-  for c in text.chars {
-    plain.push_char(match c {
-      '\n' | '\u{85}' | '\u{2028}' | '\u{2029}' => '\n'
-      else => if c.is_space() { ' ' } else { c }
-    })
-  }
-
-  plain
-}
-
-fn report_problem(name: Str, text: Str, problem: Problem) -> u8 {
-  place = scan.position(text, problem.offset)
+fn report_problem(name: Str, source: Source, problem: Problem) -> u8 {
+  place = scan.position(source.text, problem.offset)
   line = "{name}:{place.line}:{place.column}: {problem.message}"
   io.report(mistake_in_song, system.unquoted_line(line))
 }

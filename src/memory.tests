@@ -4,13 +4,14 @@ import ./budget { TooLong }
 import ./helpers { output }
 import ./problem { Problem }
 import ./report
+import ./source { Source }
 
 // Returns how many bytes are printed, and fails if that takes too much memory for the text's size.
 // A jump at every depth takes more steps than a song may, so the limit is raised by default.
 fn unroll_in_proportion(text: Str, limit: Size = 10 * budget.most_steps) -> Int {
   tasks.isolated(limits: tasks.Limits { memory: 100 * text.size }, () => {
     var size = 0
-    report.unroll(text, bytes => size += bytes.size, limit)
+    report.unroll(Source(text), bytes => size += bytes.size, limit)
     size
   })
 }

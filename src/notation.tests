@@ -1,12 +1,15 @@
 import ./helpers { refusal }
+import ./source { Source }
 
 fn bar_of(text: Str) -> Bar {
-  var tokens = Tokens.new(text)
+  source = Source(text)
+  var tokens = Tokens.new(source)
   read_bar(edit tokens, music.common_time)
 }
 
 fn meter_of(text: Str) -> Meter {
-  var tokens = Tokens.new(text)
+  source = Source(text)
+  var tokens = Tokens.new(source)
   read_meter(edit tokens)
 }
 

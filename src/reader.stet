@@ -8,6 +8,7 @@ import ./song {
   Action, BarId, BarName, Block, BlockId, Call, Jump, JumpId, Kind, MarkId, Part, Pass, PassRange,
   Prefix, Riff, RiffId, Song, Spot, WrittenBar,
 }
+import ./source { Source }
 import ./tokens { Token, Tokens, whole_number }
 
 type Reader {
@@ -24,10 +25,10 @@ type Reader {
 // A riff has its own bar numbers and time signature, and the song's go on after it.
 type Scope { prefix: Frozen<Prefix>, meter: Meter, bar_count: Int = 0 }
 
-pub fn read_song(text: Str) -> Song {
+pub fn read_song(source: Source) -> Song {
   claim if succeeds { song.are_sound(result.riffs) }
 
-  var reader = Reader { tokens: Tokens.new(text) }
+  var reader = Reader { tokens: Tokens.new(source) }
   while not reader.tokens.peek().text.is_empty() { reader.read_statement() }
   if reader.open_blocks.last() is some(id) {
     fail Problem { offset: reader.song.blocks[id].offset, message: "this block has no closing `}`" }

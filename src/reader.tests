@@ -1,12 +1,15 @@
 import ./helpers { refusal }
 
 test "bars share a bar line or have their own, and are numbered as they're written" {
-  expect read_song("| r/1 | r/1 |\n| r/1 || r/1 |").bars.map(bar => bar.name.text()).join(" ")
+  expect read_song(Source("| r/1 | r/1 |\n| r/1 || r/1 |")).bars
+      .map(bar => bar.name.text())
+      .join(" ")
     == "1 2 3 4"
 }
 
 test "a time signature holds for the bars written after it" {
-  meters = read_song("| r/1 | time 3/4 | r/2. | r/2. |").bars.map(bar => bar.bar.meter.text())
+  meters =
+    read_song(Source("| r/1 | time 3/4 | r/2. | r/2. |")).bars.map(bar => bar.bar.meter.text())
   expect meters.join(" ") == "4/4 3/4 3/4"
   expect refusal("time 3/4 | r/1 |") == "11: this bar is 1/4 of a whole note too long for 3/4 time"
 }
@@ -69,7 +72,7 @@ test "waiting for a mark that nothing jumps to is a mistake" {
 }
 
 test "a time signature in a riff stays in it" {
-  meters = read_song(`time 3/4 riff a { | r/2. | time 2/4 | r/2 | } | r/2. |`).bars
+  meters = read_song(Source(`time 3/4 riff a { | r/2. | time 2/4 | r/2 | } | r/2. |`)).bars
   expect meters.map(bar => bar.bar.meter.text()).join(" ") == "3/4 2/4 3/4"
 }
 

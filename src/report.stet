@@ -7,17 +7,18 @@ import ./player { PlayedBar, Player }
 import ./reader
 import ./score
 import ./song { Song, are_sound }
+import ./source { Source }
 import ./staff { Staff }
 
-pub fn unroll<E>(text: Str, print: fn([u8]) fails E, limit: Size = budget.most_steps) {
-  song = reader.read_song(text)
+pub fn unroll<E>(source: Source, print: fn([u8]) fails E, limit: Size = budget.most_steps) {
+  song = reader.read_song(source)
   rehearse(song, limit)
 
   var staff = Staff.new()
   finished = draw(song, limit, edit staff, print)
   print(staff.flush())
   print(duration(finished))
-  print(never_reached(text, song, finished))
+  print(never_reached(source, song, finished))
 }
 
 // A silent rehearsal finds any mistake before something is printed. Playing twice, and keeping
@@ -96,8 +97,8 @@ fn duration(finished: Player) -> Text {
   "Duration: {finished.stopwatch.text()} ({finished.bars_played.with_noun("bar", "bars")})\n"
 }
 
-fn never_reached(text: Str, song: Song, finished: Player) -> Text {
-  lines = scan.LineIndex.new(text)
+fn never_reached(source: Source, song: Song, finished: Player) -> Text {
+  lines = scan.LineIndex.new(source.text)
   var missed = ""
   for id in finished.never_reached(song) {
     bar = song.bars[id]

@@ -18,6 +18,6 @@ test "an empty song takes no time" {
 
 test "nothing is printed if a mistake comes late in the song" {
   var pieces = 0
-  expect unroll(`repeat 99 { | r/1 | } | ~1:0/1 |`, _ => pieces += 1) fails _
+  expect unroll(Source(`repeat 99 { | r/1 | } | ~1:0/1 |`), _ => pieces += 1) fails _
   expect pieces == 0
 }

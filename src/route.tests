@@ -3,6 +3,7 @@ import ./model
 import ./player
 import ./random_songs
 import ./reader
+import ./source { Source }
 
 test "a jump marked once is taken once, and then passed" {
   expect played("| r/1 | mark segno | r/1 | jump segno once | r/1 |") == "1 2 2 3"
@@ -72,7 +73,7 @@ const endless = "the song never ends: this jump is taken again and again"
 
 // Returns how many bars are played before a song is refused, which it has to be.
 fn bars_before_refusal(text: Str) -> Int {
-  song = reader.read_song(text)
+  song = reader.read_song(Source(text))
   var bars = 0
   expect player.perform(song, _ => bars += 1) fails Problem { .. }
   bars

@@ -2,9 +2,10 @@
 // start of a word begins a comment, so that F# is still a word.
 import scan
 import ./problem { Problem }
+import ./source { Source, white_space }
 
 const punctuation = ascii_set("|\{}(),/")
-const word_ends = ascii_set("|\{}(),/ \t\r\n")
+const word_ends = ascii_set_where(byte => punctuation.has(byte) or white_space.has(byte))
 
 // The text is empty at the end of the song.
 pub data Token { text: Str, offset: Size }
@@ -29,8 +30,8 @@ fn quote(word: Str) -> Text {
 
 pub type Tokens { scanner: scan.Scanner }
 
-pub fn Tokens.new(text: Str) -> Tokens {
-  Tokens { scanner: scan.new(text, scan.Comments { line: "#" }) }
+pub fn Tokens.new(source: Source) -> Tokens {
+  Tokens { scanner: scan.new(source.text, scan.Comments { line: "#" }) }
 }
 
 pub fn Tokens.next(edit self) -> Token {
@@ -84,7 +85,8 @@ pub fn Tokens.number(edit self, wanted: Str, lowest: Int, highest: Int) -> Int {
 pub fn whole_number(text: Str) -> Int? { Int.of(try text.to_u64()) }
 
 test "punctuation needs no spaces, and comments are skipped" {
-  var tokens = Tokens.new("F#|(1:2)/8. # a comment |\r\né")
+  source = Source("F#|(1:2)/8. # a comment |\r\né")
+  var tokens = Tokens.new(source)
   for text in ["F#", "|", "(", "1:2", ")", "/", "8.", "é", "", ""] {
     expect tokens.next().text == text
   }
