@@ -93,12 +93,17 @@ pub fn Cursor.advance(edit self) -> Action? {
   spec depth = (old @frames).size - 1
   spec was = (old @frames)[depth]
 
+  // It makes just the move that the directions give. The route's claims rest on this.
   claim @frames == directions.walk(@song, old @frames, old @no_repeats.until)
   claim @no_repeats.until
     == directions.no_repeats_after_walk(@song, old @frames, old @no_repeats.until)
   claim result == directions.action_ahead(@song, old @frames)
 
-  // All that's played comes from the block that the player is in.
+  // The rest are a second check on the directions themselves. They state README.md's rules without
+  // calling them, so they catch a mistake that the directions and this code share.
+
+  // All that's played comes from the block that the player is in, so an ending is played only on
+  // its passes, by the claims on Cursor.
   claim if result is some(action) {
     @frames.last() is some(frame) and is_at(@song, frame, :action(action))
   }
@@ -116,6 +121,7 @@ pub fn Cursor.advance(edit self) -> Action? {
     @frames.size == depth
   }
 
+  // A block is entered at its start, and a repeat on the right pass.
   claim if @frames.get(depth + 1) is some(entered) {
     entered.done == 0 and is_on_first_pass(@song, entered, @no_repeats.until)
   }
@@ -169,14 +175,19 @@ pub spec fn Cursor.is_at_path(self, path: [Size]) -> Bool {
 // innermost block that's around both.
 fn Cursor.move_to(edit self, path: [Size]) -> Size {
   require not @frames.is_empty() and not path.is_empty()
+
+  // It lands just where the directions say.
   claim match directions.land(@song, old @frames, path, path.size - 1, @no_repeats.until) {
     some(landed) => succeeds and @frames == landed
     none => fails
   }
 
-  claim if succeeds {
-    @is_at_path(path) and directions.parts_at(old @frames, path, result)
-  }
+  // The directions give no depth, so this is all that's known of the result.
+  claim if succeeds { directions.parts_at(old @frames, path, result) }
+
+  // As in `advance`, the rest are a second check, here on `directions.land`. A jump ends at its
+  // mark.
+  claim if succeeds { @is_at_path(path) }
 
   // A jump within a repeat stays on its pass, and a jump into one starts it afresh.
   claim if succeeds {

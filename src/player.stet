@@ -33,6 +33,7 @@ pub type Player {
     @reached.has(id) == any played in @heard { played.id == id }
   }
   claim are_playable(@heard)
+  // The hand holds the last notes that were heard, as the guitar was set up for them.
   claim match @heard.last() {
     some(played) => @hand.held == last_notes(played.bar) and @hand.setup == played.setup
     none => @hand.held == music.silence
@@ -176,19 +177,17 @@ inline fn Player.play_within_limit(
 fn is_in_riff(part: Part, id: BarId) -> Bool { part is :riff(call) and call.last != id }
 
 fn Player.play(edit self, id: BarId, name: BarName, bar: Bar) -> PlayedBar {
+  // A bar is refused just when one of its notes can't be played.
   claim succeeds == can_play(old @hand.held, old @hand.setup, bar.beats, old @setup)
-  claim if succeeds {
-    result.bar == bar and @hand.held == bar.beats[bar.beats.size - 1].strings
-  }
 
+  // Otherwise it's heard next, as it was given, with the tempo and setup that the player has.
   claim if succeeds {
     result.id == id
+      and result.bar == bar
       and result.tempo == old @tempo
       and result.setup == old @setup
-      and @hand.setup == result.setup
+      and @heard == old @heard + [result]
   }
-
-  claim if succeeds { @heard == old @heard + [result] }
 
   @hand = @hand_after(name, bar.beats)
   @stopwatch.add(bar.meter.ticks(), @tempo)
