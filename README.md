@@ -1,16 +1,26 @@
 # playtab
 
-Plays guitar tablature straight through. A song is written with riffs, repeats, alternate endings
-and jumps. playtab follows it as a player would, and prints the unrolled tablature, its duration and
-any bars that are never reached.
+playtab is a command for people who write guitar tablature. Riffs, repeats, alternate endings and jumps
+make a song shorter to write, but they're easy to get wrong. playtab follows the song as a player
+would, and prints its bars in playing order, its duration and any bars that are never reached. If the
+song can't be played, it says where and why.
+
+## Running it
+Build it with the Stet toolchain, and give it a song:
 
     stet build -o tmp/playtab
     tmp/playtab examples/porch.tab
 
-With no file, or with `-`, it reads standard input. It exits with 0 if the song was played, even
-with bars never reached. For a mistake in the song it prints only `FILE:LINE:COLUMN: what's wrong`,
-on standard error, and exits with 1. A wrong option or unreadable input is 2, and lost output is 3.
-A closed pipe, as after `| head`, ends it quietly with 141.
+With no file, or with `-`, it reads standard input. For a mistake in the song it prints only
+`FILE:LINE:COLUMN: what's wrong`, on standard error.
+
+| Exit code | Meaning |
+|-|-|
+| 0 | The song was played, even if some bars are never reached. |
+| 1 | The song has a mistake. |
+| 2 | An option is wrong, or the input can't be read. |
+| 3 | Some of the output was lost. |
+| 141 | The output's pipe was closed, as after `\| head`. No message is printed. |
 
 ## An example
 This is examples/porch.tab:
@@ -158,6 +168,8 @@ from has to lie above both the old capo and the new one, and not at or behind ei
 | `play NAME +5 last \| 1:0/1 \|` | Play this bar in place of its last one. The `+5` doesn't shift this bar. |
 | `play NAME last time 2/4 \| 1:0/2 \|` | The same, in another time. The bars written after it keep the time that they had. |
 
+A shifted fret has to stay within 0 to 36, counted from the capo.
+
 A riff's name may have at most 40 characters. A longer one is a mistake, reported at the name where
 it's defined. A mark's name has no limit.
 
@@ -207,73 +219,70 @@ A song may take at most 2,000,000 steps, counted in playing order:
 A longer song is refused as too long, at what took the step too many, or at the song's `play` if
 that's inside a riff. A mistake or an endless loop that's met sooner is reported instead.
 
+The limit is on steps and not on the size of the output, so a short song can still print about a
+gigabyte.
+
 ## What's proved, and what's tested
-The proofs cover the playing: what happens after the text is read, and before the bars are put on the
-page. They hold for every song, but don't rule out a crash or running out of memory. What a song means
-and how many steps it takes are stated in src/directions.stet, src/no_repeats_rule.stet,
-src/score.stet and src/steps.stet, separately from the code that plays it.
+playtab reads a song, plays it, and puts the bars that were played on the page. The proofs cover the
+playing, for every song. Reading the text and writing the page are only tested.
 
-Proved:
-- **The bars that are drawn are the whole song, in playing order,** by the rules above for repeats,
-  endings, jumps and riffs. None is left out or added. A song that was read is refused only if it
-  can't be played by those rules and the ones for notes, or is too long.
-- **Playing ends, and never goes past the limit,** even in a song that's refused. Steps are counted
-  just as above. No song of more than 2,000,000 is accepted, and none within that is called too long.
-  A song is played twice by the same code, first to find mistakes and then to draw it. The limit is
-  proved for both, and that playing ends is proved for the first. The limit is on steps and not on the
-  size of the output, so a short song can still print about a gigabyte.
-- **The note lengths fill each bar exactly,** also when it's shifted. A bar is refused for its
-  length only if they don't. Dots and triplets are never rounded.
-- **Nothing in an alternate ending is played except on its numbered passes,** even after a jump, and
-  a player who comes to an ending on one of its passes enters it. A repeat's passes go 1, 2, … up to
-  its count, unless a jump leaves it or `no-repeats` starts it on its last. A jump within a repeat
-  stays on its pass.
-- **Under `no-repeats`, each repeat written before that jump starts on its last pass,** whatever
-  other jumps are taken. That lasts until the player comes to a jump, lands at a mark or skips to the
-  end of an ending that's at that jump or past it, and no longer. Any other repeat starts on pass 1.
-  Where those are in the text is only tested.
-- **A jump marked `once` is never taken twice.** `after` waits until a jump to its mark has been
-  taken, and no longer. The player goes on past a jump that `once` or `after` holds back. Any other
-  jump goes to its mark, and is refused only if it leads into an ending on another pass, or the song
-  never ends or is too long.
-- **Each tie continues the same string and fret of the neck from the beat drawn before it,** across
-  bar lines, jumps, shifts and moves of the capo. Its string isn't retuned, so only a bend or a release
-  changes its pitch.
-- **Each hammer-on, pull-off and slide comes from the note drawn before it on its string,** in the
-  same way. That note is at a lower fret of the neck for a hammer-on, a higher one for a pull-off, and
-  any other for a slide. It isn't muted, and its string isn't retuned.
-- **No note is carried over a move of the capo from at or behind either capo,** by a tie, a
-  hammer-on, a pull-off or a slide.
-- **The sign that's chosen for a note is true.** A slide's says which way it went that time, and a
-  tied note gets `r` just when it's bent less than the note before it. Writing the sign in its place on
-  the page is only tested.
-- **No open string is ever bent,** even after a shift, or if it's open at the capo.
-- **A shift moves each fret by that much,** and keeps its string, its length and how it's played,
-  with the width of any bend. It leaves muted notes alone, and is refused only if a fret would be
-  outside 0 to 36, counted from the capo.
-- **Each bar has the tempo, tuning and capo that the player last came to,** whatever repeats and jumps
-  came between. Showing them in the headings is only tested.
-- **The duration is the exact sum of the bars that are drawn,** each at its own tempo, rounded once
-  to the nearest millisecond. The count of bars is theirs too.
-- **Every written bar is either drawn or listed as never reached,** and never both.
-- **A song that ends is never taken for an endless one, and an endless one is never accepted.** That
-  it's called endless within two laps of its loop, unless the limit comes first, is only tested.
+### Proved
+**The order of the bars**
+- The bars that are played are the whole song, in order, by the rules above. None is left out or added.
+- A player who comes to an ending enters it on its numbered passes, and is never inside it on any
+  other, even after a jump.
+- A repeat's passes go in order up to its count, unless a jump leaves it. It starts on its last pass
+  while a `no-repeats` covers it, and otherwise on pass 1. A jump within it stays on its pass.
+- A jump marked `once` is never taken twice, and `after` waits just until a jump to its mark is taken.
+- Every written bar is either played or counted as never reached, and never both.
 
-Only tested:
-- Reading the text: its spaces and line breaks, its notes, bends and settings, the limit on a riff's
-  name, which time a bar is in (`last` bars too), how blocks nest, and where each mark is.
-- Writing the text: drawing the bars, their names and the headings, and putting the duration and the
-  list of bars never reached into words.
-- Which mistake a refusal names and where it points, that nothing else is printed, and the exit codes.
-- That a song which is too long is soon refused, however long its lists, names and riffs are.
-- That playtab doesn't crash.
+**The notes**
+- The lengths in a bar fill its time exactly, with no rounding of dots or triplets.
+- A tie, hammer-on, pull-off or slide comes from the note played just before it on its string, at a
+  fret of the neck that suits it. It never crosses a retuning of that string, or a move of the capo
+  from at or behind either capo.
+- The sign that's chosen for a note is true, such as a slide's direction or the `r` of a release.
+- No open string is bent, even after a shift or at the capo.
+- A shift moves each fret by that much, and changes nothing else in the notes.
 
-Besides the examples, the output for thousands of random songs is read back and compared with that of
-a separate, plain player. They have chords, rests, dots, triplets, ties and retunings on every string,
-changes of time, and tempos that need rounding. Two in three also have hammer-ons, pull-offs, slides,
-bends, vibrato and muted notes, and half of those have a capo. That player counts steps too, and the
-two are also compared under low limits, and on mazes that are nothing but repeats and jumps.
-test/large.sh plays very long, very deep and endless songs, and those at the limit and one step over.
-test/slow_steps.sh checks that songs which are too long are soon refused.
-Other tests check that the kind of line break or space changes nothing, and that memory keeps in
-proportion to the text.
+**Settings and time**
+- Each bar has the tempo, tuning and capo that the player last came to.
+- The duration is the exact sum of the bars that are played, each at its own tempo, rounded once to
+  the nearest millisecond. The count of bars is theirs too.
+
+**Refusals**
+- A song that was read is refused only if it can't be played by these rules, or is too long.
+- An endless song is never accepted, and a song that ends is never taken for an endless one.
+- Steps are counted just as above. No song is played past the limit, and none within it is called too
+  long.
+- Playing ends. A song is played twice by the same code, first to find mistakes and then to draw it,
+  and this is proved for the first time.
+
+### Only tested
+- The text is read correctly. That covers its white space, notes, names and settings, which time each
+  bar is in, how blocks nest, and where in the text each block, mark and jump is.
+- The page shows what was played: the bars with their names and signs, the headings, the duration and
+  the list of bars never reached.
+- A refusal names the right mistake at the right place, nothing else is printed, and the exit code is
+  right.
+- An endless song is noticed within two laps of its loop, unless the limit comes first. A song that's
+  too long is soon refused, however long its lists, names and riffs are.
+- playtab doesn't crash, and its memory keeps in proportion to the text.
+
+### Running the checks
+    stet prove --thorough
+    stet test --thorough --scripts
+
+The proofs compare the code with a separate statement of what a song means, which is in
+src/directions.stet, src/no_repeats_rule.stet, src/score.stet and src/steps.stet.
+
+A module's tests are beside it, and these check the program as a whole:
+
+| Where | What it checks |
+|-|-|
+| src/pages.tests | Short songs print just the right page. |
+| src/against_model.tests | Thousands of random songs come out as they do from the slow, plain player in src/model.tests, also under low limits. |
+| src/damaged_songs.tests | A damaged song is played or refused, and never crashes. |
+| src/memory.tests | Memory keeps in proportion to the text. |
+| src/main.tests | The command reads any kind of white space, and gives the right messages. |
+| test/ | The built program has the right exit codes, and copes with very long, very deep and endless songs. |
