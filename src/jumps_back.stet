@@ -26,23 +26,32 @@ spec fn JumpsBack.remembers(self, taken: TakenJump) -> Bool {
     and history.kept.has(taken.no_repeats)
 }
 
-// Forgets the jumps back of the block at this depth, and of those inside it.
-pub fn JumpsBack.end_pass(edit self, depth: Size) { @by_depth.truncate(depth) }
+// A jump back that's remembered is being taken again, and no new jump came between.
+pub spec fn JumpsBack.is_repeated(self, taken: TakenJump) -> Bool {
+  taken.goes_back and not taken.is_new and @remembers(taken)
+}
 
-// Takes note of a jump, and fails if it shows that the song goes round forever.
-pub fn JumpsBack.add(edit self, taken: TakenJump) {
-  // A jump back that's remembered isn't taken again, unless a new jump came between.
-  claim fails == (taken.goes_back and not taken.is_new and (old self).remembers(taken))
-  claim if taken.goes_back { @remembers(taken) }
-
-  // Only a new jump forgets the other jumps back of a block that it stays inside.
-  claim taken.is_new or every depth, jumps in old @by_depth {
+// A jump back is remembered, and only a new jump forgets the others of a block that it stays
+// inside.
+pub spec fn JumpsBack.has_added(self, before: JumpsBack, taken: TakenJump) -> Bool {
+  keeps_others = every depth, jumps in before.by_depth {
     depth > taken.depth or every other, history in jumps {
       @by_depth.get(depth) is some(now)
         and now.has(other)
         and (other == taken.id or now.get(other) == history)
     }
   }
+
+  (not taken.goes_back or @remembers(taken)) and (taken.is_new or keeps_others)
+}
+
+// Forgets the jumps back of the block at this depth, and of those inside it.
+pub fn JumpsBack.end_pass(edit self, depth: Size) { @by_depth.truncate(depth) }
+
+// Takes note of a jump, and fails if it shows that the song goes round forever.
+pub fn JumpsBack.add(edit self, taken: TakenJump) {
+  claim fails == (old self).is_repeated(taken)
+  claim @has_added(old self, taken)
 
   // A new jump is spent, or ends another's wait, so the song may go another way from now on, and
   // all is forgotten. Any other jump only ends the passes of the blocks that it has left.

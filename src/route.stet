@@ -108,7 +108,7 @@ fn Route.advance(edit self, song: Song, edit budget: Budget) -> Action? {
 
   // The player never goes on from a jump to a mark unless it has passed the check for a loop.
   claim if succeeds {
-    after Route.meet_jump returned some(taken) { JumpsBack.add(_, taken) returned _ }
+    after Route.meet_jump returned some(taken) { Route.check_for_loop(_, _, taken) returned _ }
   }
 
   if @cursor.step_ahead() is some(offset) { budget.spend(1, offset) }
@@ -124,7 +124,7 @@ fn Route.advance(edit self, song: Song, edit budget: Budget) -> Action? {
 }
 
 // Takes the jump that the player has come to, if it's due. It returns the jump if it led to a mark.
-// This and `check_for_loop` are inline because calling them slows a song of jumps by a tenth.
+// This and `check_for_loop` are inline because calling them measurably slows a song of jumps.
 inline fn Route.meet_jump(edit self, song: Song, id: JumpId, edit budget: Budget) -> TakenJump? {
   proved require @cursor.song == song and @moves.count >= 1
   proved require place_after(song, @moves.count) == directions.after_jump(song, @place(), id)
@@ -209,6 +209,10 @@ spec fn Route.has_landed(
 inline fn Route.check_for_loop(edit self, song: Song, taken: TakenJump) {
   proved require @follows_but_for(song, taken)
   claim if succeeds { @follows(song) } else { not directions.ends(song) }
+
+  // It does nothing to the jumps back but add this one.
+  claim fails == (old @jumps_back).is_repeated(taken)
+  claim @jumps_back.has_added(old @jumps_back, taken)
 
   prove was_at(song, @place(), @moves.count)
   @jumps_back.add(taken) catch _ {
