@@ -58,7 +58,8 @@ pub fn JumpsBack.add(edit self, taken: TakenJump) {
   @by_depth.truncate(if taken.is_new { 0 } else { taken.depth + 1 })
   if not taken.goes_back { return }
 
-  @by_depth.grow_to(taken.depth + 1, Map())
+  // `grow_to` would make and drop a Map for every jump, which is slower.
+  while @by_depth.size <= taken.depth { @by_depth.push(Map()) }
   edit history = @by_depth[taken.depth].get_or_insert(taken.id, History {})
   if history.kept.has(taken.no_repeats) { fail Endless {} }
   history.add(taken.no_repeats)
